@@ -1,0 +1,17 @@
+# Notes
+
+## Open questions about the spec
+- **What if two installed identities clash?** "Never share" and "stay fixed" can't both hold. Both stay as they are, the clash is reported, and no settings are written.
+- **Should a plan in which one assignment failed still give the other radios their settings?** It doesn't, since a list can't name a cell that has no identity, and mending the plan may change the others. The report, the map and the handovers are still written.
+- **What if the routes need more handovers from a radio than its list can hold?** The list is written too long, and that's reported as a problem.
+- **May an installed identity be outside the pool?** It may. It stays, and the report points it out.
+- **Which radio technology is it?** The spec doesn't say, so an identity is any number from 0 to 65,535, and the settings are in no vendor's format. For 5G, keep the pool within 0 to 1,007. There are no rules on an identity's remainder, such as "mod 3".
+
+## Rules that must always hold
+1. Neighboring cells never share an identity.
+2. Two neighbors of the same cell never share an identity, even if one was left off its list.
+3. A handover that a cart route needs is never dropped to shorten a neighbor list.
+4. An identity that's marked as installed stays fixed, and every other comes from the pool.
+5. Any assignment that fails is reported, and no settings come out of a plan that has one.
+6. If a cart would lose contact on its route, I'm told where.
+7. The output folder holds one whole plan, never parts of two, and writing it destroys none of my own files.
