@@ -1,0 +1,103 @@
+// Points and lines on the floor plan. They're in whole millimeters, so that whether a signal passes
+// through a wall never depends on rounding.
+
+// 1,000 km either way is as far as `turn` can multiply without overflow.
+pub type Coordinate = Int where -1_000_000_000 <= it <= 1_000_000_000
+
+// x grows to the east, and y to the north.
+pub data Point { x: Coordinate, y: Coordinate }
+pub data Segment { start: Point, end: Point }
+
+// The smallest upright rectangle that holds some points.
+pub data Bounds { low: Point, high: Point }
+
+pub fn meters(millimeters: Int) -> F64 { F64(millimeters) / 1000.0 }
+
+pub fn Point.squared_distance(self, other: Point) -> Int {
+  (other.x - @x) * (other.x - @x) + (other.y - @y) * (other.y - @y)
+}
+
+pub fn Point.distance_m(self, other: Point) -> F64 { F64(@squared_distance(other)).sqrt() / 1000.0 }
+
+// Positive if the point is to the left of the line from start to end, and 0 if it's on that line.
+fn turn(start: Point, end: Point, point: Point) -> Int {
+  (end.x - start.x) * (point.y - start.y) - (end.y - start.y) * (point.x - start.x)
+}
+
+// A point on the line is judged as if it were a hair to the east, and far less than that to the
+// north. So every point has a side, and all the lines that meet at a corner agree on where it is.
+fn is_left(start: Point, end: Point, point: Point) -> Bool {
+  side = turn(start, end, point)
+  if side != 0 { side > 0 } else if end.y != start.y { end.y < start.y } else { end.x > start.x }
+}
+
+pub fn Segment.has(self, point: Point) -> Bool {
+  turn(@start, @end, point) == 0
+    and min(@start.x, @end.x) <= point.x <= max(@start.x, @end.x)
+    and min(@start.y, @end.y) <= point.y <= max(@start.y, @end.y)
+}
+
+// Whether the straight path from source to target passes through this segment. A path through the
+// joint of two segments crosses just one of them. The source must not be on the segment.
+pub fn Segment.blocks(self, source: Point, target: Point) -> Bool {
+  is_left(source, @start, target) != is_left(source, @end, target)
+    and is_left(@start, @end, source) != is_left(@start, @end, target)
+}
+
+// The point that's `part` of `parts` equal parts along the segment. It's the same point whichever
+// end it's measured from.
+pub fn Segment.point_at(self, part: Int, parts: Int) -> Point {
+  require 0 <= part <= parts, parts > 0
+
+  Point {
+    x: (@start.x * (parts - part) + @end.x * part).floor_div(parts),
+    y: (@start.y * (parts - part) + @end.y * part).floor_div(parts),
+  }
+}
+
+// The segments that join each point to the next.
+pub fn segments(points: [Point]) -> List<Segment> {
+  var joined = List<Segment>()
+  for i in 1..points.size {
+    joined.push(Segment { start: points[i - 1], end: points[i] })
+  }
+
+  joined
+}
+
+pub fn bounds(points: [Point]) -> Bounds {
+  require not points.is_empty()
+
+  var low = points[0], high = points[0]
+  for point in points {
+    low = Point { x: min(low.x, point.x), y: min(low.y, point.y) }
+    high = Point { x: max(high.x, point.x), y: max(high.y, point.y) }
+  }
+
+  Bounds { low, high }
+}
+
+// A closed shape, whose last corner is joined to its first.
+pub data Outline { corners: List<Point> } where corners.size >= 3
+
+fn Outline.edge(self, index: Size) -> Segment {
+  Segment { start: @corners[index], end: @corners[(index + 1) % @corners.size] }
+}
+
+// Whether the point is inside. One on an edge is judged as in `is_left`.
+pub fn Outline.surrounds(self, point: Point) -> Bool {
+  var is_inside = false
+  for index in 0..@corners.size {
+    edge = @edge(index)
+    is_level = (edge.start.y > point.y) != (edge.end.y > point.y)
+    is_to_the_east = is_left(edge.start, edge.end, point) == (edge.end.y > edge.start.y)
+    if is_level and is_to_the_east { is_inside = not is_inside }
+  }
+
+  is_inside
+}
+
+// Whether the point is inside or on an edge.
+pub fn Outline.has(self, point: Point) -> Bool {
+  @surrounds(point) or any index in 0..@corners.size { @edge(index).has(point) }
+}
