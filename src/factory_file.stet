@@ -1,0 +1,168 @@
+// Reads the engineer's JSON file, and refuses one that can't be what they meant.
+import json { Json }
+import unicode
+import ./factory { Factory, Identity, Level, Loss, Millimeters, Radio, Route, SignalModel, Wall }
+import ./geometry { Outline, Point }
+
+// The message says where the mistake is, and what it is.
+pub data Mistake { message: Text }
+
+type Position = F64 where -1_000_000.0 <= it <= 1_000_000.0, "must be within 1,000,000 m of 0"
+type Height = F64 where 0.0 <= it <= 1_000_000.0, "must be 0 to 1,000,000 m"
+type Step = F64 where 0.001 <= it <= 1_000_000.0, "must be 0.001 to 1,000,000 m"
+type Corners = List<[Position; 2]> where it.size >= 3, "needs at least three corners"
+type Line = List<[Position; 2]> where it.size >= 2, "needs at least two points"
+
+type Name = Text where is_printable(it), "can't be blank, or have control characters"
+
+type RadioName = Text
+  where is_file_name(it),
+    "names a file, so it needs 1 to 200 printable bytes, with no slash and no dot first"
+
+data WallEntry { kind: Text, points: Line }
+data RouteEntry { name: Name, points: Line, one_way: Bool = false }
+
+data PoolEntry { first: Identity, last: Identity }
+  where first <= last, "has its first above its last"
+
+data RadioEntry {
+  name: RadioName,
+  at: [Position; 2],
+  power_dbm: Level,
+  height_m: Height = 4.0,
+  installed_identity: Identity?,
+}
+
+data FactoryFile {
+  name: Name,
+  floor: Corners,
+  wall_loss_db: Map<Text, Loss> = Map(),
+  walls: List<WallEntry> = [],
+  radios: List<RadioEntry>,
+  routes: List<RouteEntry> = [],
+  identity_pool: List<PoolEntry>,
+  max_neighbors: Size = 32,
+  signal: SignalModel = SignalModel {},
+  grid_step_m: Step = 1.0,
+  route_step_m: Step = 0.1,
+}
+
+FactoryFile is Json
+
+pub fn read_factory(source: [u8]) -> Factory {
+  // A misspelled field is refused, or a slip in "installed_identity" would renumber a radio.
+  file = json.decode_strict<FactoryFile>(source) catch e { fail explain(e, source) }
+  floor = Outline { corners: file.floor.map(to_point) }
+  walls = read_walls(file)
+  Factory {
+    name: file.name,
+    radios: read_radios(file.radios, floor, walls),
+    routes: read_routes(file.routes, floor),
+    floor,
+    walls,
+    pool: read_pool(file.identity_pool),
+    max_neighbors: file.max_neighbors,
+    signal: file.signal,
+    grid_step: Millimeters(to_millimeters(file.grid_step_m)),
+    route_step: Millimeters(to_millimeters(file.route_step_m)),
+  }
+}
+
+fn explain(error: json.Error, source: [u8]) -> Mistake {
+  message = error.public_message()
+  offset = error.offset else return Mistake { message }
+  line = "line {source[..offset].count(byte => byte == '\n') + 1}"
+
+  // Some of the library's messages give the line already.
+  Mistake { message: if message.contains(line) { message } else { "{line}: {message}" } }
+}
+
+fn read_walls(file: FactoryFile) -> List<Wall> {
+  if not file.wall_loss_db.all((kind, _) => is_printable(kind)) {
+    fail Mistake { message: "wall_loss_db: a kind can't be blank, or have control characters" }
+  }
+
+  var walls = List<Wall>()
+  for index, entry in file.walls {
+    loss_db = file.wall_loss_db.get(entry.kind)
+      else fail Mistake { message: "walls[{index}]: wall_loss_db has no \"{entry.kind}\"" }
+    for segment in geometry.segments(entry.points.map(to_point)) {
+      walls.push(Wall { segment, kind: entry.kind, loss_db })
+    }
+  }
+
+  walls
+}
+
+fn read_radios(entries: [RadioEntry], floor: Outline, walls: [Wall]) -> List<Radio> {
+  if entries.is_empty() { fail Mistake { message: "radios: needs at least one radio" } }
+  refuse_repeats("radios", entries.map(entry => entry.name))
+  entries.map(entry => {
+    at = to_point(entry.at)
+    if not floor.has(at) {
+      fail Mistake { message: "radio {entry.name} is outside the floor" }
+    }
+
+    if walls.any(wall => wall.segment.has(at)) {
+      fail Mistake {
+        message: "radio {entry.name} is exactly on a wall: move it to the side that it's mounted on",
+      }
+    }
+
+    Radio {
+      name: entry.name,
+      at,
+      height_m: entry.height_m,
+      power_dbm: entry.power_dbm,
+      installed_identity: entry.installed_identity,
+    }
+  })
+}
+
+fn read_routes(entries: [RouteEntry], floor: Outline) -> List<Route> {
+  refuse_repeats("routes", entries.map(entry => entry.name))
+  entries.map(entry => {
+    points = entry.points.map(to_point)
+    if points.find_where(point => not floor.has(point)) is some(index) {
+      fail Mistake { message: "route {entry.name}: points[{index}] is outside the floor" }
+    }
+
+    Route { name: entry.name, points, is_one_way: entry.one_way }
+  })
+}
+
+fn read_pool(entries: [PoolEntry]) -> List<Identity> {
+  var pool = Set<Identity>()
+  for entry in entries {
+    for identity in entry.first..=entry.last { pool.add(identity) }
+  }
+
+  pool.keys().sorted()
+}
+
+// Case doesn't count, since two radios' files would be one file on some disks.
+fn refuse_repeats(list_name: Str, names: [Text]) {
+  var seen = Set<Text>()
+  for name in names {
+    if not seen.add(unicode.name_key(name)) {
+      fail Mistake { message: "two {list_name} are named {name}" }
+    }
+  }
+}
+
+fn is_printable(name: Str) -> Bool {
+  not name.is_blank() and not name.char_list().any(char => char.is_unsafe_to_print())
+}
+
+fn is_file_name(name: Str) -> Bool {
+  has_slash = name.has('/') or name.has('\\')
+  is_printable(name) and name.size <= 200 and not has_slash and not name.starts_with(".")
+}
+
+fn to_point(position: [Position; 2]) -> Point {
+  Point { x: to_millimeters(position[0]), y: to_millimeters(position[1]) }
+}
+
+fn to_millimeters(meters: F64) -> Int {
+  (meters * 1000.0).round().to_int() else panic("a length's range was checked as it was read")
+}

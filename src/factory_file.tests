@@ -1,0 +1,63 @@
+const sample = """
+  \{
+    "name": "Verkstad",
+    "floor": [[0, 0], [40, 0], [40, 20], [0, 20]],
+    "wall_loss_db": \{"tegel": 8.5},
+    "walls": [\{"kind": "tegel", "points": [[20, 0], [20, 12], [25, 12]]}],
+    "radios": [
+      \{"name": "Väst", "at": [10.0004, 9.9996], "power_dbm": 10, "installed_identity": 7},
+      \{"name": "Öst", "at": [30, 10], "power_dbm": 12.5, "height_m": 6}
+    ],
+    "routes": [\{"name": "Gång", "points": [[0, 15], [40, 15]], "one_way": true}],
+    "identity_pool": [\{"first": 5, "last": 6}, \{"first": 3, "last": 5}],
+    "signal": \{"usable_dbm": -70},
+    "grid_step_m": 0.5
+  }
+  """
+
+// The message for the sample with one piece of it changed.
+fn refusal(from: Str, to: Str) -> Text {
+  _ = read_factory(sample.replace(from, to)) catch mistake { return mistake.message }
+  "accepted"
+}
+
+test "every part of a factory is read, with lengths rounded to millimeters" {
+  hall = read_factory(sample)
+  expect hall.walls.map(wall => (wall.segment.end.x, wall.loss_db.units))
+    == [(20_000, 850), (25_000, 850)]
+  expect hall.radios[0].at == Point { x: 10_000, y: 10_000 }
+  expect hall.radios.map(radio => radio.installed_identity) == [7, none]
+  expect hall.radios.map(radio => radio.height_m) == [4.0, 6.0]
+  expect hall.routes[0].is_one_way
+  expect hall.pool == [3, 4, 5, 6]
+  expect hall.signal == SignalModel { usable_dbm: -70 }
+  expect (hall.grid_step, hall.route_step, hall.max_neighbors) == (500, 100, 32)
+}
+
+test "a field that's misspelled or out of range is refused, with its line" {
+  expect refusal("installed_identity", "instaled_identity")
+    .ends_with("line 7: instaled_identity isn't allowed here. Did you mean installed_identity?")
+  expect refusal("8.5", "-1") == `line 4: "wall_loss_db.tegel": must be 0 to 1000`
+  expect refusal("[30, 10]", `[30, "NaN"]`)
+    == `line 8: "radios[1].at[1]": must be within 1,000,000 m of 0`
+  expect refusal("0.5", "0") == `line 13: "grid_step_m": must be 0.001 to 1,000,000 m`
+  expect refusal(`"last": 6`, `"last": 4`)
+    == `line 11: "identity_pool[0]": has its first above its last`
+  expect refusal("[[0, 15], [40, 15]]", "[[0, 15]]")
+    == `line 10: "routes[0].points": needs at least two points`
+  expect refusal(`"Verkstad",`, `"Verkstad"`)
+    == `must be JSON, but has a syntax error at line 3, column 3`
+}
+
+test "parts that don't fit together are refused" {
+  expect refusal(`"kind": "tegel"`, `"kind": "stål"`) == `walls[0]: wall_loss_db has no "stål"`
+  expect refusal("Öst", "VÄST") == "two radios are named VÄST"
+  expect refusal("[30, 10]", "[41, 10]") == "radio Öst is outside the floor"
+  expect refusal("[30, 10]", "[22, 12]").starts_with("radio Öst is exactly on a wall")
+  expect refusal("[40, 15]", "[40, 25]") == "route Gång: points[1] is outside the floor"
+}
+
+test "a radio's name has to be fit for a file" {
+  name = each("../x", ".x", `a\\b`, `a\nb`, " ", "x".repeat(201))
+  expect refusal("Öst", name).contains("names a file")
+}
