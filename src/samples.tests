@@ -1,0 +1,84 @@
+// Factories for the tests. Positions here are in whole meters.
+import ./factory { Factory, Level, Loss, Radio, Route, SignalModel, Wall }
+import ./geometry { Outline, Point, Segment }
+
+pub fn at(x: Int, y: Int) -> Point { Point { x: x * 1000, y: y * 1000 } }
+
+pub fn radio(name: Str, x: Int, y: Int, power_dbm: Level = 0) -> Radio {
+  Radio { name, at: at(x, y), height_m: 0.0, power_dbm, installed_identity: none }
+}
+
+pub fn wall(start: Point, end: Point, loss_db: Loss) -> Wall {
+  Wall { segment: Segment { start, end }, kind: "brick", loss_db }
+}
+
+pub fn route(name: Str, points: [Point], is_one_way: Bool = false) -> Route {
+  Route { name, points, is_one_way }
+}
+
+// A hall with no walls or routes. A radio of 0 dBm is heard in it at -40 dBm from 1 m, at -60 dBm
+// from 10 m, and for the last time at -80 dBm from 100 m.
+pub fn hall(width: Int, depth: Int, radios: [Radio]) -> Factory {
+  Factory {
+    name: "Hall",
+    floor: Outline { corners: [at(0, 0), at(width, 0), at(width, depth), at(0, depth)] },
+    walls: [],
+    radios,
+    routes: [],
+    pool: [1, 2, 3, 4, 5, 6],
+    max_neighbors: 32,
+    signal: SignalModel { frequency_mhz: 2385.06, path_loss_exponent: 2.0 },
+    grid_step: 1000,
+    route_step: 1000,
+  }
+}
+
+// Generated factories are 12 m square, so that things often line up or coincide.
+pub type Meter = Int where 0 <= it <= 12
+pub type Few = Int where 0 <= it <= 4
+
+pub data RadioSketch { x: Meter, y: Meter, weakness: Few, installed: Few? }
+pub data WallSketch { start: (Meter, Meter), end: (Meter, Meter), thickness: Few }
+
+pub data RouteSketch {
+  start: (Meter, Meter),
+  via: (Meter, Meter),
+  end: (Meter, Meter),
+  is_one_way: Bool,
+}
+
+pub data Sketch {
+  radios: List<RadioSketch>,
+  walls: List<WallSketch>,
+  routes: List<RouteSketch>,
+  pool_size: Meter,
+  max_neighbors: Few,
+} where 1 <= radios.size <= 8, walls.size <= 12, routes.size <= 3
+
+pub fn Sketch.factory(self) -> Factory {
+  var drawn = hall(12, 12, [])
+  for index, sketch in @radios {
+    drawn.radios.push(Radio {
+      ..radio("R{index}", sketch.x, sketch.y, Level(Level.units(-2000 - 200 * sketch.weakness))),
+      installed_identity: sketch.installed.map(number => u16(number)),
+    })
+  }
+
+  for sketch in @walls {
+    built = wall(corner(sketch.start), corner(sketch.end), Loss(Loss.units(500 * sketch.thickness)))
+
+    // A factory's file can't have a radio on a wall.
+    if not drawn.radios.any(each => built.segment.has(each.at)) { drawn.walls.push(built) }
+  }
+
+  for index, sketch in @routes {
+    points = [corner(sketch.start), corner(sketch.via), corner(sketch.end)]
+    drawn.routes.push(route("T{index}", points, sketch.is_one_way))
+  }
+
+  drawn.pool = List.filled_by(@pool_size, index => u16(index + 1))
+  drawn.max_neighbors = @max_neighbors
+  drawn
+}
+
+fn corner(position: (Meter, Meter)) -> Point { at(position.0, position.1) }
