@@ -1,0 +1,80 @@
+// Divides the floor into squares, and finds the strongest usable cell at the center of each.
+import parallel
+import ./factory { Cell, Factory, Millimeters }
+import ./geometry { Bounds, Point }
+import ./signal { Estimator, Heard }
+
+// This many take gigabytes. A floor with more was most likely not measured in meters.
+const max_squares = 100_000_000
+
+pub type GridError = too_fine | too_coarse
+
+pub fn GridError.message(self) -> Text {
+  match self {
+    :too_fine => "the floor has over {max_squares.with_commas()} squares: check that it's in meters, or raise grid_step_m"
+    :too_coarse => "no square has its center on the floor: check the floor, or lower grid_step_m"
+  }
+}
+
+// Columns count from the west, and rows from the south.
+pub data Grid { bounds: Bounds, step: Millimeters, columns: Size, rows: Size }
+
+fn Grid.new(bounds: Bounds, step: Millimeters) -> Grid {
+  columns = (bounds.high.x - bounds.low.x).ceil_div(step)
+  rows = (bounds.high.y - bounds.low.y).ceil_div(step)
+  if columns * rows > max_squares { fail GridError.too_fine }
+  Grid { bounds, step, columns, rows }
+}
+
+// A square's south-west corner. The last column and row end where the floor does.
+pub fn Grid.corner(self, column: Size, row: Size) -> Point {
+  Point {
+    x: min(@bounds.low.x + column * @step, @bounds.high.x),
+    y: min(@bounds.low.y + row * @step, @bounds.high.y),
+  }
+}
+
+pub fn Grid.center(self, column: Size, row: Size) -> Point {
+  (low, high) = (@corner(column, row), @corner(column + 1, row + 1))
+  Point { x: (low.x + high.x).floor_div(2), y: (low.y + high.y).floor_div(2) }
+}
+
+pub type Square = outside | uncovered | covered(Heard)
+
+pub fn Square.cell(self) -> Cell? {
+  if self is :covered(strongest) { strongest.cell } else { none }
+}
+
+pub data Coverage { grid: Grid, rows: List<List<Square>> }
+
+pub fn estimate(factory: Factory, estimator: Estimator) -> Coverage {
+  grid = Grid(geometry.bounds(factory.floor.corners), factory.grid_step)
+  rows = parallel.filled_by(grid.rows, row => {
+    List.filled_by(grid.columns, column => square_at(factory, estimator, grid.center(column, row)))
+  })
+
+  coverage = Coverage { grid, rows }
+  if coverage.floor_squares() == 0 { fail GridError.too_coarse }
+  coverage
+}
+
+fn square_at(factory: Factory, estimator: Estimator, center: Point) -> Square {
+  if not factory.floor.surrounds(center) { return :outside }
+  :covered(estimator.strongest_at(center) else return :uncovered)
+}
+
+pub fn Coverage.floor_squares(self) -> Int {
+  @rows.sum(row => row.count(square => square is not :outside))
+}
+
+// The number of squares in which each cell is the strongest.
+pub fn Coverage.squares_by_cell(self, cell_count: Size) -> List<Int> {
+  var counts = List.filled(cell_count, 0)
+  for row in @rows {
+    for square in row {
+      if square.cell() is some(cell) { counts[cell] += 1 }
+    }
+  }
+
+  counts
+}

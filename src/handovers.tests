@@ -1,0 +1,109 @@
+import ./samples { Sketch, at, hall, radio, route, wall }
+
+// Each trip's events, with the meters driven before each.
+fn driven(factory: Factory) -> List<List<(F64, Change)>> {
+  drive_routes(factory, Estimator(factory))
+    .map(trip => trip.events.map(event => (event.spot.distance_m, event.change)))
+}
+
+fn smooth(from: Cell, to: Cell) -> Handover { Handover { from, to, has_overlap: true } }
+
+test "a cart hands over once the next cell leads by the margin, so later in each direction" {
+  var factory = hall(100, 10, [radio("A", 0, 0), radio("B", 100, 0)])
+  factory.routes = [route("Aisle", [at(10, 0), at(30, 0), at(30, 0), at(100, 0)])]
+
+  // 3 dB is a ratio of 1.41 between the distances, which is passed at 59 m from the old radio.
+  expect driven(factory) == [
+    [(0.0, :start(0)), (49.0, :handover(smooth(0, 1)))],
+    [(0.0, :start(1)), (59.0, :handover(smooth(1, 0)))],
+  ]
+}
+
+test "a cart leaves a cell that fades out, even if the next isn't ahead by the margin" {
+  var factory = hall(200, 10, [radio("A", 0, 0), radio("B", 190, 0)])
+  factory.routes = [route("Aisle", [at(0, 0), at(190, 0)], is_one_way: true)]
+  expect driven(factory) == [[(0.0, :start(0)), (101.0, :handover(smooth(0, 1)))]]
+}
+
+test "a gap between cells is lost contact, and not a handover" {
+  var factory = hall(400, 10, [radio("A", 0, 0), radio("B", 250, 0)])
+  factory.routes = [route("Aisle", [at(0, 0), at(400, 0)])]
+  expect driven(factory) == [
+    [
+      (0.0, :start(0)),
+      (101.0, :contact_lost),
+      (150.0, :contact_regained(1)),
+      (351.0, :contact_lost),
+    ],
+    [
+      (0.0, :contact_lost),
+      (50.0, :contact_regained(1)),
+      (251.0, :contact_lost),
+      (300.0, :contact_regained(0)),
+    ],
+  ]
+}
+
+test "a door that no signal passes leaves no overlap, even for a cart that's exactly in it" {
+  var factory = hall(20, 10, [radio("A", 0, 5), radio("B", 20, 5)])
+  factory.walls = [wall(at(10, 0), at(10, 10), 60)]
+  factory.routes = [route("Door", [at(0, 5), at(20, 5)], is_one_way: true)]
+  expect driven(factory)[0][1] == (10.0, :handover(Handover { from: 0, to: 1, has_overlap: false }))
+}
+
+test "a cart that starts between two cells may be on the weaker one" {
+  var factory = hall(100, 10, [radio("A", 0, 0), radio("B", 100, 0)])
+  factory.routes = [route("Spur", [at(52, 0), at(90, 0)], is_one_way: true)]
+  expect driven(factory) == [[(0.0, :start(1)), (7.0, :possible_handover(smooth(0, 1)))]]
+}
+
+// Drives one cart from the given cell, and returns its handovers and whether it kept contact.
+fn plain_drive(heard_along: [List<Heard>], start: Cell?) -> (List<(Cell, Cell)>, Bool) {
+  var serving = start, made = List<(Cell, Cell)>(), keeps_contact = true
+  for heard in heard_along {
+    [strongest, ..] = heard.sorted_by(each => -each.dbm) else {
+      serving = none
+      keeps_contact = false
+      continue
+    }
+
+    if heard.any(each => serving == each.cell and each.dbm + 3 >= strongest.dbm) { continue }
+    if serving is some(from) { made.push((from, strongest.cell)) }
+    serving = strongest.cell
+  }
+
+  (made, keeps_contact)
+}
+
+test "a trip has the handovers of a cart on any cell that it could start on" (
+  sketch: Sketch,
+  y: samples.Meter,
+) {
+  factory = Factory {
+    ..sketch.factory(),
+    routes: [route("Aisle", [at(0, y), at(12, y)], is_one_way: true)],
+  }
+
+  estimator = Estimator(factory)
+  heard_along = List.filled_by(13, x => estimator.heard_at(at(x, y)))
+  changes = driven(factory)[0].map(((_, change)) => change)
+  (expected, keeps_contact) = plain_drive(heard_along, none)
+  expect changes.filter_map(change => if change is :handover(made) {
+    (made.from, made.to)
+  } else {
+    none
+  }) == expected
+
+  expect changes.has(:contact_lost) == not keeps_contact
+
+  var possible = Set.of(expected)
+  for start in heard_along[0] {
+    if heard_along[0].all(other => other.dbm <= start.dbm + 3) {
+      possible.extend(plain_drive(heard_along, start.cell).0)
+    }
+  }
+
+  expect Set.of(
+    changes.filter_map(change => change.handover_made().map(made => (made.from, made.to)))
+  ) == possible
+}
