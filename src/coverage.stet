@@ -63,6 +63,11 @@ fn square_at(factory: Factory, estimator: Estimator, center: Point) -> Square {
   :covered(estimator.strongest_at(center) else return :uncovered)
 }
 
+// The strongest cell in a square, or none if it has none or is off the grid.
+pub fn Coverage.cell_at(self, column: Int, row: Int) -> Cell? {
+  (try (try @rows.get(row)).get(column)).cell()
+}
+
 pub fn Coverage.floor_squares(self) -> Int {
   @rows.sum(row => row.count(square => square is not :outside))
 }

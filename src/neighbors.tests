@@ -1,0 +1,71 @@
+import ./geometry
+import ./samples { Sketch, at, hall, radio, route, wall }
+
+fn overlaps_in(factory: Factory) -> Overlaps {
+  estimator = Estimator(factory)
+  find_overlaps(factory, estimator, coverage.estimate(factory, estimator))
+}
+
+fn neighbors_in(factory: Factory) -> List<List<Cell>> {
+  needed = needed_handovers(handovers.drive_routes(factory, Estimator(factory)))
+  find_neighbors(factory.radios.size, overlaps_in(factory), needed).links
+    .map(cells => cells.keys().sorted())
+}
+
+test "in a row of cells, only those side by side are neighbors" {
+  factory = hall(90, 4, [radio("A", 0, 2), radio("B", 45, 2), radio("C", 90, 2)])
+  expect neighbors_in(factory) == [[1], [0, 2], [1]]
+}
+
+test "cells that meet at a wall are neighbors only if a signal gets through it" {
+  var factory = hall(20, 4, [radio("A", 0, 2), radio("B", 20, 2)])
+  factory.walls = [wall(at(10, 0), at(10, 4), 15)]
+  expect neighbors_in(factory) == [[1], [0]]
+  factory.walls[0].loss_db = 60
+  expect neighbors_in(factory) == [[], []]
+  factory.routes = [route("Door", [at(0, 1), at(20, 1)], is_one_way: true)]
+  expect neighbors_in(factory) == [[1], [0]]
+}
+
+test "overlaps match a plain model" (sketch: Sketch) {
+  factory = sketch.factory()
+  estimator = Estimator(factory)
+  var heard_in = Map<(Int, Int), List<signal.Heard>>()
+  for x in 0..12 {
+    for y in 0..12 {
+      center = geometry.Point { x: x * 1000 + 500, y: y * 1000 + 500 }
+      heard_in[(x, y)] = estimator.heard_at(center).sorted_by(heard => -heard.dbm)
+    }
+  }
+
+  var expected = Map<(Cell, Cell), Int>()
+  for (x, y), heard in heard_in {
+    own = heard.first() else continue
+    for other in heard[1..] {
+      takes_over = [(x - 1, y), (x + 1, y), (x, y - 1), (x, y + 1)].any(
+        square => heard_in.get(square) is some([first, ..]) and first.cell == other.cell
+      )
+      if takes_over or own.dbm - other.dbm <= 6 {
+        expected.increment(
+          if own.cell < other.cell { (own.cell, other.cell) } else { (other.cell, own.cell) }
+        )
+      }
+    }
+  }
+
+  expect overlaps_in(factory).squares == expected
+}
+
+test "a list keeps what the routes need, and then the largest overlaps" {
+  overlaps = Overlaps {
+    squares: Map.of_pairs([((0, 1), 5), ((0, 2), 90), ((0, 3), 1), ((0, 4), 40)]),
+  }
+
+  // The handover from 1 to 0 needs nothing of 0's list.
+  pairs: List<(Cell, Cell)> = [(0, 3), (0, 5), (1, 0)]
+  needed = Set.of(pairs)
+  neighbors = find_neighbors(6, overlaps, needed)
+  expect neighbor_list(0, neighbors, overlaps, needed, 32) == [3, 5, 2, 4, 1]
+  expect neighbor_list(0, neighbors, overlaps, needed, 3) == [3, 5, 2]
+  expect neighbor_list(0, neighbors, overlaps, needed, 1) == [3, 5]
+}
