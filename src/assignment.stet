@@ -14,6 +14,11 @@ pub fn Constraints.rules_out(self, cell: Cell, identity: Identity) -> Bool {
   @rivals.links[cell].any(rival => @installed[rival] == identity)
 }
 
+// Whether installed rivals have the whole pool.
+pub fn Constraints.is_shut_out(self, cell: Cell) -> Bool {
+  @pool.all(identity => @rules_out(cell, identity))
+}
+
 pub type Assignment {
   pub readonly constraints: Frozen<Constraints>,
   pub readonly identities: List<Identity?>,

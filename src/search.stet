@@ -1,0 +1,102 @@
+// Searches for an identity for every cell. That's graph coloring, so the search may miss an answer
+// that exists. It always gives the same result for the same input.
+import random
+import ./assignment { Assignment, Constraints }
+import ./factory { Cell, Identity }
+
+// The repair gives up once it has weighed a cell's options this often, for each cell in the plan.
+const effort_per_cell = 10_000
+
+// Returns an assignment that leaves as few cells without an identity as the search could manage.
+pub fn assign(constraints: Constraints) -> Assignment {
+  claim identical(result.constraints, Frozen.of(constraints))
+
+  var assignment = Assignment(constraints)
+  fill_hardest_first(edit assignment)
+  repair(assignment)
+}
+
+// Keeps giving the lowest free identity to the cell that has the fewest left (DSatur).
+fn fill_hardest_first(edit assignment: Assignment) {
+  claim identical(assignment.constraints, old assignment.constraints)
+
+  constraints = copy assignment.constraints
+  var taken = List.filled_by(assignment.identities.size, cell => assignment.taken_around(cell))
+  var waiting = assignment.unassigned()
+  while waiting.find_max_by(cell => (taken[cell].size, constraints.rivals.links[cell].size))
+      is some(index) {
+    cell = waiting.remove(index)
+    identity = constraints.pool.first_where(each => not taken[cell].has(each)) else continue
+    assignment.give(cell, identity)
+    for rival in constraints.rivals.links[cell] { taken[rival].add(identity) }
+  }
+}
+
+data Move { cell: Cell, identity: Identity }
+
+// A tabu search (PartialCol). Each turn, a waiting cell takes the identity that the fewest rivals
+// have, and those wait in its place. They may not take it straight back.
+fn repair(start: Assignment) -> Assignment {
+  claim identical(result.constraints, start.constraints)
+
+  var current = start, best = start
+  var waiting = start.unassigned().filter(cell => not start.constraints.is_shut_out(cell))
+  var fewest_waiting = waiting.size, effort_left = effort_per_cell * start.identities.size
+  var tabu = Tabu { rng: random.new(1) }
+  while not waiting.is_empty() and effort_left > 0 {
+    effort_left -= waiting.size
+    tabu.turn += 1
+    move = tabu.rng.choice(best_moves(current, waiting, tabu)) else continue
+    displaced = current.give(move.cell, move.identity)
+    waiting.retain(cell => cell != move.cell)
+    waiting.extend(displaced)
+    for cell in displaced {
+      tabu.ban(Move { cell, identity: move.identity }, waiting.size)
+    }
+
+    if waiting.size < fewest_waiting {
+      fewest_waiting = waiting.size
+      best = current
+    }
+  }
+
+  best
+}
+
+// The moves that displace the fewest cells, of those that are allowed.
+fn best_moves(assignment: Assignment, waiting: [Cell], tabu: Tabu) -> List<Move> {
+  constraints = assignment.constraints
+  var moves = List<Move>(), fewest = Int.max_value()
+  for cell in waiting {
+    var holders = Map<Identity, Int>()
+    for rival in constraints.rivals.links[cell] {
+      if assignment.identities[rival] is some(held) { holders.increment(held) }
+    }
+
+    for identity in constraints.pool {
+      count = holders.get(identity) else 0
+      move = Move { cell, identity }
+      if count > fewest or tabu.is_banned(move) or constraints.rules_out(cell, identity) {
+        continue
+      }
+
+      if count < fewest { moves.clear() }
+      fewest = count
+      moves.push(move)
+    }
+  }
+
+  moves
+}
+
+type Tabu { rng: random.Rng, turn: Int = 0, banned_until: Map<Move, Int> = Map() }
+
+fn Tabu.is_banned(self, move: Move) -> Bool {
+  @banned_until.get(move) is some(end) and @turn <= end
+}
+
+// Now and then a ban is much longer, which breaks the cycles that short ones fall into.
+fn Tabu.ban(edit self, move: Move, waiting_count: Size) {
+  longest = if @rng.below(20) == 0 { 200 } else { 10 }
+  @banned_until[move] = @turn + waiting_count * 6 / 10 + @rng.below(longest)
+}

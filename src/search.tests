@@ -1,0 +1,89 @@
+import ./cell_graph { CellGraph }
+
+fn pool_of(size: Size) -> List<Identity> { List.filled_by(size, index => u16(index)) }
+
+fn none_installed(rivals: CellGraph, pool_size: Size) -> Constraints {
+  Constraints {
+    rivals,
+    installed: List.filled_by(rivals.size(), _ => none),
+    pool: pool_of(pool_size),
+  }
+}
+
+// Tries everything for the cells from `cell` on, and returns the fewest that have to go without.
+fn fewest_without(constraints: Constraints, edit chosen: List<Identity?>, cell: Cell) -> Int {
+  if cell == chosen.size { return 0 }
+  if chosen[cell] is not none { return fewest_without(constraints, edit chosen, cell + 1) }
+  var fewest = 1 + fewest_without(constraints, edit chosen, cell + 1)
+  for identity in constraints.pool {
+    if constraints.rivals.links[cell].any(rival => chosen[rival] == identity) { continue }
+    chosen[cell] = identity
+    fewest = min(fewest, fewest_without(constraints, edit chosen, cell + 1))
+    chosen[cell] = none
+  }
+
+  fewest
+}
+
+test "in a small plan, the search does as well as trying everything" {
+  var rng = random.new(each(0..100))
+  var rivals = CellGraph(8)
+  for a in 0..8 {
+    for b in 0..a {
+      if rng.below(5) < 2 { rivals.link(a, b) }
+    }
+  }
+
+  var installed = List<Identity?>()
+  for _ in 0..8 {
+    installed.push(if rng.below(4) == 0 { u16(rng.below(4)) } else { none })
+  }
+
+  constraints = Constraints { rivals, installed, pool: pool_of(3) }
+  expect assign(constraints).unassigned().size == fewest_without(constraints, edit installed, 0)
+}
+
+// Cells in rows and columns, where each is a neighbor of those at these offsets.
+fn lattice(side: Int, offsets: [(Int, Int)]) -> CellGraph {
+  var neighbors = CellGraph(side * side)
+  for x in 0..side {
+    for y in 0..side {
+      for (east, north) in offsets {
+        if 0 <= x + east < side and 0 <= y + north < side {
+          neighbors.link(y * side + x, (y + north) * side + x + east)
+        }
+      }
+    }
+  }
+
+  neighbors
+}
+
+test "regular layouts are solved with the smallest pool that could do" {
+  (offsets, pool_size): (List<(Int, Int)>, Int) = each(
+    ([(1, 0), (0, 1)], 5),
+    ([(1, 0), (0, 1), (1, 1)], 7),
+    ([(1, 0), (0, 1), (1, 1), (1, -1)], 9),
+  )
+  rivals = lattice(each(4, 7, 12), offsets).within_two_links()
+  expect assign(none_installed(rivals, pool_size)).unassigned() == []
+}
+
+test "the repair finds a hidden answer that filling in order usually misses" {
+  var misses = 0
+  for seed in 0..10 {
+    var rng = random.new(seed), rivals = CellGraph(60)
+    for a in 0..60 {
+      for b in 0..a {
+        if a % 5 != b % 5 and rng.below(10) < 3 { rivals.link(a, b) }
+      }
+    }
+
+    var filled = Assignment(none_installed(rivals, 5))
+    fill_hardest_first(edit filled)
+    if not filled.unassigned().is_empty() { misses += 1 }
+    expect repair(filled).unassigned() == []
+  }
+
+  expect misses > 5
+}
