@@ -3,17 +3,21 @@
 import random
 import ./assignment { Assignment, Constraints }
 import ./factory { Cell, Identity }
+import ./geometry { Point }
 
 // The repair gives up once it has weighed a cell's options this often, for each cell in the plan.
 const effort_per_cell = 10_000
 
 // Returns an assignment that leaves as few cells without an identity as the search could manage.
-pub fn assign(constraints: Constraints) -> Assignment {
+pub fn assign(constraints: Constraints, positions: [Point]) -> Assignment {
+  require positions.size == constraints.installed.size
   claim identical(result.constraints, Frozen.of(constraints))
 
   var assignment = Assignment(constraints)
   fill_hardest_first(edit assignment)
-  repair(assignment)
+  repair(edit assignment)
+  spread(edit assignment, positions)
+  assignment
 }
 
 // Keeps giving the lowest free identity to the cell that has the fewest left (DSatur).
@@ -32,16 +36,40 @@ fn fill_hardest_first(edit assignment: Assignment) {
   }
 }
 
+// Coverage is only an estimate, so an identity is safest when it's reused far away, or not at all.
+// This moves each cell to the free identity whose nearest other user is farthest from it.
+fn spread(edit assignment: Assignment, positions: [Point]) {
+  claim identical(assignment.constraints, old assignment.constraints)
+
+  for cell, position in positions {
+    if assignment.constraints.is_installed(cell) { continue }
+    var nearest_user = Map<Identity, Int>()
+    for other, identity in assignment.identities {
+      if other != cell and identity is some(used) {
+        distance = position.squared_distance(positions[other])
+        edit nearest = nearest_user.get_or_insert(used, distance)
+        nearest = min(nearest, distance)
+      }
+    }
+
+    taken = assignment.taken_around(cell)
+    free = assignment.constraints.pool.filter(identity => not taken.has(identity))
+    farthest =
+      free.min_by(identity => -(nearest_user.get(identity) else Int.max_value())) else continue
+    assignment.give(cell, farthest)
+  }
+}
+
 data Move { cell: Cell, identity: Identity }
 
 // A tabu search (PartialCol). Each turn, a waiting cell takes the identity that the fewest rivals
 // have, and those wait in its place. They may not take it straight back.
-fn repair(start: Assignment) -> Assignment {
-  claim identical(result.constraints, start.constraints)
+fn repair(edit best: Assignment) {
+  claim identical(best.constraints, old best.constraints)
 
-  var current = start, best = start
-  var waiting = start.unassigned().filter(cell => not start.constraints.is_shut_out(cell))
-  var fewest_waiting = waiting.size, effort_left = effort_per_cell * start.identities.size
+  var current = copy best
+  var waiting = best.unassigned().filter(cell => not best.constraints.is_shut_out(cell))
+  var fewest_waiting = waiting.size, effort_left = effort_per_cell * best.identities.size
   var tabu = Tabu { rng: random.new(1) }
   while not waiting.is_empty() and effort_left > 0 {
     effort_left -= waiting.size
@@ -56,11 +84,9 @@ fn repair(start: Assignment) -> Assignment {
 
     if waiting.size < fewest_waiting {
       fewest_waiting = waiting.size
-      best = current
+      best = copy current
     }
   }
-
-  best
 }
 
 // The moves that displace the fewest cells, of those that are allowed.

@@ -10,6 +10,10 @@ fn none_installed(rivals: CellGraph, pool_size: Size) -> Constraints {
   }
 }
 
+fn assign_in_a_row(constraints: Constraints) -> Assignment {
+  assign(constraints, List.filled_by(constraints.installed.size, cell => Point { x: cell, y: 0 }))
+}
+
 // Tries everything for the cells from `cell` on, and returns the fewest that have to go without.
 fn fewest_without(constraints: Constraints, edit chosen: List<Identity?>, cell: Cell) -> Int {
   if cell == chosen.size { return 0 }
@@ -40,7 +44,8 @@ test "in a small plan, the search does as well as trying everything" {
   }
 
   constraints = Constraints { rivals, installed, pool: pool_of(3) }
-  expect assign(constraints).unassigned().size == fewest_without(constraints, edit installed, 0)
+  expect assign_in_a_row(constraints).unassigned().size
+    == fewest_without(constraints, edit installed, 0)
 }
 
 // Cells in rows and columns, where each is a neighbor of those at these offsets.
@@ -66,7 +71,7 @@ test "regular layouts are solved with the smallest pool that could do" {
     ([(1, 0), (0, 1), (1, 1), (1, -1)], 9),
   )
   rivals = lattice(each(4, 7, 12), offsets).within_two_links()
-  expect assign(none_installed(rivals, pool_size)).unassigned() == []
+  expect assign_in_a_row(none_installed(rivals, pool_size)).unassigned() == []
 }
 
 test "the repair finds a hidden answer that filling in order usually misses" {
@@ -82,8 +87,19 @@ test "the repair finds a hidden answer that filling in order usually misses" {
     var filled = Assignment(none_installed(rivals, 5))
     fill_hardest_first(edit filled)
     if not filled.unassigned().is_empty() { misses += 1 }
-    expect repair(filled).unassigned() == []
+    repair(edit filled)
+    expect filled.unassigned() == []
   }
 
   expect misses > 5
+}
+
+test "no identity is reused while the pool has a spare one" {
+  constraints = Constraints { ..none_installed(CellGraph(4), 4), installed: [none, none, 0, none] }
+  expect assign_in_a_row(constraints).identities == [1, 2, 0, 3]
+}
+
+test "an identity is reused as far away as it can be" {
+  constraints = Constraints { ..none_installed(CellGraph(4), 3), installed: [none, 0, 1, 2] }
+  expect assign_in_a_row(constraints).identities == [2, 0, 1, 2]
 }
