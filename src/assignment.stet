@@ -114,6 +114,10 @@ pub fn Assignment.clashes(self) -> List<(Cell, Cell)> {
   pairs
 }
 
+pub fn Assignment.has_failure(self) -> Bool {
+  not @unassigned().is_empty() or not @clashes().is_empty()
+}
+
 fn Assignment.is_clash(self, a: Cell, b: Cell) -> Bool {
   @identities[a] is not none and @identities[a] == @identities[b] and @constraints.rivals.has(a, b)
 }

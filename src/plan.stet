@@ -1,0 +1,123 @@
+// Puts the steps together, from a factory's description to each radio's settings.
+import json { Json }
+import ./assignment { Assignment, Constraints }
+import ./cell_graph { CellGraph }
+import ./coverage { Coverage }
+import ./factory { Cell, Factory, Identity, Level }
+import ./handovers { Trip }
+import ./neighbors { is_needed }
+import ./search
+import ./signal { Estimator }
+
+// What a radio's file holds.
+pub data Settings { radio: Text, identity: Identity, power_dbm: Level, neighbors: List<Neighbor> }
+pub data Neighbor { radio: Text, identity: Identity }
+
+pub Settings is Json
+
+pub data Plan {
+  coverage: Coverage,
+  trips: List<Trip>,
+  needed: Set<(Cell, Cell)>,
+  neighbors: CellGraph,
+  lists: List<List<Cell>>,
+  assignment: Assignment,
+  settings: List<Settings>?,  // none if any assignment failed
+}
+
+pub fn make_plan(factory: Factory) -> Plan {
+  claim if succeeds { (result.settings is none) == result.assignment.has_failure() }
+  claim if succeeds and result.settings is some(settings) {
+    settings.size == factory.radios.size and identities_are_allowed(settings, factory)
+  }
+
+  claim if succeeds and result.settings is some(settings) {
+    identities_differ(settings, result.neighbors)
+  }
+
+  claim if succeeds and result.settings is some(settings) {
+    routes_are_served(settings, result.trips)
+  }
+
+  estimator = Estimator(factory)
+  covered = coverage.estimate(factory, estimator)
+  trips = handovers.drive_routes(factory, estimator)
+  needed = neighbors.needed_handovers(trips)
+  overlaps = neighbors.find_overlaps(factory, estimator, covered)
+  graph = neighbors.find_neighbors(factory.radios.size, overlaps, needed)
+  lists = List.filled_by(factory.radios.size, cell => {
+    neighbors.neighbor_list(cell, graph, overlaps, needed, factory.max_neighbors)
+  })
+
+  // A neighbor that was left off a list can still be heard, so identities go by the whole graph.
+  constraints = Constraints {
+    rivals: graph.within_two_links(),
+    installed: factory.radios.map(radio => radio.installed_identity),
+    pool: factory.pool,
+  }
+
+  assigned = search.assign(constraints, factory.radios.map(radio => radio.at))
+  Plan {
+    coverage: covered,
+    trips,
+    needed,
+    neighbors: graph,
+    settings: all_settings(factory, assigned, lists),
+    lists,
+    assignment: assigned,
+  }
+}
+
+// Neighbors never share an identity, and neither do two neighbors of the same cell.
+spec fn identities_differ(settings: [Settings], graph: CellGraph) -> Bool {
+  every a in 0..settings.size, b in 0..settings.size {
+    if graph.has(a, b)
+        or (a != b
+          and any middle in 0..settings.size { graph.has(middle, a) and graph.has(middle, b) }) {
+      settings[a].identity != settings[b].identity
+    }
+  }
+}
+
+// Each radio keeps its installed identity, or else has one from the pool.
+spec fn identities_are_allowed(settings: [Settings], factory: Factory) -> Bool {
+  every cell, radio in factory.radios {
+    cell < settings.size and settings[cell].radio == radio.name and match radio.installed_identity {
+      some(installed) => settings[cell].identity == installed
+      none => factory.pool.has(settings[cell].identity)
+    }
+  }
+}
+
+// Wherever a cart hands over, the radio that it leaves lists the next, by that one's own identity.
+spec fn routes_are_served(settings: [Settings], trips: [Trip]) -> Bool {
+  every from in 0..settings.size, to in 0..settings.size {
+    if is_needed(trips, from, to) { lists_as_neighbor(settings[from], settings[to]) }
+  }
+}
+
+spec fn lists_as_neighbor(own: Settings, other: Settings) -> Bool {
+  any listed in own.neighbors {
+    listed.radio == other.radio and listed.identity == other.identity
+  }
+}
+
+fn all_settings(factory: Factory, assigned: Assignment, lists: [List<Cell>]) -> List<Settings>? {
+  claim if result is some(settings) {
+    every cell in 0..settings.size {
+      every other in lists[cell] { lists_as_neighbor(settings[cell], settings[other]) }
+    }
+  }
+
+  if assigned.has_failure() { return none }
+  identities = assigned.identities.map(identity => identity else panic("no cell is unassigned"))
+  List.filled_by(factory.radios.size, cell => Settings {
+    radio: factory.radios[cell].name,
+    identity: identities[cell],
+    power_dbm: factory.radios[cell].power_dbm,
+    neighbors: lists[cell].map(other => Neighbor {
+      radio: factory.radios[other].name,
+      identity: identities[other],
+    }),
+  })
+}

@@ -1,0 +1,57 @@
+import ./samples { Sketch, at, hall, radio, route }
+
+fn row_of_cells(count: Size) -> Factory {
+  radios = List.filled_by(count, cell => radio("R{cell}", 40 * cell, 2))
+  hall(40 * (count - 1), 4, radios)
+}
+
+test "a row of cells needs three identities, even if its lists are empty" {
+  var factory = Factory { ..row_of_cells(5), pool: [1, 2, 3], max_neighbors: each(0, 32) }
+  factory.radios[3].installed_identity = 3
+  identities = make_plan(factory).settings.map(all => all.map(settings => settings.identity))
+  expect identities == [3, 2, 1, 3, 2] or identities == [3, 1, 2, 3, 1]
+  factory.pool = [1, 3]
+  expect make_plan(factory).settings is none
+}
+
+test "installed identities that clash stay as they are, and there are no settings" {
+  var factory = row_of_cells(3)
+  factory.radios[0].installed_identity = 9
+  factory.radios[2].installed_identity = 9
+  made = make_plan(factory)
+  expect made.assignment.identities == [9, 1, 9]
+  expect made.settings is none
+}
+
+test "a one-way route keeps its handovers on lists that have no room" {
+  var factory = Factory { ..row_of_cells(3), max_neighbors: 0 }
+  factory.routes = [route("Aisle", [at(0, 1), at(80, 1)], is_one_way: true)]
+  all = make_plan(factory).settings else panic("the pool is large enough")
+  expect all.map(settings => settings.neighbors.map(listed => listed.radio)) == [["R1"], ["R2"], []]
+}
+
+// This looks at the settings as a radio would, knowing the others only by their identities.
+test "a radio that's told an identity finds the right cell, and only that one" (sketch: Sketch) {
+  made = make_plan(sketch.factory())
+  all = made.settings else return
+  for settings in all {
+    known = settings.neighbors.map(listed => listed.identity) + [settings.identity]
+    expect Set.of(known).size == known.size
+  }
+
+  for trip in made.trips {
+    for event in trip.events {
+      handover = event.change.handover_made() else continue
+      found =
+        all[handover.from].neighbors.filter(listed => listed.identity == all[handover.to].identity)
+      expect found.map(listed => listed.radio) == ["R{handover.to}"]
+    }
+  }
+}
+
+test "with an identity for each radio and none installed, a plan never fails" (sketch: Sketch) {
+  var factory = sketch.factory()
+  for edit each in factory.radios { each.installed_identity = none }
+  factory.pool = List.filled_by(factory.radios.size, index => u16(index))
+  expect make_plan(factory).settings is not none
+}
