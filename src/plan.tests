@@ -1,9 +1,4 @@
-import ./samples { Sketch, at, hall, radio, route }
-
-fn row_of_cells(count: Size) -> Factory {
-  radios = List.filled_by(count, cell => radio("R{cell}", 40 * cell, 2))
-  hall(40 * (count - 1), 4, radios)
-}
+import ./samples { Sketch, at, route, row_of_cells }
 
 test "a row of cells needs three identities, even if its lists are empty" {
   var factory = Factory { ..row_of_cells(5), pool: [1, 2, 3], max_neighbors: each(0, 32) }

@@ -33,6 +33,12 @@ pub fn hall(width: Int, depth: Int, radios: [Radio]) -> Factory {
   }
 }
 
+// Radios 40 m apart, each a neighbor of the next.
+pub fn row_of_cells(count: Size) -> Factory {
+  radios = List.filled_by(count, cell => radio("R{cell}", 40 * cell, 2))
+  hall(40 * (count - 1), 4, radios)
+}
+
 // Generated factories are 12 m square, so that things often line up or coincide.
 pub type Meter = Int where 0 <= it <= 12
 pub type Few = Int where 0 <= it <= 4

@@ -1,0 +1,85 @@
+// Finds all that an engineer has to mend before a plan can be used.
+import ./assignment { Assignment }
+import ./factory { Cell, Factory }
+import ./handovers { Handover, Spot, Trip }
+import ./plan { Plan }
+
+// A cell and its neighbors all need different identities. This counts those that aren't installed,
+// and the pool's identities that the others leave them.
+pub data Crowd { center: Cell, needed: Size, available: Size }
+
+// With the first two, no assignment exists. With the last, one might.
+pub type Reason = shut_out | crowded(Crowd) | not_found
+
+// A trip is given by its position in the plan's.
+pub type Problem =
+  | unassigned(cell: Cell)
+  | clash(first: Cell, second: Cell)
+  | list_too_long(cell: Cell)
+  | gap(trip: Size, from: Spot, to: Spot)
+  | no_overlap(trip: Size, spot: Spot, handover: Handover)
+
+pub fn find_problems(factory: Factory, made: Plan) -> List<Problem> {
+  // Any assignment that fails is reported.
+  claim every cell, identity in made.assignment.identities {
+    if identity is none { result.has(:unassigned(cell)) }
+  }
+
+  claim every (first, second) in made.assignment.clashes() { result.has(:clash(first, second)) }
+
+  failed_assignments(made.assignment) + long_lists(factory, made) + lost_contact(made.trips)
+}
+
+fn failed_assignments(assigned: Assignment) -> List<Problem> {
+  assigned.clashes().map(((first, second)) => Problem.clash(first, second))
+    + assigned.unassigned().map(cell => Problem.unassigned(cell))
+}
+
+fn long_lists(factory: Factory, made: Plan) -> List<Problem> {
+  var found = List<Problem>()
+  for cell, list in made.lists {
+    if list.size > factory.max_neighbors { found.push(:list_too_long(cell)) }
+  }
+
+  found
+}
+
+fn lost_contact(trips: [Trip]) -> List<Problem> {
+  var found = List<Problem>()
+  for number, trip in trips {
+    for index, event in trip.events {
+      if event.change is :contact_lost {
+        // Nothing else can happen to a cart until it regains contact.
+        end = trip.events.get(index + 1)?.spot else trip.end
+        found.push(:gap(number, event.spot, end))
+      } else if event.change.handover_made() is some(handover) and not handover.has_overlap {
+        found.push(:no_overlap(number, event.spot, handover))
+      }
+    }
+  }
+
+  found
+}
+
+// Why a cell was left without an identity.
+pub fn reason_for(made: Plan, cell: Cell) -> Reason {
+  if made.assignment.constraints.is_shut_out(cell) { return :shut_out }
+  crowds = ([cell] + made.neighbors.links[cell].keys()).map(center => crowd_around(made, center))
+  if crowds.min_by(crowd => crowd.available - crowd.needed) is some(worst)
+      and worst.needed > worst.available {
+    return :crowded(worst)
+  }
+
+  :not_found
+}
+
+fn crowd_around(made: Plan, center: Cell) -> Crowd {
+  constraints = made.assignment.constraints
+  installed =
+    ([center] + made.neighbors.links[center].keys()).map(cell => constraints.installed[cell])
+  Crowd {
+    center,
+    needed: installed.count(identity => identity is none),
+    available: constraints.pool.count(identity => not installed.has(identity)),
+  }
+}
