@@ -48,3 +48,5 @@ pub data Factory {
   grid_step: Millimeters,
   route_step: Millimeters,
 }
+
+pub fn Factory.name_of(self, cell: Cell) -> Str { @radios[cell].name }

@@ -3,6 +3,9 @@ import cli
 import io
 import system
 import ./factory_file
+import ./plan
+import ./problems
+import ./report
 
 // Plans a factory's radio cells.
 data Options {
@@ -11,7 +14,9 @@ data Options {
 
 Options is cli.Cli { factory as "FACTORY" }
 
+const has_problems: u8 = 1
 const bad_input: u8 = 2
+const write_failed: u8 = 3
 
 fn report_error(exit_code: u8, message: Str) -> u8 {
   io.report(exit_code, "cellplan: {system.unquoted_line(message)}")
@@ -24,6 +29,14 @@ fn main() -> u8 {
     return report_error(bad_input, "{options.factory.text()}: {mistake.message}")
   }
 
-  Console.print("{factory.name}: {factory.radios.size.with_noun("radio", "radios")}")
-  0
+  made = plan.make_plan(factory) catch e {
+    return report_error(bad_input, "{options.factory.text()}: {e.message()}")
+  }
+
+  found = problems.find_problems(factory, made)
+  io.with_stdout(add => add(report.summary(factory, made, found))) catch e {
+    return report_error(write_failed, "the summary wasn't printed: {e.unquoted()}")
+  }
+
+  if found.is_empty() { 0 } else { has_problems }
 }

@@ -12,9 +12,11 @@ fn with_tool(scene: fn()) {
   )
 }
 
-test "a factory is read" with scenarios {
+test "a sound plan ends with 0" with scenarios {
   with_tool(() => {
-    expect run_command("in") == CommandResult { stdout: "Workshop: 3 radios\n" }
+    expect run_command("in") == CommandResult {
+      stdout: "Cell plan for Workshop\n3 radios, 3 identities in use, 100.0% of the floor covered\n\nNo problems.\n",
+    }
   })
 }
 

@@ -1,0 +1,84 @@
+import ./samples { Sketch, at, hall, radio, route, row_of_cells, wall }
+
+fn report_on(factory: Factory) -> Text {
+  made = plan.make_plan(factory)
+  full_report(factory, made, problems.find_problems(factory, made))
+}
+
+test "a report has the problems, the notes, the cells and the routes" {
+  var factory = Factory { ..row_of_cells(3), max_neighbors: 0 }
+  factory.radios[1].installed_identity = 77
+  factory.radios.push(radio("Off", 1, 1, -100))
+  factory.routes = [route("Aisle", [at(0, 2), at(40, 2)], is_one_way: true)]
+  expect report_on(factory) == """
+    Cell plan for Hall
+    4 radios, 4 identities in use, 100.0% of the floor covered
+
+    1 problem:
+    - R0 lists 1 neighbor, all needed by routes, but the limit is 0.
+
+    Notes:
+    - R1 keeps its installed identity 77, which isn't in the pool.
+    - Off covers no square of the floor.
+
+    Cells (a route needs the neighbors that have a *):
+    Radio  Identity      Floor  Neighbors
+    R0     3             25.0%  R1*
+    R1     77 installed  50.0%  none (left off: R0, R2)
+    R2     2             25.0%  none (left off: R1)
+    Off    1              0.0%  none
+
+    Routes:
+    - Aisle, forward, 40.0 m: R0 > R1
+
+    """
+}
+
+test "a clash says how the two radios are related" {
+  var factory = row_of_cells(3)
+  for edit each in factory.radios { each.installed_identity = 1 }
+  expect report_on(factory).contains("""
+    3 problems:
+    - R0 and R1 are both installed with identity 1, but they're neighbors.
+    - R0 and R2 are both installed with identity 1, but they're both neighbors of R1.
+    - R1 and R2 are both installed with identity 1, but they're neighbors.
+    There are no settings, since an assignment failed.
+    """)
+}
+
+test "a radio with no identity is told why" {
+  var factory = Factory { ..row_of_cells(2), pool: [] }
+  expect report_on(factory).contains("- R0 has no identity: the pool is empty.")
+  factory.pool = [1]
+  expect report_on(factory).contains(
+    "- R1 has no identity: R1 and its neighbors need 2 from the pool, which has 1 for them."
+  )
+  factory.radios[1].installed_identity = 1
+  expect report_on(factory)
+    .contains("- R0 has no identity: installed radios near it have every identity in the pool.")
+}
+
+test "lost contact is given by distance and position" {
+  var factory = hall(200, 4, [radio("A", 0, 1), radio("B", 20, 1)])
+  factory.walls = [wall(at(10, 0), at(10, 4), 60)]
+  factory.routes = [route("Aisle", [at(5, 1), at(200, 1)], is_one_way: true)]
+  text = report_on(factory)
+  expect text.contains(
+    "- Aisle, forward: contact breaks at 5.0 m (10.0, 1.0), where A and B don't overlap."
+  )
+  expect text.contains(
+    "- Aisle, forward: no contact from 116.0 m (121.0, 1.0) to 195.0 m (200.0, 1.0)."
+  )
+  expect text.contains("195.0 m: A > B > (no contact)")
+}
+
+test "the report names every radio that has no identity" (sketch: Sketch) {
+  factory = sketch.factory()
+  text = report_on(factory)
+  for cell, identity in plan.make_plan(factory).assignment.identities {
+    expect text.contains("- R{cell} has no identity") == (identity is none)
+  }
+}
+
+expect percent(9999, 10_000) == "99.9%"
+expect tenths(-0.01) == "0.0"
