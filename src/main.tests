@@ -1,30 +1,94 @@
 // These tests run the real main on a simulated machine.
-import server/scenarios { CommandResult, run_command }
-
-const workshop: [u8] = embed "../examples/workshop.json"
-
-fn with_tool(scene: fn()) {
-  scenarios.run(
-    main,
-    autostart: false,
-    files: [("in", workshop.utf8_lossy()), ("empty", "\{}")],
-    scene,
-  )
+import server/scenarios {
+  CommandResult, check_all_or_nothing, check_concurrent, read_file, run_command, write_file,
 }
 
-test "a sound plan ends with 0" with scenarios {
+const workshop_bytes: [u8] = embed "../examples/workshop.json"
+
+// The workshop is "in". In "renamed" a radio has another name, and in "tight" the pool is too
+// small.
+fn with_tool(scene: fn()) {
+  workshop = workshop_bytes.utf8_lossy()
+  scenarios.run(main, autostart: false, () => {
+    write_file("in", workshop)
+    write_file("renamed", workshop.replace("Mitt", "Center"))
+    write_file("tight", workshop.replace("103", "101"))
+    scene()
+  })
+}
+
+fn settings_of(radio: Str) -> Text? {
+  read_file("out/radios/{radio}.json").map(text => text.replace(" ", "").replace("\n", ""))
+}
+
+test "a sound plan is written, and ends with 0" with scenarios {
   with_tool(() => {
-    expect run_command("in") == CommandResult {
+    expect run_command("in out") == CommandResult {
       stdout: "Cell plan for Workshop\n3 radios, 3 identities in use, 100.0% of the floor covered\n\nNo problems.\n",
+    }
+
+    expect settings_of("Väst")
+      == `{"radio":"Väst","identity":101,"power_dbm":10.00,"neighbors":[{"radio":"Mitt","identity":100}]}`
+    expect settings_of("Mitt")
+      == `{"radio":"Mitt","identity":100,"power_dbm":10.00,"neighbors":[{"radio":"Väst","identity":101},{"radio":"Öst","identity":102}]}`
+    expect read_file("out/report.txt") is some(text)
+      and text.contains("Aisle, back, 110.0 m: Öst > Mitt > Väst")
+    expect read_file("out/handovers.csv") is some(sheet) and sheet.count(",handover,") == 4
+  })
+}
+
+test "no settings are left over from an earlier plan" with scenarios {
+  with_tool(() => {
+    expect run_command("in out").exit_code == 0
+    expect run_command("renamed out").exit_code == 0
+    expect settings_of("Mitt") is none and settings_of("Center") is not none
+
+    failed = run_command("tight out")
+    expect failed.exit_code == 1 and failed.stdout.contains("has no identity")
+    expect ["Väst", "Center", "Mitt", "Öst"].all(radio => settings_of(radio) is none)
+    expect read_file("out/report.txt") is some(text) and text.starts_with(failed.stdout)
+    expect run_command("in out").exit_code == 0
+  })
+}
+
+test "a folder with a file of the user's isn't replaced" with scenarios {
+  name = each("notes.txt", "report.txt", "radios/mine.json", "radios/Mitt.json")
+  has_plan = each(true, false)
+  with_tool(() => {
+    if has_plan { expect run_command("in out").exit_code == 0 }
+    write_file("out/{name}", "mine")
+    shown = if has_plan { name } else { name.cut('/').0 }
+    expect run_command("in out") == CommandResult {
+      exit_code: 2,
+      stderr: "cellplan: out wasn't replaced, since {shown} in it isn't part of a plan\n",
+    }
+
+    expect read_file("out/{name}") == "mine"
+  })
+}
+
+test "a file that's missing or wrong ends with 2, and a folder that can't be made with 3"
+    with scenarios {
+  with_tool(() => {
+    expect run_command("x out")
+      == CommandResult { exit_code: 2, stderr: "cellplan: x: no such file or folder\n" }
+    write_file("empty", "\{}")
+    expect run_command("empty out")
+      == CommandResult { exit_code: 2, stderr: "cellplan: empty: line 1: \"name\": is needed\n" }
+    expect run_command("in in") == CommandResult {
+      exit_code: 3,
+      stderr: "cellplan: can't write the plan: in: it isn't a folder\n",
     }
   })
 }
 
-test "a file that's missing or wrong ends with 2" with scenarios {
+test "whatever fails, the folder has the old plan or the new one" with scenarios {
   with_tool(() => {
-    expect run_command("x")
-      == CommandResult { exit_code: 2, stderr: "cellplan: x: no such file or folder\n" }
-    expect run_command("empty")
-      == CommandResult { exit_code: 2, stderr: "cellplan: empty: line 1: \"name\": is needed\n" }
+    expect run_command("in out").exit_code == 0
+    check_all_or_nothing("renamed out")
   })
+}
+
+test "two runs at once act as if one ran after the other" with scenarios {
+  with_tool(() => check_concurrent("in out", "renamed out", busy: ["busy"]))
 }

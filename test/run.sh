@@ -3,5 +3,5 @@
 set -eu
 examples=$(dirname "$0")/../examples
 
-"$PROGRAM" "$examples/workshop.json" > printed
+"$PROGRAM" "$examples/workshop.json" plan > printed
 grep -q '3 radios' printed

@@ -1,0 +1,84 @@
+// Saves a plan as a folder. The folder is replaced whole, so that a radio's settings from an
+// earlier plan can never be left among those of a later one.
+import file_trees
+import io
+import json
+import system
+import ./factory { Factory }
+import ./handover_sheet
+import ./plan { Plan, Settings }
+import ./problems { Problem }
+import ./report
+
+const report_name = "report.txt"
+const handovers_name = "handovers.csv"
+const radios_name = "radios"
+
+pub data File { name: Text, contents: Text }
+
+// The folder holds something that no plan put there.
+pub data ForeignFile { name: Text }
+
+pub fn files_of(factory: Factory, made: Plan, found: [Problem]) -> List<File> {
+  var files: List<File> = [
+    File { name: report_name, contents: report.full_report(factory, made, found) },
+    File { name: handovers_name, contents: handover_sheet.write(factory, made.trips) },
+  ]
+  if made.settings is some(all) {
+    for settings in all {
+      contents = "{json.pretty(json.encode(settings))}\n"
+      files.push(File { name: "{radios_name}/{settings.radio}.json", contents })
+    }
+  }
+
+  files
+}
+
+pub fn save(folder: Path, files: [File]) {
+  // Nothing is replaced unless the folder was found to be missing, empty or an earlier plan.
+  claim before file_trees.save_tree_with(_, _, _) { last find_foreign_file returned none }
+
+  if find_foreign_file(folder) is some(name) { fail ForeignFile { name } }
+  options = system.TreeOptions {
+    max_total_bytes: Size.largest(),
+    mode: 0o666,
+    replace_target: true,
+  }
+
+  file_trees.save_tree_with(folder, options, tree => {
+    for file in files { tree.add_file(file.name, fill: add => add(file.contents)) }
+  })
+}
+
+fn find_foreign_file(folder: Path) -> Text? {
+  entries = io.list(folder) catch io.Error { reason: :missing, .. } { return none }
+  first = try entries.first()
+
+  // Anyone's files might have a plan's names, but not its report's title.
+  has_report = entries.any(entry => entry.name == report_name and entry.stat.kind is :file)
+  if not has_report { return first.name }
+  if not io.read("{folder}/{report_name}").starts_with(report.title_start) { return report_name }
+
+  for entry in entries {
+    if entry.name == radios_name and entry.stat.kind is :folder {
+      if find_foreign_settings("{folder}/{radios_name}") is some(name) {
+        return "{radios_name}/{name}"
+      }
+    } else if entry.stat.kind is not :file or not [report_name, handovers_name].has(entry.name) {
+      return entry.name
+    }
+  }
+
+  none
+}
+
+fn find_foreign_settings(folder: Path) -> Text? {
+  for entry in io.list(folder) {
+    if entry.stat.kind is not :file { return entry.name }
+    contents = io.read("{folder}/{entry.name}")
+    settings = json.decode_strict<Settings>(contents) catch _ { return entry.name }
+    if entry.name != "{settings.radio}.json" { return entry.name }
+  }
+
+  none
+}
