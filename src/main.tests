@@ -33,6 +33,7 @@ test "a sound plan is written, and ends with 0" with scenarios {
       == `{"radio":"Mitt","identity":100,"power_dbm":10.00,"neighbors":[{"radio":"Väst","identity":101},{"radio":"Öst","identity":102}]}`
     expect read_file("out/report.txt") is some(text)
       and text.contains("Aisle, back, 110.0 m: Öst > Mitt > Väst")
+    expect read_file("out/coverage.svg") is some(image) and image.contains(">Väst: 101<")
     expect read_file("out/handovers.csv") is some(sheet) and sheet.count(",handover,") == 4
   })
 }

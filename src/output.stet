@@ -4,6 +4,7 @@ import file_trees
 import io
 import json
 import system
+import ./coverage_map
 import ./factory { Factory }
 import ./handover_sheet
 import ./plan { Plan, Settings }
@@ -11,6 +12,7 @@ import ./problems { Problem }
 import ./report
 
 const report_name = "report.txt"
+const map_name = "coverage.svg"
 const handovers_name = "handovers.csv"
 const radios_name = "radios"
 
@@ -22,6 +24,7 @@ pub data ForeignFile { name: Text }
 pub fn files_of(factory: Factory, made: Plan, found: [Problem]) -> List<File> {
   var files: List<File> = [
     File { name: report_name, contents: report.full_report(factory, made, found) },
+    File { name: map_name, contents: coverage_map.draw(factory, made) },
     File { name: handovers_name, contents: handover_sheet.write(factory, made.trips) },
   ]
   if made.settings is some(all) {
@@ -64,7 +67,8 @@ fn find_foreign_file(folder: Path) -> Text? {
       if find_foreign_settings("{folder}/{radios_name}") is some(name) {
         return "{radios_name}/{name}"
       }
-    } else if entry.stat.kind is not :file or not [report_name, handovers_name].has(entry.name) {
+    } else if entry.stat.kind is not :file
+        or not [report_name, map_name, handovers_name].has(entry.name) {
       return entry.name
     }
   }
