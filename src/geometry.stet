@@ -20,7 +20,7 @@ pub fn Point.squared_distance(self, other: Point) -> Int {
 pub fn Point.distance_m(self, other: Point) -> F64 { F64(@squared_distance(other)).sqrt() / 1000.0 }
 
 // Positive if the point is to the left of the line from start to end, and 0 if it's on that line.
-fn turn(start: Point, end: Point, point: Point) -> Int {
+pub fn turn(start: Point, end: Point, point: Point) -> Int {
   (end.x - start.x) * (point.y - start.y) - (end.y - start.y) * (point.x - start.x)
 }
 

@@ -1,15 +1,25 @@
 // Estimates each radio's signal at a point: its power, less the loss over the straight path, less
 // the loss of every wall on that path.
+import parallel
 import ./factory { Cell, Decibels, Factory, Radio }
 import ./geometry { Point }
+import ./wall_index { WallIndex }
 
 pub data Heard { cell: Cell, dbm: Decibels }
 
-pub type Estimator { factory: read Factory, first_meter_loss_db: F64 }
+pub type Estimator {
+  factory: read Factory,
+  first_meter_loss_db: F64,
+  walls_by_cell: List<WallIndex>,
+}
 
 pub fn Estimator.new(factory: Factory) -> Estimator {
-  // The first meter loses what it would in free space.
-  Estimator { factory, first_meter_loss_db: 20.0 * factory.signal.frequency_mhz.log10() - 27.55 }
+  Estimator {
+    factory,
+    // The first meter loses what it would in free space.
+    first_meter_loss_db: 20.0 * factory.signal.frequency_mhz.log10() - 27.55,
+    walls_by_cell: parallel.map(factory.radios, radio => WallIndex(radio.at, factory.walls)),
+  }
 }
 
 // The signal if there were no walls. Anywhere within a meter of the radio counts as a meter away.
@@ -32,12 +42,14 @@ pub fn Estimator.usable_dbm(
   weakest = max(usable, at_least else usable)
   radio = @factory.radios[cell]
   var dbm = @open_air_dbm(radio, point)
-  for wall in @factory.walls {
-    if dbm < weakest { break }
+  if dbm < weakest { return none }
+  for position in @walls_by_cell[cell].toward(point) {
+    wall = @factory.walls[position]
     if wall.segment.blocks(radio.at, point) { dbm -= wall.loss_db }
+    if dbm < weakest { return none }
   }
 
-  if dbm >= weakest { dbm } else { none }
+  dbm
 }
 
 // The cells that are usable at a point and reach `at_least`, in the radios' order.

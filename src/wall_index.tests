@@ -1,0 +1,29 @@
+import ./geometry { Segment }
+import ./samples { wall }
+
+fn check(source: Point, segment: Segment, target: Point) {
+  if segment.has(source) { return }
+  listed = WallIndex(source, [wall(segment.start, segment.end, 1)]).toward(target).size
+  expect listed <= 1
+  if segment.blocks(source, target) { expect listed == 1 }
+}
+
+test "a wall that blocks a path is listed once" (source: Point, segment: Segment, target: Point) {
+  check(source, segment, target)
+}
+
+test "so is a long one that all but touches the radio" {
+  far = 1_000_000_000
+  source = Point { x: each(-1, 0, 1), y: each(-1, 0, 1) }
+  start = Point { x: each(-far, 0, far), y: each(-far, 0, far) }
+  segment = Segment { start, end: Point { x: -start.x, y: -start.y } }
+  for x in [-far, -2, 0, 2, far] {
+    for y in [-far, -2, 0, 2, far] { check(source, segment, Point { x, y }) }
+  }
+}
+
+test "a wall in another direction isn't listed" {
+  index = WallIndex(samples.at(0, 0), [wall(samples.at(5, -1), samples.at(5, 1), 1)])
+  expect index.toward(samples.at(9, 0)) == [0]
+  expect index.toward(samples.at(9, 9)) == [] and index.toward(samples.at(-9, 0)) == []
+}

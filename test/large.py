@@ -1,0 +1,76 @@
+#!/usr/bin/env python3
+# Plans a very large factory with the built program, $PROGRAM, and checks the rules on the files
+# that it writes. It starts in an empty folder.
+import csv
+import json
+import os
+import random
+import subprocess
+import xml.etree.ElementTree as xml
+from pathlib import Path
+
+WIDTH, DEPTH, BAY = 800, 400, 40
+POOL_SIZE = 30
+
+
+def make_factory():
+    rng = random.Random(1)
+    bays = [(x, y) for x in range(0, WIDTH, BAY) for y in range(0, DEPTH, BAY)]
+    radios = [
+        {"name": f"R{x}-{y}", "at": [x + rng.randint(10, 30) + 0.5, y + rng.randint(10, 30) + 0.5], "power_dbm": 24}
+        for x, y in bays
+    ]
+    for number, radio in enumerate(radios[::10]):
+        radio["installed_identity"] = number
+
+    walls = []
+    for x, y in bays * 15:
+        x, y, length = x + rng.randint(2, 30), y + rng.randint(2, 30), rng.randint(2, 8)
+        end = rng.choice([[x + length, y], [x, y + length]])
+        walls.append({"kind": rng.choice(["rack", "panel"]), "points": [[x, y], end]})
+
+    routes = [{"name": f"Aisle {y}", "points": [[0, y], [WIDTH, y]]} for y in range(BAY, DEPTH, BAY)]
+    return {
+        "name": "Large",
+        "floor": [[0, 0], [WIDTH, 0], [WIDTH, DEPTH], [0, DEPTH]],
+        "wall_loss_db": {"rack": 4, "panel": 1.5},
+        "walls": walls,
+        "radios": radios,
+        "routes": routes,
+        "identity_pool": [{"first": 0, "last": POOL_SIZE - 1}],
+    }
+
+
+# Returns the finished run, and each radio's settings by name.
+def plan(factory):
+    Path("factory.json").write_text(json.dumps(factory))
+    run = subprocess.run([os.environ["PROGRAM"], "factory.json", "plan"], capture_output=True, text=True)
+    files = [json.loads(path.read_bytes()) for path in Path("plan").glob("radios/*")]
+    return run, {settings["radio"]: settings for settings in files}
+
+
+factory = make_factory()
+run, settings = plan(factory)
+assert run.returncode == 0, run
+xml.parse("plan/coverage.svg")
+
+for radio in factory["radios"]:
+    own = settings[radio["name"]]
+    assert own["identity"] == radio.get("installed_identity", own["identity"]) < POOL_SIZE
+    group = [own["identity"]] + [settings[other["radio"]]["identity"] for other in own["neighbors"]]
+    assert len(set(group)) == len(group) > 1, own
+
+# Shorter lists change no identity, and keep every handover.
+run, shortened = plan({**factory, "max_neighbors": 1})
+assert run.returncode == 1 and "all needed by routes, but the limit is 1" in run.stdout, run
+assert all(shortened[name]["identity"] == settings[name]["identity"] for name in settings)
+with open("plan/handovers.csv", encoding="utf-8-sig") as sheet:
+    handovers = [row for row in csv.DictReader(sheet) if "handover" in row["event"]]
+assert len(handovers) > 300
+for row in handovers:
+    target = {"radio": row["to"], "identity": shortened[row["to"]]["identity"]}
+    assert target in shortened[row["from"]]["neighbors"], row
+
+# A hopeless search ends, and leaves none of the earlier plan's settings.
+run, settings = plan({**factory, "identity_pool": [{"first": 0, "last": 7}]})
+assert run.returncode == 1 and "has no identity" in run.stdout and not settings, run
