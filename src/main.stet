@@ -18,6 +18,9 @@ data Options {
 
 Options is cli.Cli { factory as "FACTORY", folder as "FOLDER" }
 
+// The only way to change a file is the one that first looks for the user's own.
+claim never uses files except [files.read, output.save]
+
 const has_problems: u8 = 1
 
 // The ways that a run can end without a plan. Each holds the message for the user.
