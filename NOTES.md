@@ -15,3 +15,18 @@
 5. Any assignment that fails is reported, and no settings come out of a plan that has one.
 6. If a cart would lose contact on its route, I'm told where.
 7. The output folder holds one whole plan, never parts of two, and writing it destroys none of my own files.
+
+## Other rules
+- A plan with problems still replaces the earlier plan. A run that ends with a mistake in the input leaves it alone.
+- The output folder's parent has to exist, and the folder can't be a link or `.`.
+- An unknown field is refused, so that a misspelled `installed_identity` can't renumber a radio.
+- A radio or a route's point outside the floor is refused, and so is a radio exactly on a wall, since its side is unknown.
+- A route may pass through a wall, which is how to draw a door.
+- A radio's name is its file's name: at most 200 bytes, with no slash and no dot first. Names that differ only in case count as the same.
+- Lengths are rounded to millimeters, and positions are within 1,000 km of 0. Decibels have at most two decimals, and are at most 1,000.
+- A floor of over 100 million squares is refused, as it was most likely not measured in meters.
+- Of equally strong cells, the one that's first in the file serves.
+- A handover counts as lost contact if neither the step before it nor the step after it has both cells usable.
+- Cells on either side of a gap in coverage don't become neighbors by it.
+- Uncovered floor that no route crosses isn't a problem, and is only shown on the map and in the percentage.
+- The same factory always gives the same plan.
