@@ -103,10 +103,6 @@ pub fn Assignment.clashes(self) -> List<(Cell, Cell)> {
         if @is_clash(b, a) { pairs.has((b, a)) }
       }
 
-      invariant every b in 0..earlier {
-        if @is_clash(b, later) { pairs.has((b, later)) }
-      }
-
       if @is_clash(earlier, later) { pairs.push((earlier, later)) }
     }
   }

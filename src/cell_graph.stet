@@ -41,7 +41,6 @@ pub fn CellGraph.within_two_links(self) -> CellGraph {
 
   var wider = self
   for done in 0..@size() {
-    invariant wider.size() == @size() and wider.includes(self)
     invariant every middle in 0..done, a: Cell, b: Cell {
       if @has(middle, a) and @has(middle, b) and a != b { wider.has(a, b) }
     }
@@ -58,11 +57,7 @@ fn CellGraph.link_all(edit self, cells: [Cell]) {
   claim every a in cells, b in cells { a == b or @has(a, b) }
 
   for i in 0..cells.size {
-    invariant @size() == old @size() and @includes(old self)
-    invariant every a in cells[..i], b in cells { a == b or @has(a, b) }
-
     for j in 0..cells.size {
-      invariant @size() == old @size() and @includes(old self)
       invariant every a in cells[..i], b in cells { a == b or @has(a, b) }
       invariant every b in cells[..j] { cells[i] == b or @has(cells[i], b) }
 

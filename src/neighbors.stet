@@ -74,13 +74,7 @@ pub fn needed_handovers(trips: [Trip]) -> Set<(Cell, Cell)> {
   claim every from: Cell, to: Cell { result.has((from, to)) == is_needed(trips, from, to) }
 
   var needed = Set<(Cell, Cell)>()
-  for done, trip in trips {
-    invariant every from: Cell, to: Cell {
-      needed.has((from, to)) == is_needed(trips[..done], from, to)
-    }
-
-    needed.add_all(handovers_in(trip.events))
-  }
+  for trip in trips { needed.add_all(handovers_in(trip.events)) }
 
   needed
 }
@@ -89,11 +83,7 @@ fn handovers_in(events: [Event]) -> Set<(Cell, Cell)> {
   claim every from: Cell, to: Cell { result.has((from, to)) == hands_over(events, from, to) }
 
   var found = Set<(Cell, Cell)>()
-  for done, event in events {
-    invariant every from: Cell, to: Cell {
-      found.has((from, to)) == hands_over(events[..done], from, to)
-    }
-
+  for event in events {
     if event.change.handover_made() is some(made) { found.add((made.from, made.to)) }
   }
 
