@@ -54,7 +54,7 @@ A point is `[east, north]` in meters. `floor` is the outline's corners, and take
 
 ## How it plans
 
-- **Signal** is the radio's power, less the free-space loss of the first meter, less 10 × the exponent × log10(meters), less each wall on the straight path. There are no reflections, interference or other stories, so check it against a site survey.
+- **Signal** is the radio's power, less the free-space loss of the first meter, less 10 × the exponent × log10(meters), less each wall on the straight path. That leaves out reflections and interference, and the building has one level, so check it against a site survey.
 - **A cart** stays on its cell until that's unusable, or another is stronger by more than the handover margin. It may start on any cell that it would stay on, and those starts' handovers are listed as "possible", and kept too.
 - **Two cells are neighbors** if a route hands over between them. They also are if one is the strongest in a square, and the other is usable there, and is either within the neighbor margin or the strongest in the next square.
 - **A list** has the neighbors that the routes need, and then those with the largest overlap, while there's room.

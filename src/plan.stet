@@ -39,6 +39,18 @@ pub fn make_plan(factory: Factory) -> Plan {
     routes_are_served(settings, result.trips)
   }
 
+  // A list is over the limit only if routes need all of it, and under it only if it has them all.
+  claim if succeeds and result.settings is some(settings) {
+    every cell in 0..settings.size {
+      size = settings[cell].neighbors.size
+      size == result.lists[cell].size
+        and (size <= factory.max_neighbors
+          or every other in result.lists[cell] { is_needed(result.trips, cell, other) })
+        and (size >= factory.max_neighbors
+          or every other in result.neighbors.links[cell] { result.lists[cell].has(other) })
+    }
+  }
+
   estimator = Estimator(factory)
   covered = coverage.estimate(factory, estimator)
   trips = handovers.drive_routes(factory, estimator)
