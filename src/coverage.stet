@@ -1,7 +1,7 @@
 // Divides the floor into squares, and finds the strongest usable cell at the center of each.
 import parallel
 import ./factory { Cell, Factory, Millimeters }
-import ./geometry { Bounds, Point }
+import ./geometry { Bounds, Outline, Point }
 import ./signal { Estimator, Heard }
 
 // This many take gigabytes. A floor with more was most likely not measured in meters.
@@ -39,6 +39,14 @@ pub fn Grid.center(self, column: Size, row: Size) -> Point {
   Point { x: (low.x + high.x).floor_div(2), y: (low.y + high.y).floor_div(2) }
 }
 
+// The squares are of the size that was asked for, and leave out no part of the floor.
+pub spec fn Grid.spans(self, factory: Factory) -> Bool {
+  @step == factory.grid_step and every corner in factory.floor.corners {
+    @bounds.low.x <= corner.x <= min(@bounds.high.x, @bounds.low.x + @columns * @step)
+      and @bounds.low.y <= corner.y <= min(@bounds.high.y, @bounds.low.y + @rows * @step)
+  }
+}
+
 pub type Square = outside | uncovered | covered(Heard)
 
 pub fn Square.cell(self) -> Cell? {
@@ -47,7 +55,29 @@ pub fn Square.cell(self) -> Cell? {
 
 pub data Coverage { grid: Grid, rows: List<List<Square>> }
 
+pub spec fn Coverage.agrees_with(self, floor: Outline, estimator: Estimator) -> Bool {
+  @rows.size == @grid.rows and every row, squares in @rows {
+    squares.size == @grid.columns and every column, square in squares {
+      square.agrees_with(floor, estimator, @grid.center(column, row))
+    }
+  }
+}
+
+spec fn Square.agrees_with(self, floor: Outline, estimator: Estimator, center: Point) -> Bool {
+  match self {
+    :outside => not floor.surrounds(center)
+    :uncovered => floor.surrounds(center) and estimator.is_silent(center)
+    :covered(strongest) => floor.surrounds(center)
+      and estimator.is_strongest(strongest.cell, center)
+      and strongest.dbm.units == estimator.level(strongest.cell, center)
+  }
+}
+
 pub fn estimate(factory: Factory, estimator: Estimator) -> Coverage {
+  claim if succeeds {
+    result.grid.spans(factory) and result.agrees_with(factory.floor, estimator)
+  }
+
   grid = Grid(geometry.bounds(factory.floor.corners), factory.grid_step)
   rows = parallel.filled_by(grid.rows, row => {
     List.filled_by(grid.columns, column => square_at(factory, estimator, grid.center(column, row)))
@@ -59,6 +89,8 @@ pub fn estimate(factory: Factory, estimator: Estimator) -> Coverage {
 }
 
 fn square_at(factory: Factory, estimator: Estimator, center: Point) -> Square {
+  claim result.agrees_with(factory.floor, estimator, center)
+
   if not factory.floor.surrounds(center) { return :outside }
   :covered(estimator.strongest_at(center) else return :uncovered)
 }

@@ -8,6 +8,7 @@ const sector_count = 256
 
 // For each sector, counterclockwise from the east, the positions of the walls that may be in it.
 pub type WallIndex { source: Point, sectors: List<List<Size>> }
+  claim @sectors.size == sector_count
 
 pub fn WallIndex.new(source: Point, walls: [Wall]) -> WallIndex {
   var sectors = List.filled(sector_count, List<Size>())
