@@ -1,7 +1,7 @@
 // Finds which cells are neighbors, and chooses each one's neighbor list.
 import parallel
 import ./cell_graph { CellGraph }
-import ./coverage { Coverage }
+import ./coverage { Coverage, Grid }
 import ./factory { Cell, Factory }
 import ./handovers { Event, Trip }
 import ./signal { Estimator }
@@ -13,25 +13,111 @@ fn pair(a: Cell, b: Cell) -> (Cell, Cell) { (min(a, b), max(a, b)) }
 
 pub fn Overlaps.between(self, a: Cell, b: Cell) -> Int { @squares.get(pair(a, b)) else 0 }
 
+// One cell is the strongest in a square of the floor, and another is usable there, and is either
+// within the neighbor margin or the strongest in the next square.
+pub spec fn overlap_in(
+  factory: Factory,
+  estimator: Estimator,
+  grid: Grid,
+  column: Size,
+  row: Size,
+  own: Cell,
+  other: Cell,
+) -> Bool {
+  center = grid.center(column, row)
+  own != other
+    and serves(factory, estimator, grid, column, row, own)
+    and estimator.is_usable(other, center)
+    and (estimator.level(own, center) - estimator.level(other, center)
+        <= factory.signal.neighbor_margin_db.units
+      or serves(factory, estimator, grid, column + 1, row, other)
+      or serves(factory, estimator, grid, column - 1, row, other)
+      or serves(factory, estimator, grid, column, row + 1, other)
+      or serves(factory, estimator, grid, column, row - 1, other))
+}
+
+spec fn serves(
+  factory: Factory,
+  estimator: Estimator,
+  grid: Grid,
+  column: Int,
+  row: Int,
+  cell: Cell,
+) -> Bool {
+  0 <= column < grid.columns
+    and 0 <= row < grid.rows
+    and factory.floor.surrounds(grid.center(column, row))
+    and estimator.is_strongest(cell, grid.center(column, row))
+}
+
+pub spec fn Overlaps.has(self, a: Cell, b: Cell) -> Bool { @squares.has(pair(a, b)) }
+
 pub fn find_overlaps(factory: Factory, estimator: Estimator, coverage: Coverage) -> Overlaps {
-  by_row = parallel.filled_by(coverage.grid.rows, row => {
-    var squares = Map<(Cell, Cell), Int>()
-    for column, square in coverage.rows[row] {
-      cell = square.cell() else continue
-      for other in contenders(factory, estimator, coverage, column, row) {
-        squares.increment(pair(cell, other))
-      }
+  proved require coverage.agrees_with(factory.floor, estimator)
+  claim every row in 0..coverage.grid.rows, column in 0..coverage.grid.columns, own: Cell, other: Cell {
+    if overlap_in(factory, estimator, coverage.grid, column, row, own, other) {
+      result.has(own, other)
+    }
+  }
+
+  by_row =
+    parallel.filled_by(coverage.grid.rows, row => overlaps_along(factory, estimator, coverage, row))
+  var overlaps = Overlaps {}
+  for done, found in by_row {
+    invariant every row in 0..done, a: Cell, b: Cell {
+      if by_row[row].has(a, b) { overlaps.has(a, b) }
     }
 
-    squares
-  })
-
-  var overlaps = Overlaps {}
-  for squares in by_row {
-    for cells, count in squares { overlaps.squares.get_or_insert(cells, 0) += count }
+    overlaps.add(found)
   }
 
   overlaps
+}
+
+fn Overlaps.add(edit self, more: Overlaps) {
+  claim every cells: (Cell, Cell) {
+    @squares.has(cells) == ((old @squares).has(cells) or more.squares.has(cells))
+  }
+
+  for cells, count in more.squares { @squares.get_or_insert(cells, 0) += count }
+}
+
+fn overlaps_along(
+  factory: Factory,
+  estimator: Estimator,
+  coverage: Coverage,
+  row: Size,
+) -> Overlaps {
+  proved require coverage.agrees_with(factory.floor, estimator)
+  claim every column in 0..coverage.grid.columns, own: Cell, other: Cell {
+    if overlap_in(factory, estimator, coverage.grid, column, row, own, other) {
+      result.has(own, other)
+    }
+  }
+
+  var found = Overlaps {}
+  for column, square in coverage.rows[row] {
+    invariant every done in 0..column, own: Cell, other: Cell {
+      if overlap_in(factory, estimator, coverage.grid, done, row, own, other) {
+        found.has(own, other)
+      }
+    }
+
+    cell = square.cell() else continue
+    others = contenders(factory, estimator, coverage, column, row)
+    spec before = found
+    for counted, other in others {
+      invariant every cells: (Cell, Cell) {
+        if before.squares.has(cells) { found.squares.has(cells) }
+      }
+
+      invariant every each in others[..counted] { found.has(cell, each) }
+
+      found.squares.increment(pair(cell, other))
+    }
+  }
+
+  found
 }
 
 // The other usable cells in a square that are nearly as strong as its own, or that take over in the
@@ -43,11 +129,28 @@ fn contenders(
   column: Size,
   row: Size,
 ) -> List<Cell> {
+  proved require coverage.agrees_with(factory.floor, estimator)
+  claim every own: Cell, other: Cell {
+    if overlap_in(factory, estimator, coverage.grid, column, row, own, other) {
+      coverage.rows[row][column].cell() == own and result.has(other)
+    }
+  }
+
   :covered(strongest) = coverage.rows[row][column] else return []
   center = coverage.grid.center(column, row)
   var cells = estimator.heard_at(center, strongest.dbm - factory.signal.neighbor_margin_db)
     .map(heard => heard.cell)
-  for (east, north) in [(1, 0), (-1, 0), (0, 1), (0, -1)] {
+  spec nearly_as_strong = cells
+  sides = [(1, 0), (-1, 0), (0, 1), (0, -1)]
+  for done, (east, north) in sides {
+    invariant every cell in nearly_as_strong { cells.has(cell) }
+    invariant every side in sides[..done], cell: Cell {
+      if serves(factory, estimator, coverage.grid, column + side.0, row + side.1, cell)
+          and estimator.is_usable(cell, center) {
+        cells.has(cell)
+      }
+    }
+
     beside = coverage.cell_at(column + east, row + north) else continue
     if not cells.has(beside) and estimator.usable_dbm(beside, center) is not none {
       cells.push(beside)
@@ -97,12 +200,16 @@ pub fn find_neighbors(
   needed: Set<(Cell, Cell)>,
 ) -> CellGraph {
   claim result.size() == cell_count
-  claim every from: Cell, to: Cell {
-    if needed.has((from, to)) { result.has(from, to) }
+  claim every a: Cell, b: Cell {
+    if overlaps.has(a, b) or needed.has((a, b)) { result.has(a, b) }
   }
 
   var neighbors = CellGraph(cell_count)
   for (a, b), _ in overlaps.squares { neighbors.link(a, b) }
+  prove every a: Cell, b: Cell {
+    if overlaps.squares.has((a, b)) { neighbors.has(a, b) and neighbors.has(b, a) }
+  }
+
   for (from, to) in needed { neighbors.link(from, to) }
   neighbors
 }

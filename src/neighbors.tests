@@ -27,6 +27,31 @@ test "cells that meet at a wall are neighbors only if a signal gets through it" 
   expect neighbors_in(factory) == [[1], [0]]
 }
 
+test "one square in common makes two cells neighbors" {
+  factory = hall(1, 1, [radio("A", 0, 0), radio("B", 1, 0)])
+  expect overlaps_in(factory).between(0, 1) == 1
+  expect neighbors_in(factory) == [[1], [0]]
+}
+
+test "a cell that's exactly the margin weaker is a neighbor, and no weaker one is" {
+  var factory = hall(1, 1, [radio("A", 0, 0), radio("B", 0, 0, -6)])
+  expect neighbors_in(factory) == [[1], [0]]
+  factory.radios[1].power_dbm = -6.01
+  expect neighbors_in(factory) == [[], []]
+}
+
+// A neighbor too many uses up identities, so a plan could fail for nothing.
+test "cells are neighbors only by an overlap or a route's handover" (sketch: Sketch) {
+  factory = sketch.factory()
+  overlaps = overlaps_in(factory)
+  needed = needed_handovers(handovers.drive_routes(factory, Estimator(factory)))
+  for a, around in neighbors_in(factory) {
+    expect around == List.filled_by(factory.radios.size, b => b).filter(b => {
+      overlaps.between(a, b) > 0 or needed.has((a, b)) or needed.has((b, a))
+    })
+  }
+}
+
 test "overlaps match a plain model" (sketch: Sketch) {
   factory = sketch.factory()
   estimator = Estimator(factory)

@@ -2,7 +2,7 @@
 import json { Json }
 import ./assignment { Assignment, Constraints }
 import ./cell_graph { CellGraph }
-import ./coverage { Coverage }
+import ./coverage { Coverage, Grid }
 import ./factory { Cell, Factory, Identity, Level }
 import ./handovers { Trip }
 import ./neighbors { is_needed }
@@ -29,6 +29,12 @@ pub fn make_plan(factory: Factory) -> Plan {
   claim if succeeds { (result.settings is none) == result.assignment.has_failure() }
   claim if succeeds and result.settings is some(settings) {
     settings.size == factory.radios.size and identities_are_allowed(settings, factory)
+  }
+
+  // One square in which two cells overlap is enough to make them neighbors.
+  claim if succeeds {
+    result.coverage.grid.spans(factory)
+      and links_every_overlap(result.neighbors, factory, Estimator(factory), result.coverage.grid)
   }
 
   claim if succeeds and result.settings is some(settings) {
@@ -77,6 +83,17 @@ pub fn make_plan(factory: Factory) -> Plan {
     settings: all_settings(factory, assigned, lists),
     lists,
     assignment: assigned,
+  }
+}
+
+spec fn links_every_overlap(
+  graph: CellGraph,
+  factory: Factory,
+  estimator: Estimator,
+  grid: Grid,
+) -> Bool {
+  every row in 0..grid.rows, column in 0..grid.columns, a: Cell, b: Cell {
+    if neighbors.overlap_in(factory, estimator, grid, column, row, a, b) { graph.has(a, b) }
   }
 }
 

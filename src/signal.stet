@@ -15,6 +15,8 @@ pub type Estimator {
   claim @walls_by_cell.size == @factory.radios.size
 
 pub fn Estimator.new(factory: Factory) -> Estimator {
+  claim result.is_for(factory)
+
   Estimator {
     factory,
     // The first meter loses what it would in free space.
@@ -22,6 +24,8 @@ pub fn Estimator.new(factory: Factory) -> Estimator {
     walls_by_cell: parallel.map(factory.radios, radio => WallIndex(radio.at, factory.walls)),
   }
 }
+
+pub spec fn Estimator.is_for(self, factory: Factory) -> Bool { identical(@factory, factory) }
 
 // The signal if there were no walls. Anywhere within a meter of the radio counts as a meter away.
 fn Estimator.open_air_dbm(self, radio: Radio, point: Point) -> Decibels {
