@@ -27,7 +27,36 @@ pub fn find_problems(factory: Factory, made: Plan) -> List<Problem> {
 
   claim every (first, second) in made.assignment.clashes() { result.has(:clash(first, second)) }
 
+  // So is each break in contact that a trip has, with its place.
+  claim every number, trip in made.trips {
+    every index in 0..trip.events.size { reports_event(result, number, trip, index) }
+  }
+
+  // And so is each list that's over the limit.
+  claim every cell, list in made.lists {
+    if list.size > factory.max_neighbors { result.has(:list_too_long(cell)) }
+  }
+
   failed_assignments(made.assignment) + long_lists(factory, made) + lost_contact(made.trips)
+}
+
+// If the event is a break in contact, it's among the problems.
+spec fn reports_event(found: [Problem], number: Size, trip: Trip, index: Size) -> Bool {
+  event = trip.events.get(index) else return true
+  match event.change {
+    :contact_lost => {
+      end = if index + 1 < trip.events.size { trip.events[index + 1].spot } else { trip.end }
+      has_problem(found, :gap(number, event.spot, end))
+    }
+    :handover(made) | :possible_handover(made) =>
+      made.has_overlap or has_problem(found, :no_overlap(number, event.spot, made))
+    :start(_) | :contact_regained(_) => true
+  }
+}
+
+// This is `has`, for values that hold floats.
+spec fn has_problem(found: [Problem], problem: Problem) -> Bool {
+  any each in found { identical(each, problem) }
 }
 
 fn failed_assignments(assigned: Assignment) -> List<Problem> {
@@ -45,6 +74,10 @@ fn long_lists(factory: Factory, made: Plan) -> List<Problem> {
 }
 
 fn lost_contact(trips: [Trip]) -> List<Problem> {
+  claim every number, trip in trips {
+    every index in 0..trip.events.size { reports_event(result, number, trip, index) }
+  }
+
   var found = List<Problem>()
   for number, trip in trips {
     for index, event in trip.events {
