@@ -97,10 +97,31 @@ fn Cart.handover(self, from: Cell, to: Cell, heard: [Heard]) -> Handover {
   Handover { from, to, has_overlap }
 }
 
+// Each route has a trip forward, and one back unless it's one-way.
+pub spec fn cover_routes(trips: [Trip], factory: Factory) -> Bool {
+  every route in factory.routes, direction: Direction {
+    if direction is :forward or not route.is_one_way {
+      any trip in trips { trip.follows(route, direction) }
+    }
+  }
+}
+
+spec fn Trip.follows(self, route: Route, direction: Direction) -> Bool {
+  @route == route.name and @direction == direction
+}
+
 // Each route forward, and then back unless it's one-way.
 pub fn drive_routes(factory: Factory, estimator: Estimator) -> List<Trip> {
+  claim cover_routes(result, factory)
+
   var drives = List<(Route, Direction)>()
-  for route in factory.routes {
+  for done, route in factory.routes {
+    invariant every each in factory.routes[..done], direction: Direction {
+      if direction is :forward or not each.is_one_way {
+        any planned in drives { identical(planned, (each, direction)) }
+      }
+    }
+
     drives.push((route, :forward))
     if not route.is_one_way { drives.push((route, :back)) }
   }
@@ -109,6 +130,8 @@ pub fn drive_routes(factory: Factory, estimator: Estimator) -> List<Trip> {
 }
 
 fn drive(factory: Factory, estimator: Estimator, route: Route, direction: Direction) -> Trip {
+  claim result.follows(route, direction)
+
   points = match direction {
     :forward => route.points
     :back => route.points.reversed()

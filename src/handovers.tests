@@ -57,6 +57,23 @@ test "a cart that starts between two cells may be on the weaker one" {
   expect driven(factory) == [[(0.0, :start(1)), (7.0, :possible_handover(smooth(0, 1)))]]
 }
 
+test "each route is driven forward, and then back unless it's one-way" (sketch: Sketch) {
+  factory = sketch.factory()
+  expected = factory.routes.flat_map(each => {
+    var ends = List<(Text, Direction, Point, Point)>()
+    ends.push((each.name, :forward, each.points[0], each.points[2]))
+    if not each.is_one_way {
+      ends.push((each.name, :back, each.points[2], each.points[0]))
+    }
+
+    ends
+  })
+
+  trips = drive_routes(factory, Estimator(factory))
+  expect trips.map(trip => (trip.route, trip.direction, trip.events[0].spot.at, trip.end.at))
+    == expected
+}
+
 // Drives one cart from the given cell, and returns its handovers and whether it kept contact.
 fn plain_drive(heard_along: [List<Heard>], start: Cell?) -> (List<(Cell, Cell)>, Bool) {
   var serving = start, made = List<(Cell, Cell)>(), keeps_contact = true

@@ -41,6 +41,7 @@ pub fn make_plan(factory: Factory) -> Plan {
     identities_differ(settings, result.neighbors)
   }
 
+  claim if succeeds { handovers.cover_routes(result.trips, factory) }
   claim if succeeds and result.settings is some(settings) {
     routes_are_served(settings, result.trips)
   }
