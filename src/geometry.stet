@@ -57,6 +57,9 @@ pub fn Segment.point_at(self, part: Int, parts: Int) -> Point {
 
 // The segments that join each point to the next.
 pub fn segments(points: [Point]) -> List<Segment> {
+  claim result.size == max(points.size - 1, 0)
+  claim every at, joint in result { joint == Segment { start: points[at], end: points[at + 1] } }
+
   var joined = List<Segment>()
   for i in 1..points.size {
     joined.push(Segment { start: points[i - 1], end: points[i] })

@@ -2,6 +2,7 @@
 import parallel
 import ./factory { Cell, Factory, Loss, Millimeters, Route }
 import ./geometry { Point }
+import ./journey { Step }
 import ./signal { Estimator, Heard }
 
 pub table Direction | label: Str {
@@ -24,7 +25,14 @@ pub type Change =
   | contact_regained(Cell)
 
 pub data Event { spot: Spot, change: Change }
-pub data Trip { route: Text, direction: Direction, events: List<Event>, end: Spot }
+
+pub data Trip {
+  route: Text,
+  direction: Direction,
+  events: List<Event>,
+  end: Spot,
+  steps: ProofOnly<List<Step>>,
+}
 
 pub fn Change.handover_made(self) -> Handover? {
   match self {
@@ -36,6 +44,8 @@ pub fn Change.handover_made(self) -> Handover? {
 // The cell that a cart is on next, given the usable cells that it hears. It stays on its own until
 // that's unusable, or another is stronger by more than the margin.
 fn next_cell(serving: Cell?, heard: [Heard], margin_db: Loss) -> Cell? {
+  claim result == journey.cell_after(serving, heard, margin_db)
+
   // A cart has a cell whenever it hears one, and only one that it hears.
   claim (result is none) == heard.is_empty()
   claim if result is some(cell) {
@@ -54,22 +64,45 @@ type Cart {
   alternatives: List<Cell>,
   last_heard: List<Heard>,
   events: List<Event>,
+  steps: ProofOnly<List<Step>>,
 }
+  claim @steps.size > 0 and @steps[@steps.size - 1].heard == @last_heard
+  // Wherever it started, the cart is on one of the cells that are being followed.
+  claim every cells: List<Cell?> {
+    if journey.is_drive(cells, @steps, @margin_db) {
+      cells[@steps.size - 1] == @serving
+        or (cells[@steps.size - 1] is some(cell) and @alternatives.has(cell))
+    }
+  }
+  claim journey.has_handovers(@events, @steps, @margin_db)
 
 fn Cart.new(spot: Spot, heard: [Heard], margin_db: Loss) -> Cart {
+  claim result.margin_db == margin_db
+  claim result.steps.size == 1 and identical(result.steps[0], Step { spot, heard })
+
   serving = next_cell(none, heard, margin_db)
   alternatives = heard
     .map(each => each.cell)
     .filter(cell => serving != cell and next_cell(cell, heard, margin_db) == cell)
   change: Change = if serving is some(cell) { :start(cell) } else { :contact_lost }
-  Cart { margin_db, serving, alternatives, last_heard: heard, events: [Event { spot, change }] }
+  Cart {
+    margin_db,
+    serving,
+    alternatives,
+    last_heard: heard,
+    events: [Event { spot, change }],
+    steps: proof_only([Step { spot, heard }]),
+  }
 }
 
 fn Cart.move_to(edit self, spot: Spot, take heard: List<Heard>) {
+  claim @margin_db == old @margin_db
+  claim identical(@steps, old @steps + [Step { spot, heard: old heard }])
+
   next = next_cell(@serving, heard, @margin_db)
   if next != @serving {
     change: Change = match (@serving, next) {
-      (some(from), some(to)) => :handover(@handover(from, to, heard))
+      (some(from), some(to)) => :handover(handover_between(from, to, @last_heard, heard))
       (none, some(to)) => :contact_regained(to)
       (_, none) => :contact_lost
     }
@@ -78,10 +111,29 @@ fn Cart.move_to(edit self, spot: Spot, take heard: List<Heard>) {
   }
 
   var alternatives = List<Cell>()
-  for from in copy @alternatives {
+  spec earlier = @events
+  for done, from in copy @alternatives {
+    invariant @events.size >= earlier.size
+      and every at, event in earlier { identical(@events[at], event) }
+    invariant every other in @alternatives[..done] {
+      journey.cell_after(other, heard, @margin_db) is some(to)
+        and (next == to or alternatives.has(to))
+        and (to == other
+          or journey.has_handover(
+            @events,
+            spot,
+            other,
+            to,
+            Step { spot, heard }.hears(other) or @steps[@steps.size - 1].hears(to),
+          ))
+    }
+
     to = next_cell(from, heard, @margin_db) else break
     if to != from {
-      @events.push(Event { spot, change: :possible_handover(@handover(from, to, heard)) })
+      @events.push(Event {
+        spot,
+        change: :possible_handover(handover_between(from, to, @last_heard, heard)),
+      })
     }
 
     if next != to { alternatives.push_unique(to) }
@@ -89,30 +141,46 @@ fn Cart.move_to(edit self, spot: Spot, take heard: List<Heard>) {
 
   @serving = next
   @alternatives = alternatives
+  @steps = proof_only(@steps + [Step { spot, heard }])
   @last_heard = heard
 }
 
-fn Cart.handover(self, from: Cell, to: Cell, heard: [Heard]) -> Handover {
-  has_overlap = heard.any(each => each.cell == from) or @last_heard.any(each => each.cell == to)
+fn handover_between(from: Cell, to: Cell, last_heard: [Heard], heard: [Heard]) -> Handover {
+  has_overlap = heard.any(each => each.cell == from) or last_heard.any(each => each.cell == to)
   Handover { from, to, has_overlap }
 }
 
 // Each route has a trip forward, and one back unless it's one-way.
-pub spec fn cover_routes(trips: [Trip], factory: Factory) -> Bool {
+pub spec fn cover_routes(trips: [Trip], factory: Factory, estimator: Estimator) -> Bool {
   every route in factory.routes, direction: Direction {
     if direction is :forward or not route.is_one_way {
-      any trip in trips { trip.follows(route, direction) }
+      any trip in trips { trip.follows(route, direction, factory, estimator) }
     }
   }
 }
 
-spec fn Trip.follows(self, route: Route, direction: Direction) -> Bool {
-  @route == route.name and @direction == direction
+// The trip's steps are the route's, and its events are what a cart would meet at them.
+spec fn Trip.follows(
+  self,
+  route: Route,
+  direction: Direction,
+  factory: Factory,
+  estimator: Estimator,
+) -> Bool {
+  corners = if direction is :forward { route.points } else { route.points.reversed() }
+  @route == route.name
+    and @direction == direction
+    and journey.is_along(@steps, corners, factory.route_step)
+    and journey.is_heard(@steps, estimator)
+    and journey.has_handovers(@events, @steps, factory.signal.handover_margin_db)
 }
 
 // Each route forward, and then back unless it's one-way.
 pub fn drive_routes(factory: Factory, estimator: Estimator) -> List<Trip> {
-  claim cover_routes(result, factory)
+  claim cover_routes(result, factory, estimator)
+  claim every trip in result {
+    journey.has_handovers(trip.events, trip.steps, factory.signal.handover_margin_db)
+  }
 
   var drives = List<(Route, Direction)>()
   for done, route in factory.routes {
@@ -130,7 +198,7 @@ pub fn drive_routes(factory: Factory, estimator: Estimator) -> List<Trip> {
 }
 
 fn drive(factory: Factory, estimator: Estimator, route: Route, direction: Direction) -> Trip {
-  claim result.follows(route, direction)
+  claim result.follows(route, direction, factory, estimator)
 
   points = match direction {
     :forward => route.points
@@ -139,11 +207,21 @@ fn drive(factory: Factory, estimator: Estimator, route: Route, direction: Direct
 
   var spot = Spot { distance_m: 0.0, at: points[0] }
   var cart = Cart(spot, estimator.heard_at(spot.at), factory.signal.handover_margin_db)
-  for leg in geometry.segments(points) {
+  for done, leg in geometry.segments(points) {
+    invariant cart.margin_db == factory.signal.handover_margin_db
+    invariant journey.is_heard(cart.steps, estimator)
+    invariant journey.points_of(cart.steps)
+      == journey.points_along(points[..done + 1], factory.route_step)
+
+    spec before = journey.points_of(cart.steps)
     start_m = spot.distance_m
     length_m = leg.start.distance_m(leg.end)
     steps = step_count(length_m, factory.route_step)
-    for step in 1..=steps {
+    for step in 1..steps + 1 {
+      invariant cart.margin_db == factory.signal.handover_margin_db
+      invariant journey.is_heard(cart.steps, estimator)
+      invariant journey.points_of(cart.steps) == before + journey.points_on(leg, steps)[..step - 1]
+
       spot = Spot {
         distance_m: start_m + length_m * F64(step) / F64(steps),
         at: leg.point_at(step, steps),
@@ -151,12 +229,19 @@ fn drive(factory: Factory, estimator: Estimator, route: Route, direction: Direct
 
       cart.move_to(spot, estimator.heard_at(spot.at))
     }
+
+    prove leg == geometry.Segment { start: points[done], end: points[done + 1] }
+    prove journey.points_of(cart.steps) == before + journey.points_on(leg, steps)
+    prove journey.points_along(points[..done + 2], factory.route_step)
+      == before + journey.points_on(leg, steps)
   }
 
-  Trip { route: route.name, direction, events: cart.events, end: spot }
+  Trip { route: route.name, direction, events: cart.events, end: spot, steps: cart.steps }
 }
 
-fn step_count(length_m: F64, longest_step: Millimeters) -> Int {
+pub fn step_count(length_m: F64, longest_step: Millimeters) -> Int {
+  claim if (length_m * 1000.0).round().to_int() is some(length) { result * longest_step >= length }
+
   length = (length_m * 1000.0).round().to_int() else panic("coordinates have a range")
   length.ceil_div(longest_step)
 }

@@ -124,3 +124,27 @@ test "a trip has the handovers of a cart on any cell that it could start on" (
     changes.filter_map(change => change.handover_made().map(made => (made.from, made.to)))
   ) == possible
 }
+
+test "a leg is cut into as few steps as keep each within the limit" {
+  expect [0.0, 0.001, 0.1, 0.101, 0.2, 2.5].map(length_m => step_count(length_m, 100))
+    == [0, 1, 1, 2, 2, 25]
+}
+
+test "a cart follows a bend, and its distance counts each leg" {
+  // Straight from the first point to the last, it would never be out of reach.
+  var factory = Factory { ..hall(200, 200, [radio("A", 0, 0)]), route_step: 5000 }
+  factory.routes = [route("Detour", [at(30, 40), at(90, 120), at(90, 0)], is_one_way: true)]
+  trip = drive_routes(factory, Estimator(factory))[0]
+  expect trip.events.map(event => (event.spot.distance_m, event.spot.at, event.change)) == [
+    (0.0, at(30, 40), :start(0)),
+    (55.0, at(63, 84), :contact_lost),
+    (180.0, at(90, 40), :contact_regained(0)),
+  ]
+  expect trip.end == Spot { distance_m: 220.0, at: at(90, 0) }
+}
+
+test "a route that goes nowhere still has its trips" {
+  var factory = hall(200, 10, [radio("A", 0, 0)])
+  factory.routes = [route("Dock", [at(150, 0), at(150, 0)])]
+  expect driven(factory) == [[(0.0, :contact_lost)], [(0.0, :contact_lost)]]
+}

@@ -3,8 +3,9 @@ import json { Json }
 import ./assignment { Assignment, Constraints }
 import ./cell_graph { CellGraph }
 import ./coverage { Coverage, Grid }
-import ./factory { Cell, Factory, Identity, Level }
+import ./factory { Cell, Factory, Identity, Level, Loss }
 import ./handovers { Trip }
+import ./journey
 import ./neighbors { is_needed }
 import ./search
 import ./signal { Estimator }
@@ -41,9 +42,18 @@ pub fn make_plan(factory: Factory) -> Plan {
     identities_differ(settings, result.neighbors)
   }
 
-  claim if succeeds { handovers.cover_routes(result.trips, factory) }
+  claim if succeeds {
+    handovers.cover_routes(result.trips, factory, Estimator(factory))
+  }
+
   claim if succeeds and result.settings is some(settings) {
     routes_are_served(settings, result.trips)
+  }
+
+  claim if succeeds and result.settings is some(settings) {
+    every trip in result.trips {
+      no_cart_is_stranded(settings, trip, factory.signal.handover_margin_db)
+    }
   }
 
   // A list is over the limit only if routes need all of it, and under it only if it has them all.
@@ -123,6 +133,18 @@ spec fn identities_are_allowed(settings: [Settings], factory: Factory) -> Bool {
 spec fn routes_are_served(settings: [Settings], trips: [Trip]) -> Bool {
   every from in 0..settings.size, to in 0..settings.size {
     if is_needed(trips, from, to) { lists_as_neighbor(settings[from], settings[to]) }
+  }
+}
+
+// The same from the cart's side: whichever cell it starts on, it never needs one that isn't listed.
+spec fn no_cart_is_stranded(settings: [Settings], trip: Trip, margin_db: Loss) -> Bool {
+  every at in 1..trip.steps.size, from in 0..settings.size, to in 0..settings.size, cells: List<Cell?> {
+    if journey.is_drive(cells, trip.steps, margin_db)
+        and cells[at - 1] == from
+        and cells[at] == to
+        and from != to {
+      lists_as_neighbor(settings[from], settings[to])
+    }
   }
 }
 

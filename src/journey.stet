@@ -1,0 +1,87 @@
+// Says what a trip's events have to include, given what the cart heard at each step. Nothing here
+// runs, and it calls none of the code that drives the cart.
+import ./factory { Cell, Loss, Millimeters }
+import ./geometry { Point, Segment }
+import ./handovers { Event, Spot }
+import ./signal { Estimator, Heard }
+
+// A place where the signals were estimated, and the cells that are usable there.
+pub data Step { spot: Spot, heard: List<Heard> }
+
+// The steps go from the first corner to the last, with each leg in equal parts.
+pub spec fn is_along(steps: [Step], corners: [Point], longest_step: Millimeters) -> Bool {
+  points_of(steps) == points_along(corners, longest_step)
+}
+
+pub spec fn points_of(steps: [Step]) -> [Point] { steps.map(step => step.spot.at) }
+
+pub spec fn points_along(corners: [Point], longest_step: Millimeters) -> [Point] {
+  if corners.size < 2 { return corners }
+  leg = Segment { start: corners[corners.size - 2], end: corners[corners.size - 1] }
+  points_along(corners[..corners.size - 1], longest_step)
+    + points_on(leg, handovers.step_count(leg.start.distance_m(leg.end), longest_step))
+}
+
+pub spec fn points_on(leg: Segment, parts: Int) -> [Point] {
+  range_list(0, parts).map(part => leg.point_at(part + 1, parts))
+}
+
+pub spec fn is_heard(steps: [Step], estimator: Estimator) -> Bool {
+  every step in steps { identical(step.heard, estimator.heard_at(step.spot.at)) }
+}
+
+pub spec fn Step.hears(self, cell: Cell) -> Bool {
+  any each in @heard { each.cell == cell }
+}
+
+// A cart stays on its cell until that's unusable, or another is stronger by more than the margin.
+// Then it takes the first of the strongest.
+pub spec fn cell_after(serving: Cell?, heard: [Heard], margin_db: Loss) -> Cell? {
+  if heard.first_where(each => serving == each.cell) is some(own)
+      and every other in heard { other.dbm.units - own.dbm.units <= margin_db.units } {
+    return serving
+  }
+
+  (try heard.first_where(each => every other in heard { other.dbm <= each.dbm })).cell
+}
+
+// A cart could be on these cells, one for each step. It may start on any that it would stay on.
+pub spec fn is_drive(cells: [Cell?], steps: [Step], margin_db: Loss) -> Bool {
+  cells.size >= steps.size and every at, step in steps {
+    cells[at] == cell_after(cells[max(at - 1, 0)], step.heard, margin_db)
+  }
+}
+
+// Each change of cell in each possible drive is an event, which says whether the two overlap.
+pub spec fn has_handovers(events: [Event], steps: [Step], margin_db: Loss) -> Bool {
+  every at in 1..steps.size, cells: List<Cell?> {
+    if is_drive(cells, steps, margin_db)
+        and cells[at - 1] is some(from)
+        and cells[at] is some(to)
+        and from != to {
+      has_handover(
+        events,
+        steps[at].spot,
+        from,
+        to,
+        steps[at].hears(from) or steps[at - 1].hears(to),
+      )
+    }
+  }
+}
+
+pub spec fn has_handover(
+  events: [Event],
+  spot: Spot,
+  from: Cell,
+  to: Cell,
+  has_overlap: Bool,
+) -> Bool {
+  any event in events {
+    identical(event.spot, spot)
+      and event.change is :handover(made) | :possible_handover(made)
+      and made.from == from
+      and made.to == to
+      and made.has_overlap == has_overlap
+  }
+}
