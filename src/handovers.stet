@@ -74,7 +74,14 @@ type Cart {
         or (cells[@steps.size - 1] is some(cell) and @alternatives.has(cell))
     }
   }
+  claim if @serving is some(cell) {
+    @steps[@steps.size - 1].hears(cell)
+  } else {
+    @last_heard.is_empty() and @alternatives.is_empty()
+  }
   claim journey.has_handovers(@events, @steps, @margin_db)
+  claim journey.has_gaps(@events, @steps)
+  claim journey.is_unbroken(@steps) or journey.has_break(@events)
 
 fn Cart.new(spot: Spot, heard: [Heard], margin_db: Loss) -> Cart {
   claim result.margin_db == margin_db
@@ -159,7 +166,7 @@ pub spec fn cover_routes(trips: [Trip], factory: Factory, estimator: Estimator) 
   }
 }
 
-// The trip's steps are the route's, and its events are what a cart would meet at them.
+// The trip's steps are the route's, and have the cells that are usable there.
 spec fn Trip.follows(
   self,
   route: Route,
@@ -172,15 +179,21 @@ spec fn Trip.follows(
     and @direction == direction
     and journey.is_along(@steps, corners, factory.route_step)
     and journey.is_heard(@steps, estimator)
-    and journey.has_handovers(@events, @steps, factory.signal.handover_margin_db)
+}
+
+// The trip's events are what a cart would meet at its steps.
+pub spec fn Trip.misses_nothing(self, margin_db: Loss) -> Bool {
+  @steps.size > 0
+    and identical(@end, @steps[@steps.size - 1].spot)
+    and journey.has_handovers(@events, @steps, margin_db)
+    and journey.has_gaps(@events, @steps)
+    and (journey.is_unbroken(@steps) or journey.has_break(@events))
 }
 
 // Each route forward, and then back unless it's one-way.
 pub fn drive_routes(factory: Factory, estimator: Estimator) -> List<Trip> {
   claim cover_routes(result, factory, estimator)
-  claim every trip in result {
-    journey.has_handovers(trip.events, trip.steps, factory.signal.handover_margin_db)
-  }
+  claim every trip in result { trip.misses_nothing(factory.signal.handover_margin_db) }
 
   var drives = List<(Route, Direction)>()
   for done, route in factory.routes {
@@ -199,6 +212,7 @@ pub fn drive_routes(factory: Factory, estimator: Estimator) -> List<Trip> {
 
 fn drive(factory: Factory, estimator: Estimator, route: Route, direction: Direction) -> Trip {
   claim result.follows(route, direction, factory, estimator)
+  claim result.misses_nothing(factory.signal.handover_margin_db)
 
   points = match direction {
     :forward => route.points
@@ -209,6 +223,7 @@ fn drive(factory: Factory, estimator: Estimator, route: Route, direction: Direct
   var cart = Cart(spot, estimator.heard_at(spot.at), factory.signal.handover_margin_db)
   for done, leg in geometry.segments(points) {
     invariant cart.margin_db == factory.signal.handover_margin_db
+    invariant identical(spot, cart.steps[cart.steps.size - 1].spot)
     invariant journey.is_heard(cart.steps, estimator)
     invariant journey.points_of(cart.steps)
       == journey.points_along(points[..done + 1], factory.route_step)
@@ -219,6 +234,7 @@ fn drive(factory: Factory, estimator: Estimator, route: Route, direction: Direct
     steps = step_count(length_m, factory.route_step)
     for step in 1..steps + 1 {
       invariant cart.margin_db == factory.signal.handover_margin_db
+      invariant identical(spot, cart.steps[cart.steps.size - 1].spot)
       invariant journey.is_heard(cart.steps, estimator)
       invariant journey.points_of(cart.steps) == before + journey.points_on(leg, steps)[..step - 1]
 

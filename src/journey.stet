@@ -85,3 +85,41 @@ pub spec fn has_handover(
       and made.has_overlap == has_overlap
   }
 }
+
+// No cell is usable from step `first` up to step `end`, and one is on either side.
+pub spec fn is_gap(steps: [Step], first: Int, end: Int) -> Bool {
+  0 <= first < end <= steps.size
+    and every at in first..end { steps[at].heard.is_empty() }
+    and (first == 0 or not steps[first - 1].heard.is_empty())
+    and (end == steps.size or not steps[end].heard.is_empty())
+}
+
+// Each gap has an event where it starts. The next event, if the gap ends, is where it does.
+pub spec fn has_gaps(events: [Event], steps: [Step]) -> Bool {
+  every first in 0..steps.size, end in 0..=steps.size {
+    if is_gap(steps, first, end) {
+      any index, event in events {
+        event.change is :contact_lost
+          and identical(event.spot, steps[first].spot)
+          and if end == steps.size {
+            index + 1 == events.size
+          } else {
+            index + 1 < events.size and identical(events[index + 1].spot, steps[end].spot)
+          }
+      }
+    }
+  }
+}
+
+// Each step has a usable cell, and has one in common with the step before it.
+pub spec fn is_unbroken(steps: [Step]) -> Bool {
+  every at, step in steps {
+    any each in step.heard { steps[max(at - 1, 0)].hears(each.cell) }
+  }
+}
+
+pub spec fn has_break(events: [Event]) -> Bool {
+  any event in events {
+    event.change is :contact_lost or (event.change is :handover(made) and not made.has_overlap)
+  }
+}

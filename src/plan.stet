@@ -44,6 +44,7 @@ pub fn make_plan(factory: Factory) -> Plan {
 
   claim if succeeds {
     handovers.cover_routes(result.trips, factory, Estimator(factory))
+      and every trip in result.trips { trip.misses_nothing(factory.signal.handover_margin_db) }
   }
 
   claim if succeeds and result.settings is some(settings) {

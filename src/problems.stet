@@ -1,7 +1,8 @@
 // Finds all that an engineer has to mend before a plan can be used.
 import ./assignment { Assignment }
-import ./factory { Cell, Factory }
+import ./factory { Cell, Factory, Loss }
 import ./handovers { Handover, Spot, Trip }
+import ./journey { Step }
 import ./plan { Plan }
 
 // A cell and its neighbors all need different identities. This counts those that aren't installed,
@@ -32,12 +33,57 @@ pub fn find_problems(factory: Factory, made: Plan) -> List<Problem> {
     every index in 0..trip.events.size { reports_event(result, number, trip, index) }
   }
 
+  // So wherever a cart would lose contact, I'm told where.
+  claim every number, trip in made.trips {
+    if trip.misses_nothing(factory.signal.handover_margin_db) {
+      tells_where(result, number, trip, factory.signal.handover_margin_db)
+    }
+  }
+
+  // Whatever the rule by which carts change cell, a plan with no problems has no hole on a route.
+  claim every trip in made.trips {
+    if trip.misses_nothing(factory.signal.handover_margin_db) and result.is_empty() {
+      journey.is_unbroken(trip.steps)
+    }
+  }
+
   // And so is each list that's over the limit.
   claim every cell, list in made.lists {
     if list.size > factory.max_neighbors { result.has(:list_too_long(cell)) }
   }
 
   failed_assignments(made.assignment) + long_lists(factory, made) + lost_contact(made.trips)
+}
+
+pub spec fn tells_where(found: [Problem], number: Size, trip: Trip, margin_db: Loss) -> Bool {
+  has_gaps(found, number, trip.steps) and has_bare_handovers(found, number, trip.steps, margin_db)
+}
+
+// Each stretch with no usable cell is a problem, with the spots where it starts and ends.
+spec fn has_gaps(found: [Problem], number: Size, steps: [Step]) -> Bool {
+  every first in 0..steps.size, end in 0..=steps.size {
+    if journey.is_gap(steps, first, end) {
+      has_problem(found, :gap(number, steps[first].spot, steps[min(end, steps.size - 1)].spot))
+    }
+  }
+}
+
+// So is each handover, in any possible drive, where neither step has both cells usable.
+spec fn has_bare_handovers(found: [Problem], number: Size, steps: [Step], margin_db: Loss) -> Bool {
+  every at in 1..steps.size, cells: List<Cell?> {
+    if journey.is_drive(cells, steps, margin_db)
+        and cells[at - 1] is some(from)
+        and cells[at] is some(to)
+        and from != to
+        and not steps[at].hears(from)
+        and not steps[at - 1].hears(to) {
+      has_problem(found, :no_overlap(number, steps[at].spot, Handover {
+        from,
+        to,
+        has_overlap: false,
+      }))
+    }
+  }
 }
 
 // If the event is a break in contact, it's among the problems.

@@ -1,4 +1,5 @@
 import ./samples { Sketch, at, hall, radio, route, row_of_cells, wall }
+import ./signal { Estimator }
 
 fn problems_in(factory: Factory) -> List<Problem> {
   find_problems(factory, plan.make_plan(factory))
@@ -61,6 +62,28 @@ test "a break is reported even if only a cart that started on the weaker cell wo
   spot = Spot { distance_m: 8.0, at: at(10, 2) }
   expect problems_in(factory)
     == [:no_overlap(0, spot, Handover { from: 1, to: 2, has_overlap: false })]
+}
+
+// This goes by what's heard along the route, and not by the trip's events.
+test "the gaps that are reported are the stretches with no usable cell" (
+  sketch: Sketch,
+  y: samples.Meter,
+) {
+  factory = Factory { ..sketch.factory(), routes: [route("Aisle", [at(0, y), at(12, y)])] }
+  estimator = Estimator(factory)
+  eastward = List.filled_by(13, x => at(x, y))
+  var expected = List<Problem>()
+  for trip, points in [eastward, eastward.reversed()] {
+    is_silent = points.map(point => estimator.heard_at(point).is_empty())
+    spots = List.filled_by(13, step => Spot { distance_m: F64(step), at: points[step] })
+    for first in 0..13 {
+      if not is_silent[first] or is_silent.get(first - 1) == true { continue }
+      end = first + (is_silent[first..].find(false) else (12 - first))
+      expected.push(:gap(trip, spots[first], spots[end]))
+    }
+  }
+
+  expect problems_in(factory).filter(problem => problem is :gap(_, _, _)) == expected
 }
 
 test "a plan has settings unless an assignment is reported to have failed" (sketch: Sketch) {
