@@ -92,6 +92,8 @@ pub fn Assignment.clashes(self) -> List<(Cell, Cell)> {
     if @is_clash(b, a) { result.has((b, a)) }
   }
 
+  claim every (a, b) in result { a < b < @identities.size and @is_clash(a, b) }
+
   var pairs = List<(Cell, Cell)>()
   for later in 0..@identities.size {
     invariant every a in 0..later, b in 0..a {

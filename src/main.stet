@@ -5,6 +5,7 @@ import io
 import system
 import ./factory { Factory }
 import ./factory_file
+import ./journey
 import ./output
 import ./plan
 import ./problems
@@ -20,6 +21,22 @@ Options is cli.Cli { factory as "FACTORY", folder as "FOLDER" }
 
 // The only way to change a file is the one that first looks for the user's own.
 claim never uses files except [files.read, output.save]
+
+// What's saved is the plan of the factory that was read, with that plan's problems.
+claim before output.save(_, files) {
+  last load returned described and any plan.make_plan(factory) returned made {
+    identical(factory, described)
+      and output.hold_plan(files, factory, made, problems.find_problems(factory, made))
+  }
+}
+
+// No settings come out of a plan in which an assignment failed.
+claim before output.save(_, files) {
+  last plan.make_plan returned made
+    and if made.assignment.has_failure() {
+      every file in files { not file.name.starts_with("radios/") }
+    }
+}
 
 const has_problems: u8 = 1
 
@@ -65,6 +82,23 @@ fn report_error(exit_code: u8, message: Str) -> u8 {
 }
 
 fn main() -> u8 {
+  // Once a plan is saved and printed, the exit code says whether it has problems.
+  claim every plan.make_plan(factory) returned made {
+    result >= 2 or result == if problems.find_problems(factory, made).is_empty() { 0 } else { 1 }
+  }
+
+  claim if run returned _ { result < 2 }
+  claim run never called or result >= 2 or output.save returned _
+  claim if run failed _ { result >= 2 }
+
+  // A script that goes by the exit code never uses a plan that's unsafe.
+  claim every plan.make_plan(_) returned made {
+    if result == 0 {
+      not made.assignment.has_failure()
+        and every trip in made.trips { journey.is_unbroken(trip.steps) }
+    }
+  }
+
   options = cli.read<Options>("cellplan") catch e { return cli.report(e) }
   run(options) catch failure {
     match failure {

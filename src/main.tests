@@ -52,6 +52,47 @@ test "no settings are left over from an earlier plan" with scenarios {
   })
 }
 
+test "each kind of problem ends with 1, and only a failed assignment takes the settings away"
+    with scenarios {
+  (from, to, message, has_settings) = each(
+    ("103", "101", "has no identity", false),
+    (
+      `[100, 15],`,
+      `[100, 15], "installed_identity": 101,`,
+      "Väst and Öst are both installed",
+      false,
+    ),
+    (`"floor"`, `"max_neighbors": 1, "floor"`, "Mitt lists 2 neighbors", true),
+    (`"floor"`, `"signal": {"usable_dbm": -65}, "floor"`, "Aisle, back: no contact from", true),
+    (
+      `[[80, 0], [80, 20]]`,
+      `[[80, 0], [80, 30], [80, 0], [80, 30], [80, 0]]`,
+      "Aisle, back: contact breaks at",
+      true,
+    ),
+  )
+  with_tool(() => {
+    expect run_command("in out").exit_code == 0
+    write_file("changed", workshop_bytes.utf8_lossy().replace(from, to))
+    ran = run_command("changed out")
+    expect ran.exit_code == 1 and ran.stdout.contains(message)
+    expect read_file("out/report.txt") is some(text) and text.starts_with(ran.stdout)
+    expect ["Väst", "Mitt", "Öst"].all(radio => (settings_of(radio) is not none) == has_settings)
+  })
+}
+
+test "a mistake in the input leaves the earlier plan alone" with scenarios {
+  (from, to) =
+    each(("installed_identity", "installed"), (`"floor"`, `"grid_step_m": 0.001, "floor"`))
+  with_tool(() => {
+    expect run_command("in out").exit_code == 0
+    earlier = (read_file("out/report.txt"), settings_of("Mitt"))
+    write_file("changed", workshop_bytes.utf8_lossy().replace("Mitt", "Center").replace(from, to))
+    expect run_command("changed out").exit_code == 2
+    expect (read_file("out/report.txt"), settings_of("Mitt")) == earlier
+  })
+}
+
 test "a folder with a file of the user's isn't replaced" with scenarios {
   name = each("notes.txt", "report.txt", "radios/mine.json", "radios/Mitt.json")
   has_plan = each(true, false)

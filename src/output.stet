@@ -21,7 +21,25 @@ pub data File { name: Text, contents: Text }
 // The folder holds something that no plan put there.
 pub data ForeignFile { name: Text }
 
+// The files are the report, the map, the handovers and each radio's settings, if the plan has any.
+pub spec fn hold_plan(files: [File], factory: Factory, made: Plan, found: [Problem]) -> Bool {
+  all = made.settings else []
+  files.size == 3 + all.size
+    and files[0].name == "report.txt"
+    and files[0].contents == report.full_report(factory, made, found)
+    and files[1].name == "coverage.svg"
+    and files[1].contents == coverage_map.draw(factory, made)
+    and files[2].name == "handovers.csv"
+    and files[2].contents == handover_sheet.write(factory, made.trips)
+    and every cell, settings in all {
+      files[3 + cell].name == "radios/{settings.radio}.json"
+        and files[3 + cell].contents == "{json.pretty(json.encode(settings))}\n"
+    }
+}
+
 pub fn files_of(factory: Factory, made: Plan, found: [Problem]) -> List<File> {
+  claim hold_plan(result, factory, made, found)
+
   var files: List<File> = [
     File { name: report_name, contents: report.full_report(factory, made, found) },
     File { name: map_name, contents: coverage_map.draw(factory, made) },

@@ -28,6 +28,7 @@ pub data Plan {
 
 pub fn make_plan(factory: Factory) -> Plan {
   claim if succeeds { (result.settings is none) == result.assignment.has_failure() }
+  claim if succeeds { result.assignment.identities.size == factory.radios.size }
   claim if succeeds and result.settings is some(settings) {
     settings.size == factory.radios.size and identities_are_allowed(settings, factory)
   }
