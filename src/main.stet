@@ -63,6 +63,12 @@ fn save(folder: cli.File, files: [output.File]) {
 }
 
 fn run(options: Options) -> u8 {
+  claim if succeeds {
+    any plan.make_plan(factory) returned made {
+      io.printed() == report.summary(factory, made, problems.find_problems(factory, made))
+    }
+  }
+
   described = load(options.factory)
   made = plan.make_plan(described) catch e {
     fail Failure.bad_input("{options.factory.text()}: {e.message()}")

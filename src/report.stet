@@ -10,6 +10,8 @@ pub const title_start = "Cell plan for "
 
 // What matters most: whether the plan can be used, and if not, why.
 pub fn summary(factory: Factory, made: Plan, found: [Problem]) -> Text {
+  claim every problem in found { result.contains("- {describe(factory, made, problem)}\n") }
+
   served = made.coverage.squares_by_cell(factory.radios.size)
   in_use = Set.of(made.assignment.identities.filter_map(identity => identity))
   var text = "{title_start}{factory.name}\n"
@@ -30,6 +32,8 @@ pub fn summary(factory: Factory, made: Plan, found: [Problem]) -> Text {
 }
 
 pub fn full_report(factory: Factory, made: Plan, found: [Problem]) -> Text {
+  claim result.starts_with(summary(factory, made, found))
+
   var text = summary(factory, made, found)
   text.add("\nCells (a route needs the neighbors that have a *):\n{cell_table(factory, made)}")
   if not made.trips.is_empty() { text.add("\nRoutes:\n") }
