@@ -50,6 +50,14 @@ data FactoryFile {
 FactoryFile is Json
 
 pub fn read_factory(source: [u8]) -> Factory {
+  claim if succeeds and json.decode_strict<FactoryFile>(source) returns file {
+    has_radios(result.radios, file.radios)
+      and has_routes(result.routes, file.routes)
+      and has_pool(result.pool, file.identity_pool)
+      and result.max_neighbors == file.max_neighbors
+      and identical(result.signal, file.signal)
+  }
+
   // A misspelled field is refused, or a slip in "installed_identity" would renumber a radio.
   file = json.decode_strict<FactoryFile>(source) catch e { fail explain(e, source) }
   floor = Outline { corners: file.floor.map(to_point) }
@@ -66,6 +74,30 @@ pub fn read_factory(source: [u8]) -> Factory {
     grid_step: Millimeters(to_millimeters(file.grid_step_m)),
     route_step: Millimeters(to_millimeters(file.route_step_m)),
   }
+}
+
+spec fn has_radios(radios: [Radio], entries: [RadioEntry]) -> Bool {
+  radios.size == entries.size and every cell, entry in entries {
+    radios[cell].name == entry.name
+      and radios[cell].installed_identity == entry.installed_identity
+      and radios[cell].power_dbm == entry.power_dbm
+  }
+}
+
+spec fn has_routes(routes: [Route], entries: [RouteEntry]) -> Bool {
+  routes.size == entries.size and every number, entry in entries {
+    routes[number].name == entry.name
+      and routes[number].is_one_way == entry.one_way
+      and routes[number].points == entry.points.map(to_point)
+  }
+}
+
+spec fn has_pool(pool: [Identity], entries: [PoolEntry]) -> Bool {
+  every identity: Identity { pool.has(identity) == is_in_pool(identity, entries) }
+}
+
+spec fn is_in_pool(identity: Identity, entries: [PoolEntry]) -> Bool {
+  any entry in entries { entry.first <= identity <= entry.last }
 }
 
 fn explain(error: json.Error, source: [u8]) -> Mistake {
@@ -95,6 +127,8 @@ fn read_walls(file: FactoryFile) -> List<Wall> {
 }
 
 fn read_radios(entries: [RadioEntry], floor: Outline, walls: [Wall]) -> List<Radio> {
+  claim if succeeds { has_radios(result, entries) }
+
   if entries.is_empty() { fail Mistake { message: "radios: needs at least one radio" } }
   refuse_repeats("radios", entries.map(entry => entry.name))
   entries.map(entry => {
@@ -120,6 +154,8 @@ fn read_radios(entries: [RadioEntry], floor: Outline, walls: [Wall]) -> List<Rad
 }
 
 fn read_routes(entries: [RouteEntry], floor: Outline) -> List<Route> {
+  claim if succeeds { has_routes(result, entries) }
+
   refuse_repeats("routes", entries.map(entry => entry.name))
   entries.map(entry => {
     points = entry.points.map(to_point)
@@ -132,9 +168,19 @@ fn read_routes(entries: [RouteEntry], floor: Outline) -> List<Route> {
 }
 
 fn read_pool(entries: [PoolEntry]) -> List<Identity> {
+  claim has_pool(result, entries)
+
   var pool = Set<Identity>()
-  for entry in entries {
-    for identity in entry.first..=entry.last { pool.add(identity) }
+  for done, entry in entries {
+    invariant every each: Identity { pool.has(each) == is_in_pool(each, entries[..done]) }
+
+    for identity in entry.first..=entry.last {
+      invariant every each: Identity {
+        pool.has(each) == (is_in_pool(each, entries[..done]) or entry.first <= each < identity)
+      }
+
+      pool.add(identity)
+    }
   }
 
   pool.keys().sorted()

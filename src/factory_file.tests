@@ -61,3 +61,17 @@ test "a radio's name has to be fit for a file" {
   name = each("../x", ".x", `a\\b`, `a\nb`, " ", "x".repeat(201))
   expect refusal("Öst", name).contains("names a file")
 }
+
+test "a pool may reach both ends of the range of identities" {
+  ends = sample
+    .replace(`"first": 5, "last": 6`, `"first": 65534, "last": 65535`)
+    .replace(`"first": 3`, `"first": 0`)
+  expect read_factory(ends).pool == [0, 1, 2, 3, 4, 5, 65_534, 65_535]
+  expect refusal(`"last": 6`, `"last": 65536`).starts_with(`line 11: "identity_pool[0].last"`)
+}
+
+test "a field that's given twice is refused, so that neither value is lost" {
+  expect refusal(`"installed_identity": 7`, `"installed_identity": 7, "installed_identity": null`)
+    == `line 7: "radios[0].installed_identity": appears twice`
+  expect refusal(`"signal"`, `"routes": [], "signal"`) == `line 12: "routes": appears twice`
+}
