@@ -18,6 +18,7 @@
 
 ## Other rules
 - A plan with problems still replaces the earlier plan. A run that ends with a mistake in the input leaves it alone.
+- A file in the output folder counts as a plan's only if both its name and its contents look like a plan's. So a small edit to one is lost with the old plan, and any other file has the folder refused.
 - The output folder's parent has to exist, and the folder can't be a link or `.`.
 - An unknown field is refused, so that a misspelled `installed_identity` can't renumber a radio.
 - A radio or a route's point outside the floor is refused, and so is a radio exactly on a wall, since its side is unknown.

@@ -49,6 +49,11 @@ fn View.points(self, points: [Point]) -> Text {
   points.map(point => "{@x(point)},{@y(point)}").join(" ")
 }
 
+// Whether a file is one that `draw` wrote.
+pub fn is_map(contents: [u8]) -> Bool {
+  contents.starts_with("<svg ") and contents.contains(": strongest cell (")
+}
+
 pub fn draw(factory: Factory, made: Plan) -> Text {
   view = View(made.coverage.grid.bounds, factory.radios.size)
   colors = choose_colors(made.neighbors)

@@ -7,6 +7,11 @@ import ./report { tenths }
 
 data EventColumns { event: Text, from: Text = "", to: Text = "" }
 
+// Whether a file is one that `write` wrote.
+pub fn is_sheet(contents: [u8]) -> Bool {
+  contents.starts_with("\u{feff}route,direction,distance_m,x_m,y_m,event,from,to\r\n")
+}
+
 pub fn write(factory: Factory, trips: [Trip]) -> Text {
   var sheet = csv.Writer.for_people(',')
   sheet.write_row(["route", "direction", "distance_m", "x_m", "y_m", "event", "from", "to"])

@@ -94,7 +94,15 @@ test "a mistake in the input leaves the earlier plan alone" with scenarios {
 }
 
 test "a folder with a file of the user's isn't replaced" with scenarios {
-  name = each("notes.txt", "report.txt", "radios/mine.json", "radios/Mitt.json")
+  name = each(
+    "notes.txt",
+    ".notes",
+    "report.txt",
+    "coverage.svg",
+    "handovers.csv",
+    "radios/mine.json",
+    "radios/Mitt.json",
+  )
   has_plan = each(true, false)
   with_tool(() => {
     if has_plan { expect run_command("in out").exit_code == 0 }
@@ -106,6 +114,46 @@ test "a folder with a file of the user's isn't replaced" with scenarios {
     }
 
     expect read_file("out/{name}") == "mine"
+  })
+}
+
+test "nor is one whose file only begins as a plan's would" with scenarios {
+  (name, contents) = each(
+    ("report.txt", "Cell plan for the new hall\nAsk Åsa about the racking.\n"),
+    ("coverage.svg", `<svg xmlns="http://www.w3.org/2000/svg" width="9" height="9"></svg>`),
+    ("handovers.csv", "\u{feff}route,direction,measured\r\n"),
+  )
+  with_tool(() => {
+    expect run_command("in out").exit_code == 0
+    write_file("out/{name}", contents)
+    expect run_command("in out").exit_code == 2
+    expect read_file("out/{name}") == contents
+  })
+}
+
+test "nor is one where I've kept a copy of a radio's settings" with scenarios {
+  name = each("radios/Mitt before.json", "radios/old/Mitt.json", "old/Mitt.json")
+  with_tool(() => {
+    expect run_command("in out").exit_code == 0
+    kept = read_file("out/radios/Mitt.json") else panic("the plan has settings")
+    write_file("out/{name}", kept)
+    expect run_command("in out").exit_code == 2
+    expect read_file("out/{name}") == kept
+  })
+}
+
+test "a plan's own files are recognized, whatever the names in it" with scenarios {
+  name = each(`=A,\"B\"`, "<A&B>", "A.json", " å ", "x".repeat(200))
+  with_tool(() => {
+    write_file(
+      "odd",
+      workshop_bytes.utf8_lossy()
+        .replace("Mitt", name)
+        .replace("Workshop", name)
+        .replace("Aisle", name),
+    )
+    expect run_command("odd out").exit_code == 0
+    expect run_command("in out").exit_code == 0
   })
 }
 

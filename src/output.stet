@@ -57,7 +57,9 @@ pub fn files_of(factory: Factory, made: Plan, found: [Problem]) -> List<File> {
 
 pub fn save(folder: Path, files: [File]) {
   // Nothing is replaced unless the folder was found to be missing, empty or an earlier plan.
-  claim before file_trees.save_tree_with(_, _, _) { last find_foreign_file returned none }
+  claim before file_trees.save_tree_with(replaced, _, _) {
+    last find_foreign_file(replaced) returned none
+  }
 
   if find_foreign_file(folder) is some(name) { fail ForeignFile { name } }
   options = system.TreeOptions {
@@ -75,23 +77,27 @@ fn find_foreign_file(folder: Path) -> Text? {
   entries = io.list(folder) catch io.Error { reason: :missing, .. } { return none }
   first = try entries.first()
 
-  // Anyone's files might have a plan's names, but not its report's title.
-  has_report = entries.any(entry => entry.name == report_name and entry.stat.kind is :file)
-  if not has_report { return first.name }
-  if not io.read("{folder}/{report_name}").starts_with(report.title_start) { return report_name }
+  if not entries.any(entry => entry.name == report_name) { return first.name }
 
   for entry in entries {
     if entry.name == radios_name and entry.stat.kind is :folder {
       if find_foreign_settings("{folder}/{radios_name}") is some(name) {
         return "{radios_name}/{name}"
       }
-    } else if entry.stat.kind is not :file
-        or not [report_name, map_name, handovers_name].has(entry.name) {
+    } else if entry.stat.kind is not :file or not is_from_a_plan(folder, entry.name) {
       return entry.name
     }
   }
 
   none
+}
+
+// Anyone's files might have a plan's names, so this goes by what's in them too.
+fn is_from_a_plan(folder: Path, name: Str) -> Bool {
+  path: Path = "{folder}/{name}"
+  (name == report_name and report.is_report(io.read(path)))
+    or (name == map_name and coverage_map.is_map(io.read(path)))
+    or (name == handovers_name and handover_sheet.is_sheet(io.read(path)))
 }
 
 fn find_foreign_settings(folder: Path) -> Text? {

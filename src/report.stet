@@ -6,7 +6,13 @@ import ./handovers { Spot, Trip }
 import ./plan { Plan }
 import ./problems { Problem }
 
-pub const title_start = "Cell plan for "
+const title_start = "Cell plan for "
+const cells_heading = "\nCells (a route needs the neighbors that have a *):\n"
+
+// Whether a file is one that `full_report` wrote.
+pub fn is_report(contents: [u8]) -> Bool {
+  contents.starts_with(title_start) and contents.contains(cells_heading)
+}
 
 // What matters most: whether the plan can be used, and if not, why.
 pub fn summary(factory: Factory, made: Plan, found: [Problem]) -> Text {
@@ -35,7 +41,7 @@ pub fn full_report(factory: Factory, made: Plan, found: [Problem]) -> Text {
   claim result.starts_with(summary(factory, made, found))
 
   var text = summary(factory, made, found)
-  text.add("\nCells (a route needs the neighbors that have a *):\n{cell_table(factory, made)}")
+  text.add("{cells_heading}{cell_table(factory, made)}")
   if not made.trips.is_empty() { text.add("\nRoutes:\n") }
   for trip in made.trips {
     text.add("- {trip_name(trip)}, {tenths(trip.end.distance_m)} m: {cells_along(factory, trip)}\n")

@@ -32,3 +32,30 @@ diff -r plan again
 cp "$examples/workshop.json" plan/
 expect_exit 2 plan/workshop.json plan
 cmp "$examples/workshop.json" plan/workshop.json
+rm plan/workshop.json
+
+# Nor is one that holds it under a plan's name.
+cp "$examples/workshop.json" plan/handovers.csv
+expect_exit 2 plan/handovers.csv plan
+cmp "$examples/workshop.json" plan/handovers.csv
+cp again/handovers.csv plan/
+
+# Nor is one with an empty folder of mine in it, or a link, even to a plan's own file.
+mkdir plan/drafts
+expect_exit 2 "$examples/workshop.json" plan
+rmdir plan/drafts
+for name in coverage.svg radios radios/Lager-1.json; do
+  mv "plan/$name" aside
+  ln -s "$PWD/again/$name" "plan/$name"
+  expect_exit 2 "$examples/workshop.json" plan
+  rm "plan/$name"
+  mv aside "plan/$name"
+done
+
+# The folder can't be a link or the current one, and its parent has to exist.
+ln -s plan link
+expect_exit 3 "$examples/workshop.json" link
+mkdir here
+(cd here && "$PROGRAM" "$examples/workshop.json" . 2> /dev/null; test $? -eq 3 && test -z "$(ls -A)") || exit 1
+expect_exit 3 "$examples/workshop.json" missing/plan
+diff -r plan again
