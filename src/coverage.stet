@@ -23,6 +23,9 @@ fn Grid.new(bounds: Bounds, step: Millimeters) -> Grid {
   columns = (bounds.high.x - bounds.low.x).ceil_div(step)
   rows = (bounds.high.y - bounds.low.y).ceil_div(step)
   if columns * rows > max_squares { fail GridError.too_fine }
+
+  // A floor with no width could still have billions of empty rows.
+  if columns * rows == 0 { fail GridError.too_coarse }
   Grid { bounds, step, columns, rows }
 }
 

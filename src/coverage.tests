@@ -36,4 +36,16 @@ test "a strip that's narrower than a square still counts" {
 test "a floor with too many squares or none is refused" {
   expect picture(hall(120_000, 60_000, [radio("A", 0, 0)])) fails GridError.too_fine
   expect picture(hall(10, 0, [radio("A", 0, 0)])) fails GridError.too_coarse
+  expect picture(Factory {
+    ..hall(0, 1_000_000, [radio("A", 0, 0)]),
+    grid_step: 1,
+  }) fails GridError.too_coarse
+
+  // This has one square, whose center is off the floor.
+  sliver = Outline { corners: [at(0, 0), at(9, 0), at(1, 1), at(0, 9)] }
+  expect picture(Factory {
+    ..hall(9, 9, [radio("A", 0, 0)]),
+    floor: sliver,
+    grid_step: 9000,
+  }) fails GridError.too_coarse
 }
