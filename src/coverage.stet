@@ -38,12 +38,21 @@ pub fn Grid.corner(self, column: Size, row: Size) -> Point {
 }
 
 pub fn Grid.center(self, column: Size, row: Size) -> Point {
+  claim is_middle(result.x, @bounds.low.x + column * @step, @step, @bounds.high.x)
+  claim is_middle(result.y, @bounds.low.y + row * @step, @step, @bounds.high.y)
+
   (low, high) = (@corner(column, row), @corner(column + 1, row + 1))
   Point { x: (low.x + high.x).floor_div(2), y: (low.y + high.y).floor_div(2) }
 }
 
+// To the millimeter, the middle of as much of a side as lies before the limit.
+spec fn is_middle(middle: Int, start: Int, side: Int, limit: Int) -> Bool {
+  start > limit or 0 <= start + min(start + side, limit) - 2 * middle <= 1
+}
+
 // The squares are of the size that was asked for, and leave out no part of the floor.
 pub spec fn Grid.spans(self, factory: Factory) -> Bool {
+  opaque
   @step == factory.grid_step and every corner in factory.floor.corners {
     @bounds.low.x <= corner.x <= min(@bounds.high.x, @bounds.low.x + @columns * @step)
       and @bounds.low.y <= corner.y <= min(@bounds.high.y, @bounds.low.y + @rows * @step)
@@ -59,6 +68,7 @@ pub fn Square.cell(self) -> Cell? {
 pub data Coverage { grid: Grid, rows: List<List<Square>> }
 
 pub spec fn Coverage.agrees_with(self, floor: Outline, estimator: Estimator) -> Bool {
+  opaque
   @rows.size == @grid.rows and every row, squares in @rows {
     squares.size == @grid.columns and every column, square in squares {
       square.agrees_with(floor, estimator, @grid.center(column, row))

@@ -159,6 +159,7 @@ fn handover_between(from: Cell, to: Cell, last_heard: [Heard], heard: [Heard]) -
 
 // Each route has a trip forward, and one back unless it's one-way.
 pub spec fn cover_routes(trips: [Trip], factory: Factory, estimator: Estimator) -> Bool {
+  opaque
   every route in factory.routes, direction: Direction {
     if direction is :forward or not route.is_one_way {
       any trip in trips { trip.follows(route, direction, factory, estimator) }
@@ -174,6 +175,7 @@ spec fn Trip.follows(
   factory: Factory,
   estimator: Estimator,
 ) -> Bool {
+  opaque
   corners = if direction is :forward { route.points } else { route.points.reversed() }
   @route == route.name
     and @direction == direction

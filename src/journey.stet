@@ -96,6 +96,7 @@ pub spec fn is_gap(steps: [Step], first: Int, end: Int) -> Bool {
 
 // Each gap has an event where it starts. The next event, if the gap ends, is where it does.
 pub spec fn has_gaps(events: [Event], steps: [Step]) -> Bool {
+  opaque
   every first in 0..steps.size, end in 0..=steps.size {
     if is_gap(steps, first, end) {
       any index, event in events {

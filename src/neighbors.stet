@@ -24,6 +24,7 @@ pub spec fn overlap_in(
   own: Cell,
   other: Cell,
 ) -> Bool {
+  opaque
   center = grid.center(column, row)
   own != other
     and serves(factory, estimator, grid, column, row, own)
@@ -134,6 +135,11 @@ fn contenders(
     if overlap_in(factory, estimator, coverage.grid, column, row, own, other) {
       coverage.rows[row][column].cell() == own and result.has(other)
     }
+  }
+
+  // The coverage knows which cell serves each square.
+  prove every x: Int, y: Int, cell: Cell {
+    if serves(factory, estimator, coverage.grid, x, y, cell) { coverage.cell_at(x, y) == cell }
   }
 
   :covered(strongest) = coverage.rows[row][column] else return []

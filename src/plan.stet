@@ -17,6 +17,7 @@ pub data Neighbor { radio: Text, identity: Identity }
 pub Settings is Json
 
 pub data Plan {
+  estimator: ProofOnly<Estimator>,
   coverage: Coverage,
   trips: List<Trip>,
   needed: Set<(Cell, Cell)>,
@@ -30,13 +31,19 @@ pub fn make_plan(factory: Factory) -> Plan {
   claim if succeeds { (result.settings is none) == result.assignment.has_failure() }
   claim if succeeds { result.assignment.identities.size == factory.radios.size }
   claim if succeeds and result.settings is some(settings) {
+    every cell, radio in factory.radios { settings[cell].power_dbm == radio.power_dbm }
+  }
+
+  claim if succeeds and result.settings is some(settings) {
     settings.size == factory.radios.size and identities_are_allowed(settings, factory)
   }
+
+  claim if succeeds { identical(result.estimator, Estimator(factory)) }
 
   // One square in which two cells overlap is enough to make them neighbors.
   claim if succeeds {
     result.coverage.grid.spans(factory)
-      and links_every_overlap(result.neighbors, factory, Estimator(factory), result.coverage.grid)
+      and links_every_overlap(result.neighbors, factory, result.estimator, result.coverage.grid)
   }
 
   claim if succeeds and result.settings is some(settings) {
@@ -44,7 +51,7 @@ pub fn make_plan(factory: Factory) -> Plan {
   }
 
   claim if succeeds {
-    handovers.cover_routes(result.trips, factory, Estimator(factory))
+    handovers.cover_routes(result.trips, factory, result.estimator)
       and every trip in result.trips { trip.misses_nothing(factory.signal.handover_margin_db) }
   }
 
@@ -76,6 +83,9 @@ pub fn make_plan(factory: Factory) -> Plan {
   needed = neighbors.needed_handovers(trips)
   overlaps = neighbors.find_overlaps(factory, estimator, covered)
   graph = neighbors.find_neighbors(factory.radios.size, overlaps, needed)
+
+  // This is quickest to prove here, before the rest of the plan is known.
+  prove links_every_overlap(graph, factory, estimator, covered.grid)
   lists = List.filled_by(factory.radios.size, cell => {
     neighbors.neighbor_list(cell, graph, overlaps, needed, factory.max_neighbors)
   })
@@ -89,6 +99,7 @@ pub fn make_plan(factory: Factory) -> Plan {
 
   assigned = search.assign(constraints, factory.radios.map(radio => radio.at))
   Plan {
+    estimator: proof_only(estimator),
     coverage: covered,
     trips,
     needed,
@@ -105,6 +116,7 @@ spec fn links_every_overlap(
   estimator: Estimator,
   grid: Grid,
 ) -> Bool {
+  opaque
   every row in 0..grid.rows, column in 0..grid.columns, a: Cell, b: Cell {
     if neighbors.overlap_in(factory, estimator, grid, column, row, a, b) { graph.has(a, b) }
   }

@@ -1,3 +1,4 @@
+import ./geometry { Point }
 import ./samples { Sketch, at, route, row_of_cells }
 
 test "a row of cells needs three identities, even if its lists are empty" {
@@ -49,4 +50,18 @@ test "with an identity for each radio and none installed, a plan never fails" (s
   for edit each in factory.radios { each.installed_identity = none }
   factory.pool = List.filled_by(factory.radios.size, index => u16(index))
   expect make_plan(factory).settings is not none
+}
+
+test "where the floor plan has its origin makes no difference" (sketch: Sketch) {
+  here = make_plan(sketch.factory())
+  for offset in [Point { x: -6001, y: -77 }, Point { x: 999_000_123, y: -999_000_456 }] {
+    there = make_plan(samples.moved(sketch.factory(), offset))
+    expect there.coverage.rows == here.coverage.rows
+    expect there.neighbors.links == here.neighbors.links and there.settings == here.settings
+    expect changes_in(there) == changes_in(here)
+  }
+}
+
+fn changes_in(made: Plan) -> List<(F64, handovers.Change)> {
+  made.trips.flat_map(trip => trip.events.map(event => (event.spot.distance_m, event.change)))
 }

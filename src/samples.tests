@@ -88,3 +88,24 @@ pub fn Sketch.factory(self) -> Factory {
 }
 
 fn corner(position: (Meter, Meter)) -> Point { at(position.0, position.1) }
+
+// The same factory somewhere else, by millimeters to the east and north.
+pub fn moved(take factory: Factory, offset: Point) -> Factory {
+  factory.floor = Outline { corners: factory.floor.corners.map(point => plus(point, offset)) }
+  for edit each in factory.radios { each.at = plus(each.at, offset) }
+  for edit each in factory.walls {
+    each.segment = Segment {
+      start: plus(each.segment.start, offset),
+      end: plus(each.segment.end, offset),
+    }
+  }
+
+  factory.routes = factory.routes.map(each => Route {
+    ..each,
+    points: each.points.map(point => plus(point, offset)),
+  })
+
+  factory
+}
+
+fn plus(a: Point, b: Point) -> Point { Point { x: a.x + b.x, y: a.y + b.y } }

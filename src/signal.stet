@@ -15,7 +15,10 @@ pub type Estimator {
   claim @walls_by_cell.size == @factory.radios.size
 
 pub fn Estimator.new(factory: Factory) -> Estimator {
-  claim result.is_for(factory)
+  claim identical(result.factory, factory)
+  claim every cell, radio in factory.radios {
+    identical(result.walls_by_cell[cell], WallIndex(radio.at, factory.walls))
+  }
 
   Estimator {
     factory,
@@ -24,8 +27,6 @@ pub fn Estimator.new(factory: Factory) -> Estimator {
     walls_by_cell: parallel.map(factory.radios, radio => WallIndex(radio.at, factory.walls)),
   }
 }
-
-pub spec fn Estimator.is_for(self, factory: Factory) -> Bool { identical(@factory, factory) }
 
 // The signal if there were no walls. Anywhere within a meter of the radio counts as a meter away.
 fn Estimator.open_air_dbm(self, radio: Radio, point: Point) -> Decibels {
@@ -38,6 +39,7 @@ fn Estimator.open_air_dbm(self, radio: Radio, point: Point) -> Decibels {
 
 // A cell's signal at a point, in hundredths of a dBm, with no shortcut taken for a weak one.
 pub spec fn Estimator.level(self, cell: Cell, point: Point) -> Int {
+  opaque
   radio = @factory.radios.get(cell) else return 0
   index = @walls_by_cell.get(cell) else return 0
   @open_air_dbm(radio, point).units

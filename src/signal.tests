@@ -1,3 +1,4 @@
+import random
 import ./factory { SignalModel }
 import ./samples { Sketch, at, hall, radio, wall }
 
@@ -14,6 +15,8 @@ test "the frequency, the exponent, the height and the power all count" {
 
   // At 3,760 MHz the first meter takes 43.95 dB, and the rest of these 10 m take 26 dB.
   expect Estimator(factory).usable_dbm(0, at(8, 0)) == -49.95
+  factory.radios[0].height_m = 8.0
+  expect Estimator(factory).usable_dbm(0, at(6, 0)) == -49.95
 }
 
 test "each wall on the path takes its loss, and no other does" {
@@ -53,6 +56,22 @@ test "the estimates match a plain model" (sketch: Sketch) {
       expect estimator.heard_at(at(x, y)) == expected
       expect estimator.heard_at(at(x, y), -70) == expected.filter(heard => heard.dbm >= -70)
       expect estimator.strongest_at(at(x, y)) == expected.sorted_by(heard => -heard.dbm).first()
+    }
+  }
+}
+
+test "so do those among hundreds of walls" {
+  var rng = random.new(1), factory = hall(100, 100, [radio("A", 50, 50, 30), radio("B", 0, 0, 30)])
+  for _ in 0..600 {
+    (x, y) = (rng.below(90), rng.below(90))
+    built = wall(at(x, y), at(x + rng.below(10), y + rng.below(10)), 0.5)
+    if not factory.radios.any(each => built.segment.has(each.at)) { factory.walls.push(built) }
+  }
+
+  estimator = Estimator(factory)
+  for x in 0..=100 by 10 {
+    for y in 0..=100 by 10 {
+      expect estimator.heard_at(at(x, y)) == plain_heard(factory, at(x, y))
     }
   }
 }
