@@ -26,6 +26,12 @@ test "handovers, lost contact and failed assignments are marked" {
   expect image.contains(">B: none<")
 }
 
+test "so is a break that only some carts would have" {
+  expect map_of(samples.break_for_the_weaker_cell()).contains(
+    "fill='{alarm_color}' stroke='{route_color}'><title>Door, forward, 8.0 m (10.0, 2.0): no overlap<"
+  )
+}
+
 test "neighbors differ in color, even once the colors have all been used" {
   var neighbors = plan.make_plan(row_of_cells(13)).neighbors
   neighbors.link(0, 12)

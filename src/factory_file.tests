@@ -1,3 +1,5 @@
+import ./samples { Sketch }
+
 const sample = """
   \{
     "name": "Verkstad",
@@ -74,4 +76,53 @@ test "a field that's given twice is refused, so that neither value is lost" {
   expect refusal(`"installed_identity": 7`, `"installed_identity": 7, "installed_identity": null`)
     == `line 7: "radios[0].installed_identity": appears twice`
   expect refusal(`"signal"`, `"routes": [], "signal"`) == `line 12: "routes": appears twice`
+}
+
+test "two routes can't share a name, or the report couldn't tell them apart" {
+  expect refusal(`"routes": [`, `"routes": [{"name": "gång", "points": [[1, 1], [2, 2]]}, `)
+    == "two routes are named Gång"
+}
+
+fn written(point: Point) -> [Position; 2] { [F64(point.x) / 1000.0, F64(point.y) / 1000.0] }
+
+// The file that describes a factory. Each wall has to be of a kind that has just one loss.
+fn file_for(described: Factory) -> FactoryFile {
+  FactoryFile {
+    name: described.name,
+    floor: described.floor.corners.map(written),
+    wall_loss_db: Map.of(described.walls, wall => (wall.kind, wall.loss_db)),
+    walls: described.walls.map(wall => WallEntry {
+      kind: wall.kind,
+      points: [written(wall.segment.start), written(wall.segment.end)],
+    }),
+    radios: described.radios.map(radio => RadioEntry {
+      name: radio.name,
+      at: written(radio.at),
+      power_dbm: radio.power_dbm,
+      height_m: radio.height_m,
+      installed_identity: radio.installed_identity,
+    }),
+    routes: described.routes.map(route => RouteEntry {
+      name: route.name,
+      points: route.points.map(written),
+      one_way: route.is_one_way,
+    }),
+    identity_pool: described.pool.map(identity => PoolEntry { first: identity, last: identity }),
+    max_neighbors: described.max_neighbors,
+    signal: described.signal,
+    grid_step_m: F64(described.grid_step) / 1000.0,
+    route_step_m: F64(described.route_step) / 1000.0,
+  }
+}
+
+test "a factory is accepted, and reads back as it was written" (
+  sketch: Sketch,
+  grid_step: Millimeters,
+  route_step: Millimeters,
+) {
+  for offset in [Point { x: -6001, y: -77 }, Point { x: 999_000_123, y: -999_000_456 }] {
+    var described = Factory { ..samples.moved(sketch.factory(), offset), grid_step, route_step }
+    for edit wall in described.walls { wall.kind = "{wall.loss_db} dB" }
+    expect read_factory(json.encode(file_for(described))) == described
+  }
 }

@@ -19,3 +19,14 @@ test "every kind of event has its row, and a name can't run as a formula" {
       "",
     ]
 }
+
+test "a route that's driven back has rows for that too, measured from its far end" {
+  var factory = hall(100, 4, [radio("A", 0, 0), radio("B", 100, 0)])
+  factory.routes = [route("Aisle", [at(10, 0), at(100, 0)])]
+  expect write(factory, handovers.drive_routes(factory, Estimator(factory))).lines()[1..] == [
+    "Aisle,forward,0.0,10.0,0.0,start,,A",
+    "Aisle,forward,49.0,59.0,0.0,handover,A,B",
+    "Aisle,back,0.0,100.0,0.0,start,,B",
+    "Aisle,back,59.0,41.0,0.0,handover,B,A",
+  ]
+}

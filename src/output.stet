@@ -61,6 +61,11 @@ pub fn save(folder: Path, files: [File]) {
     last find_foreign_file(replaced) returned none
   }
 
+  claim if succeeds { file_trees.TreeWriter.add_file.calls.size == files.size }
+  claim before file_trees.TreeWriter.add_file(_, name) {
+    any file in files { file.name == name }
+  }
+
   if find_foreign_file(folder) is some(name) { fail ForeignFile { name } }
   options = system.TreeOptions {
     max_total_bytes: Size.largest(),

@@ -55,10 +55,7 @@ test "a handover with no overlap is reported in each direction" {
 }
 
 test "a break is reported even if only a cart that started on the weaker cell would have it" {
-  // A is still usable behind the wall. B isn't, and C isn't usable before it.
-  var factory = hall(40, 4, [radio("A", 0, 2), radio("B", 0, 2, -2), radio("C", 11, 2, -22)])
-  factory.walls = [wall(at(10, 0), at(10, 4), 19)]
-  factory.routes = [route("Door", [at(2, 2), at(10, 2)], is_one_way: true)]
+  factory = samples.break_for_the_weaker_cell()
   spot = Spot { distance_m: 8.0, at: at(10, 2) }
   expect problems_in(factory)
     == [:no_overlap(0, spot, Handover { from: 1, to: 2, has_overlap: false })]

@@ -39,6 +39,15 @@ pub fn row_of_cells(count: Size) -> Factory {
   hall(40 * (count - 1), 4, radios)
 }
 
+// A cart may start on A or B, and passes a wall at (10, 2).
+pub fn break_for_the_weaker_cell() -> Factory {
+  // A is still usable behind the wall. B isn't, and C isn't usable before it.
+  var factory = hall(40, 4, [radio("A", 0, 2), radio("B", 0, 2, -2), radio("C", 11, 2, -22)])
+  factory.walls = [wall(at(10, 0), at(10, 4), 19)]
+  factory.routes = [route("Door", [at(2, 2), at(10, 2)], is_one_way: true)]
+  factory
+}
+
 // Generated factories are 12 m square, so that things often line up or coincide.
 pub type Meter = Int where 0 <= it <= 12
 pub type Few = Int where 0 <= it <= 4
