@@ -58,9 +58,6 @@ fn CellGraph.link_all(edit self, cells: [Cell]) {
 
   for i in 0..cells.size {
     for j in 0..cells.size {
-      invariant every a in cells[..i], b in cells { a == b or @has(a, b) }
-      invariant every b in cells[..j] { cells[i] == b or @has(cells[i], b) }
-
       if cells[i] != cells[j] { @link(cells[i], cells[j]) }
     }
   }

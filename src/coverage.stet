@@ -20,6 +20,13 @@ pub fn GridError.message(self) -> Text {
 pub data Grid { bounds: Bounds, step: Millimeters, columns: Size, rows: Size }
 
 fn Grid.new(bounds: Bounds, step: Millimeters) -> Grid {
+  claim if succeeds {
+    result.bounds == bounds
+      and result.step == step
+      and bounds.low.x + result.columns * step >= bounds.high.x
+      and bounds.low.y + result.rows * step >= bounds.high.y
+  }
+
   columns = (bounds.high.x - bounds.low.x).ceil_div(step)
   rows = (bounds.high.y - bounds.low.y).ceil_div(step)
   if columns * rows > max_squares { fail GridError.too_fine }

@@ -70,6 +70,9 @@ pub fn segments(points: [Point]) -> List<Segment> {
 
 pub fn bounds(points: [Point]) -> Bounds {
   require not points.is_empty()
+  claim every point in points {
+    result.low.x <= point.x <= result.high.x and result.low.y <= point.y <= result.high.y
+  }
 
   var low = points[0], high = points[0]
   for point in points {

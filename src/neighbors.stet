@@ -104,6 +104,13 @@ fn overlaps_along(
       }
     }
 
+    // A square with no cell has no overlap, so it's safe to pass over.
+    prove every own: Cell, other: Cell {
+      if overlap_in(factory, estimator, coverage.grid, column, row, own, other) {
+        square.cell() == own
+      }
+    }
+
     cell = square.cell() else continue
     others = contenders(factory, estimator, coverage, column, row)
     spec before = found
@@ -147,6 +154,16 @@ fn contenders(
   var cells = estimator.heard_at(center, strongest.dbm - factory.signal.neighbor_margin_db)
     .map(heard => heard.cell)
   spec nearly_as_strong = cells
+
+  // These are all that are within the margin, so the loop only has to add those that take over.
+  prove every other: Cell {
+    if estimator.is_usable(other, center)
+        and strongest.dbm.units - estimator.level(other, center)
+          <= factory.signal.neighbor_margin_db.units {
+      cells.has(other)
+    }
+  }
+
   sides = [(1, 0), (-1, 0), (0, 1), (0, -1)]
   for done, (east, north) in sides {
     invariant every cell in nearly_as_strong { cells.has(cell) }

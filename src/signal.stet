@@ -91,7 +91,14 @@ pub fn Estimator.usable_dbm(
   radio = @factory.radios[cell]
   var dbm = @open_air_dbm(radio, point)
   if dbm < weakest { return none }
-  for position in @walls_by_cell[cell].toward(point) {
+  positions = @walls_by_cell[cell].toward(point)
+  for done, position in positions {
+    // The walls that are left can only weaken the signal, so it's safe to stop early.
+    invariant dbm >= weakest
+      and dbm.units
+        == @level(cell, point)
+          + positions[done..].sum(each => loss_at(@factory.walls, each, radio.at, point))
+
     wall = @factory.walls[position]
     if wall.segment.blocks(radio.at, point) { dbm -= wall.loss_db }
     if dbm < weakest { return none }
