@@ -113,6 +113,12 @@ pub fn Assignment.clashes(self) -> List<(Cell, Cell)> {
 }
 
 pub fn Assignment.has_failure(self) -> Bool {
+  claim result == any a in 0..@identities.size {
+    @identities[a] is none or any b in 0..a {
+      @identities[a] == @identities[b] and @constraints.rivals.has(b, a)
+    }
+  }
+
   not @unassigned().is_empty() or not @clashes().is_empty()
 }
 

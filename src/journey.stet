@@ -1,5 +1,5 @@
-// Says what a trip's events have to include, given what the cart heard at each step. Nothing here
-// runs, and it calls none of the code that drives the cart.
+// Says where a trip's steps have to be, and what its events have to include. Nothing here runs.
+// The rule for changing cell is written apart from the cart's own, so that a slip can't be in both.
 import ./factory { Cell, Loss, Millimeters }
 import ./geometry { Point, Segment }
 import ./handovers { Event, Spot }

@@ -44,6 +44,10 @@ const has_problems: u8 = 1
 type Failure = bad_input(Text) | write_failed(Text)
 
 fn load(file: cli.File) -> Factory {
+  claim if succeeds {
+    any factory_file.read_factory(_) returned described { identical(result, described) }
+  }
+
   source = io.read(file.path()) catch e { fail Failure.bad_input(e.unquoted()) }
   factory_file.read_factory(source) catch mistake {
     fail Failure.bad_input("{file.text()}: {mistake.message}")
@@ -88,13 +92,13 @@ fn report_error(exit_code: u8, message: Str) -> u8 {
 }
 
 fn main() -> u8 {
-  // Once a plan is saved and printed, the exit code says whether it has problems.
+  // Apart from --help, 0 or 1 means that a plan was saved, and says whether it has problems.
+  claim cli.read<Options> failed _ or result >= 2 or output.save returned _
   claim every plan.make_plan(factory) returned made {
     result >= 2 or result == if problems.find_problems(factory, made).is_empty() { 0 } else { 1 }
   }
 
   claim if run returned _ { result < 2 }
-  claim run never called or result >= 2 or output.save returned _
   claim if run failed _ { result >= 2 }
 
   // A script that goes by the exit code never uses a plan that's unsafe.

@@ -33,7 +33,7 @@ pub fn find_problems(factory: Factory, made: Plan) -> List<Problem> {
     every index in 0..trip.events.size { reports_event(result, number, trip, index) }
   }
 
-  // So wherever a cart would lose contact, I'm told where.
+  // So, going by the signals at its steps, each place where a cart would lose contact is reported.
   claim every number, trip in made.trips {
     if trip.misses_nothing(factory.signal.handover_margin_db) {
       tells_where(result, number, trip, factory.signal.handover_margin_db)
@@ -47,7 +47,7 @@ pub fn find_problems(factory: Factory, made: Plan) -> List<Problem> {
     }
   }
 
-  // And so is each list that's over the limit.
+  // Each list that's over the limit is reported.
   claim every cell, list in made.lists {
     if list.size > factory.max_neighbors { result.has(:list_too_long(cell)) }
   }
