@@ -1,7 +1,7 @@
 // Finds which cells are neighbors, and chooses each one's neighbor list.
 import parallel
 import ./cell_graph { CellGraph }
-import ./coverage { Coverage, Grid }
+import ./coverage { Coverage, Grid, Square }
 import ./factory { Cell, Factory }
 import ./handovers { Event, Trip }
 import ./signal { Estimator }
@@ -96,36 +96,42 @@ fn overlaps_along(
     }
   }
 
-  var found = Overlaps {}
-  for column, square in coverage.rows[row] {
-    invariant every done in 0..column, own: Cell, other: Cell {
-      if overlap_in(factory, estimator, coverage.grid, done, row, own, other) {
-        found.has(own, other)
-      }
-    }
+  by_column = List.filled_by(
+    coverage.grid.columns,
+    column => contenders(factory, estimator, coverage, column, row),
+  )
+  count_overlaps(coverage.rows[row], by_column)
+}
 
-    // A square with no cell has no overlap, so it's safe to pass over.
-    prove every own: Cell, other: Cell {
-      if overlap_in(factory, estimator, coverage.grid, column, row, own, other) {
-        square.cell() == own
-      }
-    }
-
-    cell = square.cell() else continue
-    others = contenders(factory, estimator, coverage, column, row)
-    spec before = found
-    for counted, other in others {
-      invariant every cells: (Cell, Cell) {
-        if before.squares.has(cells) { found.squares.has(cells) }
-      }
-
-      invariant every each in others[..counted] { found.has(cell, each) }
-
-      found.squares.increment(pair(cell, other))
+// Each square counts once for its own cell and each of its contenders.
+fn count_overlaps(squares: [Square], by_column: [List<Cell>]) -> Overlaps {
+  require by_column.size == squares.size
+  claim every column, square in squares {
+    if square.cell() is some(own) {
+      every other in by_column[column] { result.has(own, other) }
     }
   }
 
+  var found = Overlaps {}
+  for column, square in squares {
+    invariant every done in 0..column {
+      if squares[done].cell() is some(own) {
+        every other in by_column[done] { found.has(own, other) }
+      }
+    }
+
+    found.add_square(square.cell() else continue, by_column[column])
+  }
+
   found
+}
+
+fn Overlaps.add_square(edit self, own: Cell, others: [Cell]) {
+  claim every a: Cell, b: Cell {
+    if (old self).has(a, b) or (a == own and others.has(b)) { @has(a, b) }
+  }
+
+  for other in others { @squares.increment(pair(own, other)) }
 }
 
 // The other usable cells in a square that are nearly as strong as its own, or that take over in the

@@ -43,7 +43,15 @@ pub fn make_plan(factory: Factory) -> Plan {
   // One square in which two cells overlap is enough to make them neighbors.
   claim if succeeds {
     result.coverage.grid.spans(factory)
+      and result.coverage.agrees_with(factory.floor, result.estimator)
       and links_every_overlap(result.neighbors, factory, result.estimator, result.coverage.grid)
+  }
+
+  // So is one handover along a route.
+  claim if succeeds {
+    every from: Cell, to: Cell {
+      if is_needed(result.trips, from, to) { result.neighbors.has(from, to) }
+    }
   }
 
   claim if succeeds and result.settings is some(settings) {
