@@ -64,15 +64,26 @@ On four cores, 800 m by 400 m with 200 radios and 3,000 walls takes 2 seconds. N
 
 ## What's proved and what's tested
 
-Proved, for any plan that has settings:
-- Neighbors never share an identity, and neither do two neighbors of the same cell.
-- An installed identity stays fixed, and every other is from the pool.
-- For every handover that was found along a route, the radio that the cart leaves lists the next one, with that one's identity.
+The proofs go by the estimated signals, at the center of each square and at each step along a route. They say nothing of what lies between those points, so a dead spot that's shorter than `route_step_m` can be missed. They cover the runs that finish, and not one that crashes or runs out of memory.
 
-It's also proved that a list is over its limit only if routes need all of it, that no neighbor is left off while there's room, and that every radio with no identity and every clash is among the plan's problems. That a step of the search offers only an identity from the pool, which no installed radio nearby has, is checked on every call, and the proofs rely on that.
+**Proved:**
+- **Neighbors.** Two cells are neighbors if they overlap in even one square, as described above, or a route hands over between them. The squares span the floor, and each goes to its strongest usable cell.
+- **Identities.** In a plan's settings, neighbors never share an identity, and neither do two neighbors of the same cell. An installed identity stays fixed, and every other is from the pool.
+- **Handovers.** Every route is driven from end to end, and back unless it's one-way. Whichever cell a cart starts on, each handover that it makes is found, and in the settings the radio that it leaves lists the next one, with that one's identity.
+- **Lists.** In the settings, a list is over its limit only if routes need all of it, and no neighbor is left off while there's room. A list that's over the limit is among the problems.
+- **Lost contact.** Each stretch of a route with no usable cell is among the problems, with its two ends, and so is each handover without overlap, even one that's only possible. In a plan with no problems, each step of a route has a usable cell in common with the one before.
+- **Failed assignments.** Every radio with no identity and every clash is among the problems. A plan that has one saves no file under radios/, and any other saves one for each radio.
+- **Being told.** Each problem has a line in the summary, which is printed and begins the report. Once the plan is saved and printed, the exit code is 0 if it has no problems and 1 if it has any. A run that doesn't get that far ends with 2 or more, unless it only printed the help.
+- **Reading.** The radios' names, powers and installed identities, the pool, the routes, `max_neighbors` and `signal` are taken from the parsed JSON as they're given, apart from rounding the routes to millimeters.
+- **Your files.** Saving the plan is the only way that a file is changed, and the folder is replaced only after a look in it for your own files found none.
 
-Only tested:
-- The signal estimates, and finding the neighbors, the handovers and lost contact. These are compared with plain models on generated factories.
-- That the search finds an assignment. It's compared with trying everything on small plans.
-- Reading the factory, and turning the plan into files and words.
-- That a crash or a full disk leaves the old plan or the new one, and that your own files are recognized. It's proved that the folder is replaced only after a look for them found none.
+**Checked on every call,** and relied on by the proofs: that a step of the search offers only an identity from the pool, which no installed radio nearby has.
+
+**Only tested:**
+- The signal estimate itself: the loss by distance, and finding the walls on a path. It's compared with a plain model on generated factories, and never with measurements.
+- The geometry that the proofs take as given: which points are on the floor, the length of a route's leg and the points along it, and the distances that are reported.
+- That there are no neighbors, handovers or problems beyond the real ones, and the order of a list.
+- That the search finds an assignment, and that a valid factory is accepted. The search is compared with trying everything on small plans.
+- Parsing the JSON, rounding lengths, and reading the floor, the walls, the steps, and the radios' positions and heights.
+- The words of each problem, the map, the spreadsheet, the settings' JSON, and that each file's contents reach the disk.
+- That a crash, a full disk or a second run at the same time leaves one whole plan, and that your own files are recognized. One that you add while the plan is being saved isn't noticed, and is lost.
