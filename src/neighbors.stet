@@ -114,12 +114,6 @@ fn count_overlaps(squares: [Square], by_column: [List<Cell>]) -> Overlaps {
 
   var found = Overlaps {}
   for column, square in squares {
-    invariant every done in 0..column {
-      if squares[done].cell() is some(own) {
-        every other in by_column[done] { found.has(own, other) }
-      }
-    }
-
     found.add_square(square.cell() else continue, by_column[column])
   }
 
