@@ -1,5 +1,5 @@
 import ./geometry { Point }
-import ./samples { Sketch, at, route, row_of_cells }
+import ./samples { Sketch, at, hall, radio, route, row_of_cells }
 
 test "a row of cells needs three identities, even if its lists are empty" {
   var factory = Factory { ..row_of_cells(5), pool: [1, 2, 3], max_neighbors: each(0, 32) }
@@ -17,6 +17,15 @@ test "installed identities that clash stay as they are, and there are no setting
   made = make_plan(factory)
   expect made.assignment.identities == [9, 1, 9]
   expect made.settings is none
+}
+
+test "a radio that's drowned out by one beside it can't share that one's identity" {
+  var factory = hall(60, 30, [radio("Strong", 30, 15, 10), radio("Weak", 32, 15, -10)])
+  factory.pool = [1]
+  expect make_plan(factory).settings is none
+
+  for edit each in factory.radios { each.installed_identity = 7 }
+  expect make_plan(factory).assignment.clashes() == [(0, 1)]
 }
 
 test "a one-way route keeps its handovers on lists that have no room" {
