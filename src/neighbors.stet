@@ -3,6 +3,7 @@ import parallel
 import ./cell_graph { CellGraph }
 import ./coverage { Coverage, Grid, Square }
 import ./factory { Cell, Factory }
+import ./geometry { Point }
 import ./handovers { Event, Trip }
 import ./signal { Estimator }
 
@@ -181,6 +182,11 @@ fn contenders(
   }
 
   cells.filter(cell => cell != strongest.cell)
+}
+
+// A cell is usable at its radio's position, but another is the strongest there.
+pub spec fn stands_in(estimator: Estimator, position: Point, cell: Cell, host: Cell) -> Bool {
+  cell != host and estimator.is_usable(cell, position) and estimator.is_strongest(host, position)
 }
 
 spec fn hands_over(events: [Event], from: Cell, to: Cell) -> Bool {

@@ -54,8 +54,29 @@ pub fn make_plan(factory: Factory) -> Plan {
     }
   }
 
+  // So is a radio that stands in another's cell.
+  claim if succeeds {
+    every cell, radio in factory.radios, host: Cell {
+      if neighbors.stands_in(result.estimator, radio.at, cell, host) {
+        result.neighbors.has(cell, host)
+      }
+    }
+  }
+
   claim if succeeds and result.settings is some(settings) {
     identities_differ(settings, result.neighbors)
+  }
+
+  // Whatever the grid and the margins, a cart under a mast can tell its radios apart.
+  claim if succeeds and result.settings is some(settings) {
+    every a, first in factory.radios, b, second in factory.radios {
+      if a != b
+          and first.at == second.at
+          and result.estimator.is_usable(a, first.at)
+          and result.estimator.is_usable(b, first.at) {
+        settings[a].identity != settings[b].identity
+      }
+    }
   }
 
   claim if succeeds {
