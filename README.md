@@ -56,7 +56,7 @@ A point is `[east, north]` in meters. `floor` is the outline's corners, and take
 
 - **Signal** is the radio's power, less the free-space loss of the first meter, less 10 × the exponent × log10(meters), less each wall on the straight path. That leaves out reflections and interference, and the building has one level, so check it against a site survey.
 - **A cart** stays on its cell until that's unusable, or another is stronger by more than the handover margin. It may start on any cell that it would stay on, and those starts' handovers are listed as "possible", and kept too.
-- **Two cells are neighbors** if a route hands over between them. They also are if one is the strongest in a square, and the other is usable there, and is either within the neighbor margin or the strongest in the next square.
+- **Two cells are neighbors** if a route hands over between them. They also are if one is the strongest in a square, and the other is usable there, and is either within the neighbor margin or the strongest in the next square. And a radio that's usable where it stands is a neighbor of the strongest cell there, however much stronger that is.
 - **A list** has the neighbors that the routes need, and then those with the largest overlap, while there's room.
 - **Identities** go by all the neighbors, listed or not, and are reused far apart. The search can miss an assignment that exists when the pool is very tight. The report then says that it found no way, and not that there is none.
 
@@ -64,11 +64,11 @@ On four cores, 800 m by 400 m with 200 radios and 3,000 walls takes 2 seconds. N
 
 ## What's proved and what's tested
 
-The proofs go by the estimated signals, at the center of each square and at each step along a route. They say nothing of what lies between those points, so a dead spot that's shorter than `route_step_m` can be missed. They cover the runs that finish, and not one that crashes or runs out of memory.
+The proofs go by the estimated signals, at the center of each square, at each radio and at each step along a route. They say nothing of what lies between those points, so a dead spot that's shorter than `route_step_m` can be missed. They cover the runs that finish, and not one that crashes or runs out of memory.
 
 **Proved:**
-- **Neighbors.** Two cells are neighbors if they overlap in even one square, as described above, or a route hands over between them. The squares span the floor, and each goes to its strongest usable cell.
-- **Identities.** In a plan's settings, neighbors never share an identity, and neither do two neighbors of the same cell. An installed identity stays fixed, and every other is from the pool.
+- **Neighbors.** Two cells are neighbors if they overlap in even one square, or one's radio stands in the other, as described above, or a route hands over between them. The squares span the floor, and each goes to its strongest usable cell.
+- **Identities.** In a plan's settings, neighbors never share an identity, and neither do two neighbors of the same cell. Nor do two radios in the same place, if both are usable there. An installed identity stays fixed, and every other is from the pool.
 - **Handovers.** Every route is driven from end to end, and back unless it's one-way. Whichever cell a cart starts on, each handover that it makes is found, and in the settings the radio that it leaves lists the next one, with that one's identity.
 - **Lists.** In the settings, a list is over its limit only if routes need all of it, and no neighbor is left off while there's room. A list that's over the limit is among the problems.
 - **Lost contact.** Each stretch of a route with no usable cell is among the problems, with its two ends, and so is each handover without overlap, even one that's only possible. In a plan with no problems, each step of a route has a usable cell in common with the one before.

@@ -186,7 +186,45 @@ fn contenders(
 
 // A cell is usable at its radio's position, but another is the strongest there.
 pub spec fn stands_in(estimator: Estimator, position: Point, cell: Cell, host: Cell) -> Bool {
+  opaque
   cell != host and estimator.is_usable(cell, position) and estimator.is_strongest(host, position)
+}
+
+// Two radios are in the same place, and both are usable there.
+pub spec fn share_a_mast(factory: Factory, estimator: Estimator, a: Cell, b: Cell) -> Bool {
+  opaque
+  a < factory.radios.size
+    and b < factory.radios.size
+    and a != b
+    and factory.radios[a].at == factory.radios[b].at
+    and estimator.is_usable(a, factory.radios[a].at)
+    and estimator.is_usable(b, factory.radios[a].at)
+}
+
+// For each radio, the other cell that it stands in, if there is one.
+pub fn find_hosts(factory: Factory, estimator: Estimator) -> List<Cell?> {
+  claim result.size == factory.radios.size
+  claim every cell, radio in factory.radios, host: Cell {
+    (result[cell] == host) == stands_in(estimator, radio.at, cell, host)
+  }
+
+  claim every a in 0..result.size, b in 0..result.size {
+    if share_a_mast(factory, estimator, a, b) { (result[a] else a) == (result[b] else b) }
+  }
+
+  List.filled_by(factory.radios.size, cell => host_at(estimator, factory.radios[cell].at, cell))
+}
+
+fn host_at(estimator: Estimator, position: Point, cell: Cell) -> Cell? {
+  claim if estimator.is_usable(cell, position) {
+    result != cell and estimator.is_strongest(result else cell, position)
+  } else {
+    result is none
+  }
+
+  if estimator.usable_dbm(cell, position) is none { return none }
+  strongest = estimator.strongest_at(position) else panic("a cell is usable there")
+  if strongest.cell == cell { none } else { strongest.cell }
 }
 
 spec fn hands_over(events: [Event], from: Cell, to: Cell) -> Bool {
@@ -222,24 +260,24 @@ fn handovers_in(events: [Event]) -> Set<(Cell, Cell)> {
   found
 }
 
-// A route's handover makes two cells neighbors even where the grid is too coarse to show it.
-pub fn find_neighbors(
-  cell_count: Size,
-  overlaps: Overlaps,
-  needed: Set<(Cell, Cell)>,
-) -> CellGraph {
-  claim result.size() == cell_count
+// A route's handover makes two cells neighbors even where the grid is too coarse to show it. A
+// radio's host is its neighbor even if it's so much stronger that the two overlap in no square.
+pub fn find_neighbors(hosts: [Cell?], overlaps: Overlaps, needed: Set<(Cell, Cell)>) -> CellGraph {
+  claim result.size() == hosts.size
   claim every a: Cell, b: Cell {
-    if overlaps.has(a, b) or needed.has((a, b)) { result.has(a, b) }
+    if overlaps.has(a, b) or needed.has((a, b)) or (a < hosts.size and hosts[a] == b) {
+      result.has(a, b)
+    }
   }
 
-  var neighbors = CellGraph(cell_count)
+  var neighbors = CellGraph(hosts.size)
   for (a, b), _ in overlaps.squares { neighbors.link(a, b) }
   prove every a: Cell, b: Cell {
     if overlaps.squares.has((a, b)) { neighbors.has(a, b) and neighbors.has(b, a) }
   }
 
   for (from, to) in needed { neighbors.link(from, to) }
+  for cell, host in hosts { neighbors.link(cell, host else continue) }
   neighbors
 }
 

@@ -7,8 +7,9 @@ fn overlaps_in(factory: Factory) -> Overlaps {
 }
 
 fn neighbors_in(factory: Factory) -> List<List<Cell>> {
-  needed = needed_handovers(handovers.drive_routes(factory, Estimator(factory)))
-  find_neighbors(factory.radios.size, overlaps_in(factory), needed).links
+  estimator = Estimator(factory)
+  needed = needed_handovers(handovers.drive_routes(factory, estimator))
+  find_neighbors(find_hosts(factory, estimator), overlaps_in(factory), needed).links
     .map(cells => cells.keys().sorted())
 }
 
@@ -34,20 +35,35 @@ test "one square in common makes two cells neighbors" {
 }
 
 test "a cell that's exactly the margin weaker is a neighbor, and no weaker one is" {
-  var factory = hall(1, 1, [radio("A", 0, 0), radio("B", 0, 0, -6)])
+  // The floor is one square, whose center is as far from one radio as from the other.
+  var factory = hall(20, 2, [radio("A", 0, 1), radio("B", 20, 1, -6)])
+  factory.grid_step = 20_000
   expect neighbors_in(factory) == [[1], [0]]
   factory.radios[1].power_dbm = -6.01
   expect neighbors_in(factory) == [[], []]
 }
 
+test "a weak radio is a neighbor of the cell that it stands in, unless it can't be used at all" {
+  var factory = hall(90, 4, [radio("A", 0, 2), radio("B", 90, 2), radio("Weak", 89, 2, -40)])
+  expect neighbors_in(factory) == [[1], [0, 2], [1]]
+  factory.radios[2].power_dbm = -40.01
+  expect neighbors_in(factory) == [[1], [0], []]
+}
+
 // A neighbor too many uses up identities, so a plan could fail for nothing.
-test "cells are neighbors only by an overlap or a route's handover" (sketch: Sketch) {
+test "cells are neighbors only by an overlap, a handover or where a radio stands" (sketch: Sketch) {
   factory = sketch.factory()
+  estimator = Estimator(factory)
   overlaps = overlaps_in(factory)
-  needed = needed_handovers(handovers.drive_routes(factory, Estimator(factory)))
+  var links = needed_handovers(handovers.drive_routes(factory, estimator))
+  for cell, each in factory.radios {
+    heard = estimator.heard_at(each.at).sorted_by(one => -one.dbm).map(one => one.cell)
+    if heard.has(cell) and heard[0] != cell { links.add((cell, heard[0])) }
+  }
+
   for a, around in neighbors_in(factory) {
     expect around == List.filled_by(factory.radios.size, b => b).filter(b => {
-      overlaps.between(a, b) > 0 or needed.has((a, b)) or needed.has((b, a))
+      overlaps.between(a, b) > 0 or links.has((a, b)) or links.has((b, a))
     })
   }
 }
@@ -89,7 +105,7 @@ test "a list keeps what the routes need, and then the largest overlaps" {
   // The handover from 1 to 0 needs nothing of 0's list.
   pairs: List<(Cell, Cell)> = [(0, 3), (0, 5), (1, 0)]
   needed = Set.of(pairs)
-  neighbors = find_neighbors(6, overlaps, needed)
+  neighbors = find_neighbors(List.filled_by(6, _ => none), overlaps, needed)
   expect neighbor_list(0, neighbors, overlaps, needed, 32) == [3, 5, 2, 4, 1]
   expect neighbor_list(0, neighbors, overlaps, needed, 3) == [3, 5, 2]
   expect neighbor_list(0, neighbors, overlaps, needed, 1) == [3, 5]

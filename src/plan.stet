@@ -69,11 +69,8 @@ pub fn make_plan(factory: Factory) -> Plan {
 
   // Whatever the grid and the margins, a cart under a mast can tell its radios apart.
   claim if succeeds and result.settings is some(settings) {
-    every a, first in factory.radios, b, second in factory.radios {
-      if a != b
-          and first.at == second.at
-          and result.estimator.is_usable(a, first.at)
-          and result.estimator.is_usable(b, first.at) {
+    every a in 0..settings.size, b in 0..settings.size {
+      if neighbors.share_a_mast(factory, result.estimator, a, b) {
         settings[a].identity != settings[b].identity
       }
     }
@@ -111,13 +108,26 @@ pub fn make_plan(factory: Factory) -> Plan {
   trips = handovers.drive_routes(factory, estimator)
   needed = neighbors.needed_handovers(trips)
   overlaps = neighbors.find_overlaps(factory, estimator, covered)
-  graph = neighbors.find_neighbors(factory.radios.size, overlaps, needed)
+  hosts = neighbors.find_hosts(factory, estimator)
+  graph = neighbors.find_neighbors(hosts, overlaps, needed)
 
-  // This is quickest to prove here, before the rest of the plan is known.
+  // These are quickest to prove here, before the rest of the plan is known.
   prove links_every_overlap(graph, factory, estimator, covered.grid)
+  prove every a in 0..hosts.size, b in 0..hosts.size {
+    if neighbors.share_a_mast(factory, estimator, a, b) {
+      a != b
+        and (graph.has(a, b)
+          or (hosts[a] is some(host) and graph.has(host, a) and graph.has(host, b)))
+    }
+  }
+
   lists = List.filled_by(factory.radios.size, cell => {
     neighbors.neighbor_list(cell, graph, overlaps, needed, factory.max_neighbors)
   })
+
+  prove every from in 0..lists.size, to: Cell {
+    if is_needed(trips, from, to) { lists[from].has(to) }
+  }
 
   // A neighbor that was left off a list can still be heard, so identities go by the whole graph.
   constraints = Constraints {
@@ -192,6 +202,7 @@ spec fn no_cart_is_stranded(settings: [Settings], trip: Trip, margin_db: Loss) -
 }
 
 spec fn lists_as_neighbor(own: Settings, other: Settings) -> Bool {
+  opaque
   any listed in own.neighbors {
     listed.radio == other.radio and listed.identity == other.identity
   }
@@ -199,8 +210,9 @@ spec fn lists_as_neighbor(own: Settings, other: Settings) -> Bool {
 
 fn all_settings(factory: Factory, assigned: Assignment, lists: [List<Cell>]) -> List<Settings>? {
   claim if result is some(settings) {
-    every cell in 0..settings.size {
-      every other in lists[cell] { lists_as_neighbor(settings[cell], settings[other]) }
+    settings.size == factory.radios.size and every cell in 0..settings.size {
+      settings[cell].neighbors.size == lists[cell].size
+        and every other in lists[cell] { lists_as_neighbor(settings[cell], settings[other]) }
     }
   }
 
