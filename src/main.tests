@@ -81,6 +81,30 @@ test "each kind of problem ends with 1, and only a failed assignment takes the s
   })
 }
 
+test "a cart that drives up to a wall isn't taken to be behind it" with scenarios {
+  dock = each("[0, 15]", "[60, 15]", "[30, 0]", "[30, 30]")
+  points = each("[25, 10], {dock}", "{dock}, [25, 10]", "[25, 10], {dock}, [35, 20]")
+  with_tool(() => {
+    write_file(
+      "shed",
+      """
+        \{
+          "name": "Shed",
+          "floor": [[0, 0], [60, 0], [60, 30], [0, 30]],
+          "wall_loss_db": \{"steel": 40},
+          "walls": [\{"kind": "steel", "points": [[0, 0], [60, 0], [60, 30], [0, 30], [0, 0]]}],
+          "radios": [\{"name": "A", "at": [30, 15], "power_dbm": 10}],
+          "routes": [\{"name": "Dock", "points": [{points}]}],
+          "identity_pool": [\{"first": 1, "last": 1}]
+        }
+        """,
+    )
+    expect run_command("shed out") == CommandResult {
+      stdout: "Cell plan for Shed\n1 radio, 1 identity in use, 100.0% of the floor covered\n\nNo problems.\n",
+    }
+  })
+}
+
 test "a mistake in the input leaves the earlier plan alone" with scenarios {
   (from, to) =
     each(("installed_identity", "installed"), (`"floor"`, `"grid_step_m": 0.001, "floor"`))
