@@ -23,6 +23,7 @@
 - An unknown field is refused, so that a misspelled `installed_identity` can't renumber a radio.
 - A radio or a route's point outside the floor is refused, and so is a radio exactly on a wall, since its side is unknown.
 - A route may pass through a wall, which is how to draw a door.
+- A route's point that's exactly on a wall is on the side that the route comes from, or for its start, the side that it sets off on. In the tip of a corner of 45 degrees or less, it may count as outside.
 - A radio's name is its file's name: at most 200 bytes, with no slash and no dot first. Names that differ only in case count as the same.
 - Lengths are rounded to millimeters, and positions are within 1,000 km of 0. Decibels have at most two decimals, and are at most 1,000.
 - A floor of over 100 million squares is refused, as it was most likely not measured in meters.

@@ -74,14 +74,14 @@ The proofs go by the estimated signals, at the center of each square, at each ra
 - **Lost contact.** Each stretch of a route with no usable cell is among the problems, with its two ends, and so is each handover without overlap, even one that's only possible. In a plan with no problems, each step of a route has a usable cell in common with the one before.
 - **Failed assignments.** Every radio with no identity and every clash is among the problems. A plan that has one saves no file under radios/, and any other saves one for each radio.
 - **Being told.** Each problem has a line in the summary, which is printed and begins the report. Once the plan is saved and printed, the exit code is 0 if it has no problems and 1 if it has any. A run that doesn't get that far ends with 2 or more, unless it only printed the help.
-- **Reading.** The radios' names, powers and installed identities, the pool, the routes, `max_neighbors` and `signal` are taken from the parsed JSON as they're given, apart from rounding the routes to millimeters.
+- **Reading.** The radios' names, powers and installed identities, the pool, the routes, `max_neighbors` and `signal` are taken from the parsed JSON as they're given, except that the routes are rounded to millimeters, and a route's point that's exactly on a wall may be moved by one.
 - **Your files.** Saving the plan is the only way that a file is changed, and the folder is replaced only after a look in it for your own files found none.
 
 **Checked on every call,** and relied on by the proofs: that a step of the search offers only an identity from the pool, which no installed radio nearby has.
 
 **Only tested:**
 - The signal estimate itself: the loss by distance, and finding the walls on a path. It's compared with a plain model on generated factories, and never with measurements.
-- The geometry that the proofs take as given: which points are on the floor, the length of a route's leg and the points along it, and the distances that are reported.
+- The geometry that the proofs take as given: which points are on the floor, which side of a wall a route is on, the length of a route's leg and the points along it, and the distances that are reported.
 - That there are no neighbors, handovers or problems beyond the real ones, and the order of a list.
 - That the search finds an assignment, and that a valid factory is accepted. The search is compared with trying everything on small plans.
 - Parsing the JSON, rounding lengths, and reading the floor, the walls, the steps, and the radios' positions and heights.

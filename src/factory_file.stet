@@ -52,7 +52,7 @@ FactoryFile is Json
 pub fn read_factory(source: [u8]) -> Factory {
   claim if succeeds and json.decode_strict<FactoryFile>(source) returns file {
     has_radios(result.radios, file.radios)
-      and has_routes(result.routes, file.routes)
+      and has_routes(result.routes, file.routes, result.walls)
       and has_pool(result.pool, file.identity_pool)
       and result.max_neighbors == file.max_neighbors
       and identical(result.signal, file.signal)
@@ -65,7 +65,7 @@ pub fn read_factory(source: [u8]) -> Factory {
   Factory {
     name: file.name,
     radios: read_radios(file.radios, floor, walls),
-    routes: read_routes(file.routes, floor),
+    routes: read_routes(file.routes, floor, walls),
     floor,
     walls,
     pool: read_pool(file.identity_pool),
@@ -84,11 +84,11 @@ spec fn has_radios(radios: [Radio], entries: [RadioEntry]) -> Bool {
   }
 }
 
-spec fn has_routes(routes: [Route], entries: [RouteEntry]) -> Bool {
+spec fn has_routes(routes: [Route], entries: [RouteEntry], walls: [Wall]) -> Bool {
   routes.size == entries.size and every number, entry in entries {
     routes[number].name == entry.name
       and routes[number].is_one_way == entry.one_way
-      and routes[number].points == entry.points.map(to_point)
+      and routes[number].points == keep_sides(entry.points.map(to_point), walls)
   }
 }
 
@@ -153,8 +153,8 @@ fn read_radios(entries: [RadioEntry], floor: Outline, walls: [Wall]) -> List<Rad
   })
 }
 
-fn read_routes(entries: [RouteEntry], floor: Outline) -> List<Route> {
-  claim if succeeds { has_routes(result, entries) }
+fn read_routes(entries: [RouteEntry], floor: Outline, walls: [Wall]) -> List<Route> {
+  claim if succeeds { has_routes(result, entries, walls) }
 
   refuse_repeats("routes", entries.map(entry => entry.name))
   entries.map(entry => {
@@ -163,8 +163,12 @@ fn read_routes(entries: [RouteEntry], floor: Outline) -> List<Route> {
       fail Mistake { message: "route {entry.name}: points[{index}] is outside the floor" }
     }
 
-    Route { name: entry.name, points, is_one_way: entry.one_way }
+    Route { name: entry.name, points: keep_sides(points, walls), is_one_way: entry.one_way }
   })
+}
+
+fn keep_sides(points: [Point], walls: [Wall]) -> List<Point> {
+  geometry.keep_sides(points, walls.map(wall => wall.segment))
 }
 
 fn read_pool(entries: [PoolEntry]) -> List<Identity> {

@@ -125,7 +125,12 @@ test "a factory is accepted, and reads back as it was written" (
   for offset in [Point { x: -6001, y: -77 }, Point { x: 999_000_123, y: -999_000_456 }] {
     var described = Factory { ..samples.moved(sketch.factory(), offset), grid_step, route_step }
     for edit wall in described.walls { wall.kind = "{wall.loss_db} dB" }
-    expect read_factory(json.encode(file_for(described))) == described
+    routes = described.routes.map(route => Route {
+      ..route,
+      points: keep_sides(route.points, described.walls),
+    })
+
+    expect read_factory(json.encode(file_for(described))) == Factory { ..described, routes }
   }
 }
 

@@ -37,11 +37,15 @@ pub fn Segment.has(self, point: Point) -> Bool {
     and min(@start.y, @end.y) <= point.y <= max(@start.y, @end.y)
 }
 
+// Whether two points are on different sides of this segment's line.
+fn Segment.separates(self, a: Point, b: Point) -> Bool {
+  is_left(@start, @end, a) != is_left(@start, @end, b)
+}
+
 // Whether the straight path from source to target passes through this segment. A path through the
 // joint of two segments crosses just one of them. The source must not be on the segment.
 pub fn Segment.blocks(self, source: Point, target: Point) -> Bool {
-  is_left(source, @start, target) != is_left(source, @end, target)
-    and is_left(@start, @end, source) != is_left(@start, @end, target)
+  is_left(source, @start, target) != is_left(source, @end, target) and @separates(source, target)
 }
 
 // The point that's `part` of `parts` equal parts along the segment. It's the same point whichever
@@ -66,6 +70,49 @@ pub fn segments(points: [Point]) -> List<Segment> {
   }
 
   joined
+}
+
+// A path that touches a wall hasn't passed through it. So a point that's exactly on a wall is moved
+// to the side that the path comes from, or at its start, to the side that it sets off on.
+pub fn keep_sides(path: [Point], walls: [Segment]) -> List<Point> {
+  require not path.is_empty()
+  claim result.size == path.size
+  claim every at, point in path { stands_for(result[at], point, walls) }
+
+  var kept = List<Point>()
+  var from = path.first_where(point => point != path[0]) else path[0]
+  for point in path {
+    from = on_side_of(from, point, walls)
+    kept.push(from)
+  }
+
+  kept
+}
+
+// A point is moved only if it's on a wall, and then by no more than a millimeter each way.
+spec fn stands_for(moved: Point, point: Point, walls: [Segment]) -> Bool {
+  opaque
+  moved == point
+    or (walls.any(wall => wall.has(point))
+      and -1 <= moved.x - point.x <= 1
+      and -1 <= moved.y - point.y <= 1)
+}
+
+// A point in the tip of a corner of 45 degrees or less may have nowhere to go, and then it stays.
+fn on_side_of(from: Point, point: Point, walls: [Segment]) -> Point {
+  claim stands_for(result, point, walls)
+
+  touched = walls.filter(wall => wall.has(point))
+  if touched.is_empty() { return point }
+  for east in [0, -1, 1] {
+    for north in [0, -1, 1] {
+      x = Coordinate.of(point.x + east) else continue
+      y = Coordinate.of(point.y + north) else continue
+      if not touched.any(wall => wall.separates(from, Point { x, y })) { return Point { x, y } }
+    }
+  }
+
+  point
 }
 
 pub fn bounds(points: [Point]) -> Bounds {
