@@ -61,6 +61,13 @@ pub fn save(folder: Path, files: [File]) {
     last find_foreign_file(replaced) returned none
   }
 
+  // Nor is anything changed in any other way.
+  claim never uses files except [
+    files.read,
+    file_trees.save_tree_with,
+    file_trees.TreeWriter.add_file,
+  ]
+
   claim if succeeds { file_trees.TreeWriter.add_file.calls.size == files.size }
   claim before file_trees.TreeWriter.add_file(_, name) {
     any file in files { file.name == name }
