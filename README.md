@@ -69,8 +69,8 @@ The proofs go by the estimated signals, at the center of each square, at each ra
 **Proved:**
 - **Neighbors.** Two cells are neighbors if they overlap in even one square, or one's radio stands in the other, as described above, or a route hands over between them. The squares span the floor, and each goes to its strongest usable cell.
 - **Identities.** In a plan's settings, neighbors never share an identity, and neither do two neighbors of the same cell. Nor do two radios in the same place, if both are usable there. An installed identity stays fixed, and every other is from the pool.
-- **Handovers.** Every route is driven from end to end, and back unless it's one-way. Whichever cell a cart starts on, each handover that it makes is found, and in the settings the radio that it leaves lists the next one, with that one's identity.
-- **Lists.** In the settings, a list is over its limit only if routes need all of it, and no neighbor is left off while there's room. A list that's over the limit is among the problems.
+- **Handovers.** Every route is driven from end to end, and back unless it's one-way. Whichever cell a cart starts on at the route's start, of those that it would stay on, each handover that it makes is found, and in the settings the radio that it leaves lists the next one, with that one's identity.
+- **Lists.** In the settings, a list has only the radio's own neighbors, each with its own identity, and never has an identity twice or the radio's own. It's over its limit only if routes need all of it, and no neighbor is left off while there's room. A list that's over the limit is among the problems.
 - **Lost contact.** Each stretch of a route with no usable cell is among the problems, with its two ends, and so is each handover without overlap, even one that's only possible. In a plan with no problems, each step of a route has a usable cell in common with the one before.
 - **Failed assignments.** Every radio with no identity and every clash is among the problems. A plan that has one saves no file under radios/, and any other saves one for each radio.
 - **Being told.** Each problem has a line in the summary, which is printed and begins the report. Once the plan is saved and printed, the exit code is 0 if it has no problems and 1 if it has any. A run that doesn't get that far ends with 2 or more, unless it only printed the help.

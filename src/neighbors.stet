@@ -291,6 +291,7 @@ pub fn neighbor_list(
 ) -> List<Cell> {
   require cell < neighbors.size()
   claim every other in result { neighbors.has(cell, other) }
+  claim result.all_distinct(other => other)
   claim every other in neighbors.links[cell] {
     if needed.has((cell, other)) { result.has(other) }
   }
@@ -300,7 +301,10 @@ pub fn neighbor_list(
 
   ranked = neighbors.links[cell].keys().sorted_by(other => (-overlaps.between(cell, other), other))
   var list = ranked.filter(other => needed.has((cell, other)))
-  for other in ranked {
+  for done, other in ranked {
+    invariant list.all_distinct(each => each)
+    invariant every each in list { needed.has((cell, each)) or ranked[..done].has(each) }
+
     if list.size < max_neighbors and not needed.has((cell, other)) { list.push(other) }
   }
 

@@ -91,6 +91,16 @@ pub fn make_plan(factory: Factory) -> Plan {
     }
   }
 
+  // A radio's settings list just the cells that were chosen: its own neighbors, once each.
+  claim if succeeds and result.settings is some(settings) {
+    has_lists(settings, result.lists) and are_of_neighbors(result.lists, result.neighbors)
+  }
+
+  // A radio knows the others only by their identities, so it must never see one twice.
+  claim if succeeds and result.settings is some(settings) {
+    every own in settings { is_unambiguous(own) }
+  }
+
   // A list is over the limit only if routes need all of it, and under it only if it has them all.
   claim if succeeds and result.settings is some(settings) {
     every cell in 0..settings.size {
@@ -125,6 +135,7 @@ pub fn make_plan(factory: Factory) -> Plan {
     neighbors.neighbor_list(cell, graph, overlaps, needed, factory.max_neighbors)
   })
 
+  prove are_of_neighbors(lists, graph)
   prove every from in 0..lists.size, to: Cell {
     if is_needed(trips, from, to) { lists[from].has(to) }
   }
@@ -182,6 +193,32 @@ spec fn identities_are_allowed(settings: [Settings], factory: Factory) -> Bool {
   }
 }
 
+spec fn has_lists(settings: [Settings], lists: [List<Cell>]) -> Bool {
+  opaque
+  every cell, own in settings {
+    cell < lists.size
+      and own.neighbors.size == lists[cell].size
+      and every at, other in lists[cell] {
+        other < settings.size
+          and own.neighbors[at].radio == settings[other].radio
+          and own.neighbors[at].identity == settings[other].identity
+      }
+  }
+}
+
+spec fn are_of_neighbors(lists: [List<Cell>], graph: CellGraph) -> Bool {
+  opaque
+  every cell, list in lists {
+    list.all_distinct(other => other) and every other in list { graph.has(cell, other) }
+  }
+}
+
+spec fn is_unambiguous(own: Settings) -> Bool {
+  opaque
+  own.neighbors.all_distinct(listed => listed.identity)
+    and every listed in own.neighbors { listed.identity != own.identity }
+}
+
 // Wherever a cart hands over, the radio that it leaves lists the next, by that one's own identity.
 spec fn routes_are_served(settings: [Settings], trips: [Trip]) -> Bool {
   every from in 0..settings.size, to in 0..settings.size {
@@ -209,6 +246,7 @@ spec fn lists_as_neighbor(own: Settings, other: Settings) -> Bool {
 }
 
 fn all_settings(factory: Factory, assigned: Assignment, lists: [List<Cell>]) -> List<Settings>? {
+  claim if result is some(settings) { has_lists(settings, lists) }
   claim if result is some(settings) {
     settings.size == factory.radios.size and every cell in 0..settings.size {
       settings[cell].neighbors.size == lists[cell].size
