@@ -1,17 +1,9 @@
 # Notes
 
 ## Open questions about the spec
-- **What if two installed identities clash?** "Never share" and "stay fixed" can't both hold. Both stay as they are, the clash is reported, and no settings are written.
-- **Should a plan in which one assignment failed still give the other radios their settings?** It doesn't, since a list can't name a cell that has no identity, and mending the plan may change the others. The report, the map and the handovers are still written.
-- **What if the routes need more handovers from a radio than its list can hold?** The list is written too long, and that's reported as a problem.
-- **May an installed identity be outside the pool?** It may. It stays, and the report points it out.
-- **Which radio technology is it?** The spec doesn't say, so an identity is any number from 0 to 65,535, and the settings are in no vendor's format. For 5G, keep the pool within 0 to 1,007. There are no rules on an identity's remainder, such as "mod 3".
 - **Can a cart turn onto a route partway along it?** It's assumed not to, so a handover that only such a cart needs can be left off a full list. For now, give each way through a junction as a route of its own. The alternative is to follow every cell that a cart could be on wherever two routes meet, which makes the lists longer.
-- **Do the smallest dead spots and overlaps matter?** Signals are only estimated at steps. So a 7 cm shadow behind a post is missed at the default `route_step_m`, with any handover that it causes, and a `grid_step_m` that's as wide as a cell misses neighbors. The alternatives are to refuse coarse steps, or to find every shadow exactly, which is slower and reports slivers that no cart would notice.
 - **Which side of a wall is a route on, if it starts by running along it?** The east, or the north if the wall runs from west to east, even if that's outdoors. So contact can be wrongly kept or lost there. The same goes for a leg that passes along a wall with no point on it. The alternative is to refuse such a route, as a radio on a wall is.
 - **Should an outline that crosses itself, or a leg that cuts across the outside of the floor, be refused?** Both are planned as they're drawn, and only the map shows the slip.
-- **Is a plan's file the user's own once they've edited it?** It isn't, so a note that's added to report.txt, or an identity that's changed in a radio's file, is lost with the old plan. The alternative is to save checksums with a plan, and refuse a folder in which one doesn't match.
-- **May a file be lost if it's put in the folder while a plan is being saved?** It is, from the look for the user's files until the new plan is synced and in place. Ruling that out would need a new folder for each plan, or leave to edit the folder's parent, so that the old plan could be set aside and looked at again.
 
 ## Rules that must always hold
 1. Neighboring cells never share an identity.
@@ -38,3 +30,14 @@
 - Cells on either side of a gap in coverage don't become neighbors by it.
 - Uncovered floor that no route crosses isn't a problem, and is only shown on the map and in the percentage.
 - The same factory always gives the same plan.
+
+### Settled by the owner
+- Two installed identities that clash both stay as they are. The clash is reported, and no settings are written.
+- If one assignment fails, no radio gets its settings. The report, the map and the handovers are still written.
+- If the routes need more handovers from a radio than its list can hold, the list is written too long, and that's reported as a problem.
+- An installed identity may be outside the pool. It stays, and the report points it out.
+- An identity is any number from 0 to 65,535, with no rules on its remainder, such as "mod 3", and the settings are in no vendor's format. For 5G, keep the pool within 0 to 1,007.
+- A radio that's usable where it stands is a neighbor of the strongest cell there.
+- Signals are only estimated at steps, and coarse steps aren't refused. So a 7 cm shadow behind a post is missed at the default `route_step_m`, with any handover that it causes, and a `grid_step_m` that's as wide as a cell misses neighbors.
+- A plan's file is still the plan's once it's been edited. A note that's added to report.txt, or an identity that's changed in a radio's file, is lost with the old plan.
+- A file that's put in the folder while a plan is being saved is lost, from the look for the user's files until the new plan is synced and in place.

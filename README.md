@@ -52,6 +52,8 @@ A point is `[east, north]` in meters. `floor` is the outline's corners, and take
 | `signal`: `handover_margin_db` | 3 | How much stronger another cell has to be for a cart to change |
 | `signal`: `neighbor_margin_db` | 6 | How close to the strongest cell another has to be, to be its neighbor |
 
+**Coarse steps miss neighbors and handovers,** with no warning, since signals are estimated only at the steps of `grid_step_m` and `route_step_m`. The assembly hall loses 3 of its 16 pairs of neighbors at a `grid_step_m` of 10.
+
 ## How it plans
 
 - **Signal** is the radio's power, less the free-space loss of the first meter, less 10 × the exponent × log10(meters), less each wall on the straight path. That leaves out reflections and interference, and the building has one level, so check it against a site survey.
