@@ -141,6 +141,19 @@ test "a folder with a file of the user's isn't replaced" with scenarios {
   })
 }
 
+test "nor is one with no report, and the refusal says so" with scenarios {
+  with_tool(() => {
+    sheet = "\u{feff}route,direction,distance_m,x_m,y_m,event,from,to\r\nAisle,forward,0.0,5.0,25.0,start,,Väst\r\n"
+    write_file("plan/handovers.csv", sheet)
+    expect run_command("in plan") == CommandResult {
+      exit_code: 2,
+      stderr: "cellplan: plan wasn't replaced, since it has no report.txt\n",
+    }
+
+    expect read_file("plan/handovers.csv") == sheet
+  })
+}
+
 test "nor is one whose file only begins as a plan's would" with scenarios {
   (name, contents) = each(
     ("report.txt", "Cell plan for the new hall\nAsk Åsa about the racking.\n"),
