@@ -179,6 +179,34 @@ test "nor is one where I've kept a copy of a radio's settings" with scenarios {
   })
 }
 
+test "whatever is left of a plan, a refusal names a file of mine, or else the missing report"
+    with scenarios {
+  kept = ["report.txt", "coverage.svg", "handovers.csv", "radios/Mitt.json"].filter(
+    _ => each(true, false)
+  )
+  mine = each<Text?>(none, "about.txt", "notes.txt", "radios/mine.json", "sketch.txt")
+  with_tool(() => {
+    expect run_command("in whole").exit_code == 0
+    for name in kept {
+      write_file("out/{name}", read_file("whole/{name}") else panic("a plan has that file"))
+    }
+
+    if mine is some(name) { write_file("out/{name}", "mine") }
+    reason = match mine {
+      some(name) => "{name} in it isn't part of a plan"
+      none if kept.is_empty() or kept.has("report.txt") => {
+        expect run_command("in out").exit_code == 0
+        return
+      }
+      none => "it has no report.txt"
+    }
+
+    expect run_command("in out")
+      == CommandResult { exit_code: 2, stderr: "cellplan: out wasn't replaced, since {reason}\n" }
+    expect kept.all(name => read_file("out/{name}") == read_file("whole/{name}"))
+  })
+}
+
 test "a plan's own files are recognized, whatever the names in it" with scenarios {
   name = each(`=A,\"B\"`, "<A&B>", "A.json", " å ", "x".repeat(200))
   with_tool(() => {
