@@ -16,7 +16,7 @@
 
 ## Other rules
 - A plan with problems still replaces the earlier plan. A run that ends with a mistake in the input leaves it alone.
-- A file in the output folder counts as a plan's only if both its name and its contents look like a plan's. Any other file has the folder refused, and so does a plan whose report.txt is gone.
+- A file in the output folder counts as a plan's only if both its name and its contents look like a plan's. Any other file has the folder refused, and is named. A folder with only a plan's files is refused too if it has no report.txt, and the refusal says that.
 - The output folder's parent has to exist, and the folder can't be a link or `.`.
 - An unknown field is refused, so that a misspelled `installed_identity` can't renumber a radio.
 - A radio or a route's point outside the floor is refused, and so is a radio exactly on a wall, since its side is unknown.

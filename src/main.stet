@@ -57,9 +57,8 @@ fn load(file: cli.File) -> Factory {
 fn save(folder: cli.File, files: [output.File]) {
   output.save(folder.path(), files) catch e {
     fail match e {
-      output.ForeignFile(foreign) => Failure.bad_input(
-        "{folder.text()} wasn't replaced, since {foreign.name} in it isn't part of a plan"
-      )
+      output.Refusal(refusal) =>
+        Failure.bad_input("{folder.text()} wasn't replaced, since {refusal.reason()}")
       io.Error(reason) => Failure.write_failed("can't write the plan: {reason.unquoted()}")
       error.Error(reason) => Failure.write_failed("can't write the plan: {folder.text()}: {reason}")
     }

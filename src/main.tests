@@ -131,10 +131,9 @@ test "a folder with a file of the user's isn't replaced" with scenarios {
   with_tool(() => {
     if has_plan { expect run_command("in out").exit_code == 0 }
     write_file("out/{name}", "mine")
-    shown = if has_plan { name } else { name.cut('/').0 }
     expect run_command("in out") == CommandResult {
       exit_code: 2,
-      stderr: "cellplan: out wasn't replaced, since {shown} in it isn't part of a plan\n",
+      stderr: "cellplan: out wasn't replaced, since {name} in it isn't part of a plan\n",
     }
 
     expect read_file("out/{name}") == "mine"

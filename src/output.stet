@@ -18,8 +18,15 @@ const radios_name = "radios"
 
 pub data File { name: Text, contents: Text }
 
-// The folder holds something that no plan put there.
-pub data ForeignFile { name: Text }
+// Why a folder that has something in it isn't taken for an earlier plan.
+pub type Refusal = foreign_file(name: Text) | no_report
+
+pub fn Refusal.reason(self) -> Text {
+  match self {
+    :foreign_file(name) => "{name} in it isn't part of a plan"
+    :no_report => "it has no {report_name}"
+  }
+}
 
 // The files are the report, the map, the handovers and each radio's settings, if the plan has any.
 pub spec fn hold_plan(files: [File], factory: Factory, made: Plan, found: [Problem]) -> Bool {
@@ -58,7 +65,7 @@ pub fn files_of(factory: Factory, made: Plan, found: [Problem]) -> List<File> {
 pub fn save(folder: Path, files: [File]) {
   // Nothing is replaced unless the folder was found to be missing, empty or an earlier plan.
   claim before file_trees.save_tree_with(replaced, _, _) {
-    last find_foreign_file(replaced) returned none
+    last find_refusal(replaced) returned none
   }
 
   // Nor is anything changed in any other way.
@@ -73,7 +80,7 @@ pub fn save(folder: Path, files: [File]) {
     any file in files { file.name == name }
   }
 
-  if find_foreign_file(folder) is some(name) { fail ForeignFile { name } }
+  if find_refusal(folder) is some(refusal) { fail refusal }
   options = system.TreeOptions {
     max_total_bytes: Size.largest(),
     mode: 0o666,
@@ -85,23 +92,20 @@ pub fn save(folder: Path, files: [File]) {
   })
 }
 
-fn find_foreign_file(folder: Path) -> Text? {
+fn find_refusal(folder: Path) -> Refusal? {
   entries = io.list(folder) catch io.Error { reason: :missing, .. } { return none }
-  first = try entries.first()
-
-  if not entries.any(entry => entry.name == report_name) { return first.name }
-
   for entry in entries {
     if entry.name == radios_name and entry.stat.kind is :folder {
       if find_foreign_settings("{folder}/{radios_name}") is some(name) {
-        return "{radios_name}/{name}"
+        return :foreign_file("{radios_name}/{name}")
       }
     } else if entry.stat.kind is not :file or not is_from_a_plan(folder, entry.name) {
-      return entry.name
+      return :foreign_file(entry.name)
     }
   }
 
-  none
+  has_report = entries.any(entry => entry.name == report_name)
+  if entries.is_empty() or has_report { none } else { :no_report }
 }
 
 // Anyone's files might have a plan's names, so this goes by what's in them too.
