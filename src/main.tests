@@ -117,6 +117,32 @@ test "a mistake in the input leaves the earlier plan alone" with scenarios {
   })
 }
 
+// A shed with this drawing is refused, and the earlier plan stays.
+fn expect_slip(drawing: Str, message: Str) {
+  with_tool(() => {
+    expect run_command("in out").exit_code == 0
+    earlier = (read_file("out/report.txt"), settings_of("Mitt"))
+    write_file(
+      "shed",
+      """
+        \{
+          "name": "Shed",
+          {drawing},
+          "radios": [\{"name": "A", "at": [10, 15], "power_dbm": 15}],
+          "identity_pool": [\{"first": 1, "last": 3}]
+        }
+        """,
+    )
+    expect run_command("shed out")
+      == CommandResult { exit_code: 2, stderr: "cellplan: shed: {message}\n" }
+    expect (read_file("out/report.txt"), settings_of("Mitt")) == earlier
+  })
+}
+
+test "a floor with two corners swapped is refused" with scenarios {
+  expect_slip(`"floor": [[0, 0], [60, 30], [60, 0], [0, 30]]`, "floor: the outline crosses itself")
+}
+
 test "a folder with a file of the user's isn't replaced" with scenarios {
   name = each(
     "notes.txt",
