@@ -165,3 +165,32 @@ test "a cart that never leaves a room never loses the radio in it" (
     expect trip.events.map(event => event.change) == [:start(0)]
   }
 }
+
+// What's said of a drawing. Its radio is on the floor's first corner.
+fn verdict(corners: [Point], routes: [Route] = []) -> Text {
+  described = Factory {
+    ..samples.hall(1, 1, [Radio { ..samples.radio("A", 0, 0), at: corners[0] }]),
+    floor: Outline { corners },
+    routes,
+  }
+
+  _ = read_factory(json.encode(file_for(described))) catch mistake { return mistake.message }
+  "accepted"
+}
+
+fn points_at(places: [(Few, Few)]) -> List<Point> { places.map(((x, y)) => samples.at(x, y)) }
+
+fn has_crossed_edges(corners: [Point]) -> Bool {
+  edges = geometry.segments(corners + [corners[0]])
+  edges.any(one => edges.any(other => samples.plain_crossing(one, other) is not none))
+}
+
+test "an outline is refused just when two edges cross at a point that's an end of neither" (
+  places: [(Few, Few); 7],
+) {
+  for count in 3..=7 {
+    corners = points_at(places[..count])
+    expect verdict(corners)
+      == if has_crossed_edges(corners) { "floor: the outline crosses itself" } else { "accepted" }
+  }
+}

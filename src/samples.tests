@@ -118,3 +118,17 @@ pub fn moved(take factory: Factory, offset: Point) -> Factory {
 }
 
 fn plus(a: Point, b: Point) -> Point { Point { x: a.x + b.x, y: a.y + b.y } }
+
+// Solves for how far along each segment the two lines meet, and gives the place in millimeters if
+// it's between the ends of both. On a small floor, the floats are exact up to the division.
+pub fn plain_crossing(one: Segment, other: Segment) -> (F64, F64)? {
+  (one_x, one_y) = (F64(one.end.x - one.start.x), F64(one.end.y - one.start.y))
+  (other_x, other_y) = (F64(other.end.x - other.start.x), F64(other.end.y - other.start.y))
+  (gap_x, gap_y) = (F64(other.start.x - one.start.x), F64(other.start.y - one.start.y))
+  determinant = one_x * other_y - one_y * other_x
+  if determinant == 0.0 { return none }
+  along_one = (gap_x * other_y - gap_y * other_x) / determinant
+  along_other = (gap_x * one_y - gap_y * one_x) / determinant
+  if not (0.0 < along_one < 1.0 and 0.0 < along_other < 1.0) { return none }
+  (F64(one.start.x) + along_one * one_x, F64(one.start.y) + along_one * one_y)
+}
