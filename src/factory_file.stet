@@ -61,6 +61,10 @@ pub fn read_factory(source: [u8]) -> Factory {
   // A misspelled field is refused, or a slip in "installed_identity" would renumber a radio.
   file = json.decode_strict<FactoryFile>(source) catch e { fail explain(e, source) }
   floor = Outline { corners: file.floor.map(to_point) }
+  if floor.crosses_itself() {
+    fail Mistake { message: "floor: the outline crosses itself" }
+  }
+
   walls = read_walls(file)
   Factory {
     name: file.name,

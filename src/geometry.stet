@@ -48,6 +48,14 @@ pub fn Segment.blocks(self, source: Point, target: Point) -> Bool {
   is_left(source, @start, target) != is_left(source, @end, target) and @separates(source, target)
 }
 
+// Whether the two cross at a point that's an end of neither.
+pub fn Segment.crosses(self, other: Segment) -> Bool { @straddles(other) and other.straddles(self) }
+
+// Whether this segment has an end on each side of the other's line, and neither on it.
+fn Segment.straddles(self, other: Segment) -> Bool {
+  turn(other.start, other.end, @start).sign() * turn(other.start, other.end, @end).sign() < 0
+}
+
 // The point that's `part` of `parts` equal parts along the segment. It's the same point whichever
 // end it's measured from.
 pub fn Segment.point_at(self, part: Int, parts: Int) -> Point {
@@ -135,6 +143,11 @@ pub data Outline { corners: List<Point> } where corners.size >= 3
 
 fn Outline.edge(self, index: Size) -> Segment {
   Segment { start: @corners[index], end: @corners[(index + 1) % @corners.size] }
+}
+
+// Edges that only touch or lie on each other don't count, so that a courtyard can be drawn.
+pub fn Outline.crosses_itself(self) -> Bool {
+  any index in 0..@corners.size, earlier in 0..index { @edge(index).crosses(@edge(earlier)) }
 }
 
 // Whether the point is inside. One on an edge is judged as in `is_left`.

@@ -47,6 +47,7 @@ test "the farthest points don't overflow" {
   far = 1_000_000_000
   diagonal = Segment { start: at(-far, -far), end: at(far, far) }
   expect diagonal.blocks(at(-far, far), at(far, -far))
+  expect diagonal.crosses(Segment { start: at(-far, far), end: at(far, -far) })
   expect diagonal.start.distance_m(diagonal.end).round() == 2_828_427.0
   expect diagonal.point_at(1_500_000_000, 3_000_000_000) == at(0, 0)
 }
