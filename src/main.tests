@@ -143,6 +143,15 @@ test "a floor with two corners swapped is refused" with scenarios {
   expect_slip(`"floor": [[0, 0], [60, 30], [60, 0], [0, 30]]`, "floor: the outline crosses itself")
 }
 
+test "a leg that cuts across the outside of the floor is refused" with scenarios {
+  floor = `"floor": [[0, 0], [60, 0], [60, 15], [30, 15], [30, 30], [0, 30]]`
+  routes = `"routes": [{"name": "Short cut", "points": [[55, 10], [25, 28]]}]`
+  expect_slip(
+    "{floor}, {routes}",
+    "route Short cut: the leg from points[0] to points[1] leaves the floor",
+  )
+}
+
 test "a folder with a file of the user's isn't replaced" with scenarios {
   name = each(
     "notes.txt",
