@@ -194,3 +194,46 @@ test "an outline is refused just when two edges cross at a point that's an end o
       == if has_crossed_edges(corners) { "floor: the outline crosses itself" } else { "accepted" }
   }
 }
+
+// Tries points all along the leg. On this grid, a stretch outside is over a thousandth of a leg.
+fn stays_on(corners: [(Few, Few)], start: (Few, Few), end: (Few, Few)) -> Bool {
+  floor = Outline { corners: corners.map(((x, y)) => Point { x: x * 1024, y: y * 1024 }) }
+  every part in 0..=1024 {
+    floor.has(Point {
+      x: start.0 * (1024 - part) + end.0 * part,
+      y: start.1 * (1024 - part) + end.1 * part,
+    })
+  }
+}
+
+// Tries a leg from the start to each place on the floor, after one that goes nowhere.
+fn expect_legs_held_to(corners: [(Few, Few)], start: (Few, Few)) {
+  for x in 0..=4 {
+    for y in 0..=4 {
+      if not stays_on(corners, start, start) or not stays_on(corners, (x, y), (x, y)) { continue }
+      route = samples.route("T", points_at([start, start, (x, y)]))
+      refused = "route T: the leg from points[1] to points[2] leaves the floor"
+      expect verdict(points_at(corners), [route])
+        == if stays_on(corners, start, (x, y)) { "accepted" } else { refused }
+    }
+  }
+}
+
+test "a leg is refused just when some of it is off the floor" (
+  places: [(Few, Few); 12],
+  start: (Few, Few),
+) {
+  var corners: List<(Few, Few)> = copy places[..3]
+  for place in places[3..] {
+    if not has_crossed_edges(points_at(corners + [place])) { corners.push(place) }
+  }
+
+  expect_legs_held_to(corners, start)
+  expect_legs_held_to(corners, corners[0])
+}
+
+test "a leg may cross the line that leads to a courtyard, but not the courtyard" {
+  outside: List<(Few, Few)> = [(0, 0), (4, 0), (4, 4), (0, 4), (0, 0)]
+  courtyard: List<(Few, Few)> = [(2, 2), (2, 3), (3, 3), (3, 2), (2, 2)]
+  expect_legs_held_to(outside + courtyard, (Few(each(0..=4)), Few(each(0..=4))))
+}
