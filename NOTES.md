@@ -3,7 +3,6 @@
 ## Open questions about the spec
 - **Can a cart turn onto a route partway along it?** It's assumed not to, so a handover that only such a cart needs can be left off a full list. For now, give each way through a junction as a route of its own. The alternative is to follow every cell that a cart could be on wherever two routes meet, which makes the lists longer.
 - **Which side of a wall is a route on, if it starts by running along it?** The east, or the north if the wall runs from west to east, even if that's outdoors. So contact can be wrongly kept or lost there. The same goes for a leg that passes along a wall with no point on it. The alternative is to refuse such a route, as a radio on a wall is.
-- **Should a leg that cuts across the outside of the floor be refused?** It's planned as it's drawn, and only the map shows the slip.
 
 ## Rules that must always hold
 1. Neighboring cells never share an identity.

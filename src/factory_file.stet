@@ -2,7 +2,7 @@
 import json { Json }
 import unicode
 import ./factory { Factory, Identity, Level, Loss, Millimeters, Radio, Route, SignalModel, Wall }
-import ./geometry { Outline, Point }
+import ./geometry { Outline, Point, Segment }
 
 // The message says where the mistake is, and what it is.
 pub data Mistake { message: Text }
@@ -167,8 +167,21 @@ fn read_routes(entries: [RouteEntry], floor: Outline, walls: [Wall]) -> List<Rou
       fail Mistake { message: "route {entry.name}: points[{index}] is outside the floor" }
     }
 
+    for index, leg in geometry.segments(points) {
+      if slip_in(leg, floor) is some(slip) {
+        fail Mistake {
+          message: "route {entry.name}: the leg from points[{index}] to points[{index + 1}] {slip}",
+        }
+      }
+    }
+
     Route { name: entry.name, points: keep_sides(points, walls), is_one_way: entry.one_way }
   })
+}
+
+fn slip_in(leg: Segment, floor: Outline) -> Text? {
+  if not floor.holds(leg) { return "leaves the floor" }
+  none
 }
 
 fn keep_sides(points: [Point], walls: [Wall]) -> List<Point> {

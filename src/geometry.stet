@@ -56,6 +56,28 @@ fn Segment.straddles(self, other: Segment) -> Bool {
   turn(other.start, other.end, @start).sign() * turn(other.start, other.end, @end).sign() < 0
 }
 
+// An exact place on a segment's line, where the segment's start is 0 and its end is 1.
+data Fraction { part: Int, whole: Int } where whole > 0
+
+fn Fraction.is_before(self, other: Fraction) -> Bool {
+  i128(@part) * other.whole < i128(other.part) * @whole
+}
+
+// Where another segment's line meets this one's. They must not be parallel.
+fn Segment.meets_at(self, other: Segment) -> Fraction {
+  part = turn(other.start, other.end, @start)
+  whole = part - turn(other.start, other.end, @end)
+  Fraction { part: part * whole.sign(), whole: whole.abs() }
+}
+
+// Where this segment's line is nearest to a point. The segment must have some length.
+fn Segment.nearest_to(self, point: Point) -> Fraction {
+  Fraction {
+    part: (@end.x - @start.x) * (point.x - @start.x) + (@end.y - @start.y) * (point.y - @start.y),
+    whole: @start.squared_distance(@end),
+  }
+}
+
 // The point that's `part` of `parts` equal parts along the segment. It's the same point whichever
 // end it's measured from.
 pub fn Segment.point_at(self, part: Int, parts: Int) -> Point {
@@ -166,4 +188,33 @@ pub fn Outline.surrounds(self, point: Point) -> Bool {
 // Whether the point is inside or on an edge.
 pub fn Outline.has(self, point: Point) -> Bool {
   @surrounds(point) or any index in 0..@corners.size { @edge(index).has(point) }
+}
+
+// Whether all of the segment is inside or on an edge. Crossing an edge doesn't settle that, since
+// two edges may lie on each other, and a segment can also leave through a corner.
+pub fn Outline.holds(self, segment: Segment) -> Bool {
+  if segment.start == segment.end { return @has(segment.start) }
+
+  // Where edges cross a line that's a hair to the segment's left, and the ends of those that lie
+  // on the segment's own line.
+  var crossings = List<Fraction>(), followed = List<(Fraction, Fraction)>()
+  for index in 0..@corners.size {
+    edge = @edge(index)
+    start_side = turn(segment.start, segment.end, edge.start)
+    end_side = turn(segment.start, segment.end, edge.end)
+    if (start_side > 0) != (end_side > 0) {
+      crossings.push(segment.meets_at(edge))
+    } else if start_side == 0 and end_side == 0 {
+      followed.push((segment.nearest_to(edge.start), segment.nearest_to(edge.end)))
+    }
+  }
+
+  // A stretch outside can only begin at one of those places or at the start, so look just past
+  // each.
+  (start, end) = (Fraction { part: 0, whole: 1 }, Fraction { part: 1, whole: 1 })
+  places = [start] + crossings + followed.flat_map(((from, to)) => [from, to])
+  places.filter(place => not place.is_before(start) and place.is_before(end)).all(place => {
+    crossings.count(crossing => place.is_before(crossing)) % 2 == 1
+      or followed.any(((from, to)) => place.is_before(from) != place.is_before(to))
+  })
 }

@@ -52,6 +52,19 @@ test "the farthest points don't overflow" {
   expect diagonal.point_at(1_500_000_000, 3_000_000_000) == at(0, 0)
 }
 
+test "an outline holds the same segments at any size, even if it crosses itself" (
+  corners: [Spot; 6],
+  start: Spot,
+  end: Spot,
+) {
+  answers = [1, 333_333_333].map(scale => {
+    points = ([start, end] + corners[..]).map(spot => at(spot.x * scale, spot.y * scale))
+    Outline { corners: points[2..] }.holds(Segment { start: points[0], end: points[1] })
+  })
+
+  expect answers[0] == answers[1]
+}
+
 test "a point along a segment is the same from either end" (start: Spot, end: Spot) {
   there = Segment { start: start.point(), end: end.point() }
   back = Segment { start: there.end, end: there.start }
