@@ -152,6 +152,19 @@ test "a leg that cuts across the outside of the floor is refused" with scenarios
   )
 }
 
+test "a route along a wall is refused, whichever way the wall faces" with scenarios {
+  points = each("[60, 5], [60, 25]", "[0, 5], [0, 25]", "[5, 30], [55, 30]", "[55, 0], [5, 0]")
+  expect_slip(
+    """
+      "floor": [[0, 0], [60, 0], [60, 30], [0, 30]],
+      "wall_loss_db": \{"steel": 40},
+      "walls": [\{"kind": "steel", "points": [[0, 0], [60, 0], [60, 30], [0, 30], [0, 0]]}],
+      "routes": [\{"name": "Dock", "points": [{points}]}]
+      """,
+    "route Dock: the leg from points[0] to points[1] runs along a wall: move it to the side that the carts drive on",
+  )
+}
+
 test "a folder with a file of the user's isn't replaced" with scenarios {
   name = each(
     "notes.txt",
