@@ -167,11 +167,12 @@ test "a cart that never leaves a room never loses the radio in it" (
 }
 
 // What's said of a drawing. Its radio is on the floor's first corner.
-fn verdict(corners: [Point], routes: [Route] = []) -> Text {
+fn verdict(corners: [Point], routes: [Route] = [], walls: [Wall] = []) -> Text {
   described = Factory {
     ..samples.hall(1, 1, [Radio { ..samples.radio("A", 0, 0), at: corners[0] }]),
     floor: Outline { corners },
     routes,
+    walls,
   }
 
   _ = read_factory(json.encode(file_for(described))) catch mistake { return mistake.message }
@@ -236,4 +237,36 @@ test "a leg may cross the line that leads to a courtyard, but not the courtyard"
   outside: List<(Few, Few)> = [(0, 0), (4, 0), (4, 4), (0, 4), (0, 0)]
   courtyard: List<(Few, Few)> = [(2, 2), (2, 3), (3, 3), (3, 2), (2, 2)]
   expect_legs_held_to(outside + courtyard, (Few(each(0..=4)), Few(each(0..=4))))
+}
+
+// Segments that end on whole meters share more than a point only if they share two such places.
+fn share_two_places(one: Segment, other: Segment) -> Bool {
+  var shared = 0
+  for x in 0..=12 {
+    for y in 0..=12 {
+      if one.has(samples.at(x, y)) and other.has(samples.at(x, y)) { shared += 1 }
+    }
+  }
+
+  shared >= 2
+}
+
+test "a leg is refused just when it shares more than a point with a wall" (
+  ends: [(Few, Few); 2],
+  start: (Few, Few),
+) {
+  floor: List<Point> = [samples.at(-1, -1), samples.at(20, -1), samples.at(-1, 20)]
+  [a, b] = points_at(ends) else panic("a wall has two ends")
+  wall = samples.wall(a, b, 10)
+  for from in points_at([start, ends[0]]) {
+    for x in 0..=4 {
+      for y in 0..=4 {
+        leg = Segment { start: from, end: samples.at(x, y) }
+        route = samples.route("T", [leg.start, leg.start, leg.end])
+        refused = "route T: the leg from points[1] to points[2] runs along a wall: move it to the side that the carts drive on"
+        expect verdict(floor, [route], [wall])
+          == if share_two_places(leg, wall.segment) { refused } else { "accepted" }
+      }
+    }
+  }
 }
