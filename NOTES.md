@@ -2,7 +2,6 @@
 
 ## Open questions about the spec
 - **Can a cart turn onto a route partway along it?** It's assumed not to, so a handover that only such a cart needs can be left off a full list. For now, give each way through a junction as a route of its own. The alternative is to follow every cell that a cart could be on wherever two routes meet, which makes the lists longer.
-- **Which side of a wall is a route on, if it starts by running along it?** The east, or the north if the wall runs from west to east, even if that's outdoors. So contact can be wrongly kept or lost there. The same goes for a leg that passes along a wall with no point on it. The alternative is to refuse such a route, as a radio on a wall is.
 
 ## Rules that must always hold
 1. Neighboring cells never share an identity.
@@ -19,6 +18,7 @@
 - The output folder's parent has to exist, and the folder can't be a link or `.`.
 - An unknown field is refused, so that a misspelled `installed_identity` can't renumber a radio.
 - A radio or a route's point outside the floor is refused, and so is a radio exactly on a wall, since its side is unknown.
+- An outline that crosses itself, and a leg that leaves the floor or runs along a wall, are judged by the points as given, rounded to millimeters. Only the first such slip is named.
 - A route may pass through a wall, which is how to draw a door.
 - A route's point that's exactly on a wall is on the side that the route comes from, or for its start, the side that it sets off on. In the tip of a corner of 45 degrees or less, it may count as outside.
 - A radio's name is its file's name: at most 200 bytes, with no slash and no dot first. Names that differ only in case count as the same.

@@ -37,7 +37,7 @@ It exits with 0 for a sound plan, 1 for a plan with problems, 2 for a mistake in
 }
 ```
 
-A point is `[east, north]` in meters. `floor` is the outline's corners, and takes nothing from a signal unless you also draw it as a wall. It's refused if two edges cross at a point that's an end of neither. They may touch or lie on each other, so to draw a courtyard, go in to it, round it, and back out along the same line. Draw a wall that two rooms share just once. A route's leg may touch the floor's edge or follow it, and is refused if it leaves the floor. `power_dbm` is the radiated power of the signal that the carts measure. Once a radio is in service, give it its `installed_identity`, or a later plan may renumber it.
+A point is `[east, north]` in meters. `floor` is the outline's corners, and takes nothing from a signal unless you also draw it as a wall. It's refused if two edges cross at a point that's an end of neither. They may touch or lie on each other, so to draw a courtyard, go in to it, round it, and back out along the same line. Draw a wall that two rooms share just once. A route's leg may touch the floor's edge or follow it, and is refused if it leaves the floor. It may touch a wall or cross it, and is refused if it runs along one, since its side is then unknown. `power_dbm` is the radiated power of the signal that the carts measure. Once a radio is in service, give it its `installed_identity`, or a later plan may renumber it.
 
 | Optional field | Default | Meaning |
 |-|-|-|

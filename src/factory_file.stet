@@ -168,7 +168,7 @@ fn read_routes(entries: [RouteEntry], floor: Outline, walls: [Wall]) -> List<Rou
     }
 
     for index, leg in geometry.segments(points) {
-      if slip_in(leg, floor) is some(slip) {
+      if slip_in(leg, floor, walls) is some(slip) {
         fail Mistake {
           message: "route {entry.name}: the leg from points[{index}] to points[{index + 1}] {slip}",
         }
@@ -179,8 +179,12 @@ fn read_routes(entries: [RouteEntry], floor: Outline, walls: [Wall]) -> List<Rou
   })
 }
 
-fn slip_in(leg: Segment, floor: Outline) -> Text? {
+fn slip_in(leg: Segment, floor: Outline, walls: [Wall]) -> Text? {
   if not floor.holds(leg) { return "leaves the floor" }
+  if walls.any(wall => leg.runs_along(wall.segment)) {
+    return "runs along a wall: move it to the side that the carts drive on"
+  }
+
   none
 }
 

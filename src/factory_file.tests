@@ -122,8 +122,12 @@ test "a factory is accepted, and reads back as it was written" (
   grid_step: Millimeters,
   route_step: Millimeters,
 ) {
+  // A factory's file can't have a leg along a wall.
+  var valid = Factory { ..sketch.factory(), grid_step, route_step }
+  legs = valid.routes.flat_map(route => geometry.segments(route.points))
+  valid.walls.retain(wall => not legs.any(leg => share_two_places(leg, wall.segment)))
   for offset in [Point { x: -6001, y: -77 }, Point { x: 999_000_123, y: -999_000_456 }] {
-    var described = Factory { ..samples.moved(sketch.factory(), offset), grid_step, route_step }
+    var described = samples.moved(valid, offset)
     for edit wall in described.walls { wall.kind = "{wall.loss_db} dB" }
     routes = described.routes.map(route => Route {
       ..route,

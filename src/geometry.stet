@@ -56,6 +56,13 @@ fn Segment.straddles(self, other: Segment) -> Bool {
   turn(other.start, other.end, @start).sign() * turn(other.start, other.end, @end).sign() < 0
 }
 
+// Whether the two share more than a point. What they share ends at ends of theirs.
+pub fn Segment.runs_along(self, other: Segment) -> Bool {
+  if turn(@start, @end, other.start) != 0 or turn(@start, @end, other.end) != 0 { return false }
+  shared = [@start, @end, other.start, other.end].filter(point => @has(point) and other.has(point))
+  shared.any(point => point != shared[0])
+}
+
 // An exact place on a segment's line, where the segment's start is 0 and its end is 1.
 data Fraction { part: Int, whole: Int } where whole > 0
 
