@@ -105,6 +105,77 @@ test "a cart that drives up to a wall isn't taken to be behind it" with scenario
   })
 }
 
+// Spur comes south on cell C, and ends near Main, which runs between A and B. Lists hold one cell.
+fn plan_junction(main_is_one_way: Bool, spur_end: Str) -> CommandResult {
+  write_file(
+    "junction",
+    """
+      \{
+        "name": "Junction",
+        "floor": [[0, 0], [100, 0], [100, 60], [0, 60]],
+        "radios": [
+          \{"name": "A", "at": [20, 20], "power_dbm": 15},
+          \{"name": "B", "at": [80, 20], "power_dbm": 15},
+          \{"name": "C", "at": [50, 50], "power_dbm": 15}
+        ],
+        "routes": [
+          \{"name": "Main", "points": [[5, 20], [95, 20]], "one_way": {main_is_one_way}},
+          \{"name": "Spur", "points": [[50, 55], [50, {spur_end}]], "one_way": true}
+        ],
+        "identity_pool": [\{"first": 1, "last": 3}],
+        "max_neighbors": 1
+      }
+      """,
+  )
+  run_command("junction out")
+}
+
+const junction_title =
+  "Cell plan for Junction\n3 radios, 3 identities in use, 100.0% of the floor covered\n\n"
+
+test "a cart that turns onto a route partway keeps its handover" with scenarios {
+  with_tool(() => {
+    expect plan_junction(true, "20") == CommandResult { stdout: "{junction_title}No problems.\n" }
+    expect settings_of("C")
+      == `{"radio":"C","identity":3,"power_dbm":15.00,"neighbors":[{"radio":"B","identity":2}]}`
+    expect read_file("out/handovers.csv") is some(sheet)
+      and sheet.lines()[1..] == [
+        "Main,forward,0.0,5.0,20.0,start,,A",
+        "Main,forward,49.1,54.1,20.0,handover,A,B",
+        "Main,forward,51.7,56.7,20.0,possible handover,C,B",
+        "Spur,forward,0.0,50.0,55.0,start,,C",
+      ]
+    expect read_file("out/report.txt") is some(text)
+      and text.ends_with("- Main, forward, 90.0 m: A > B\n- Spur, forward, 35.0 m: C\n")
+  })
+}
+
+test "it may turn either way, where one route ends on the other or crosses it" with scenarios {
+  spur_end = each("20", "15", "20.5")
+  with_tool(() => {
+    expect plan_junction(false, spur_end) == CommandResult {
+      exit_code: 1,
+      stdout: "{junction_title}1 problem:\n- C lists 2 neighbors, all needed by routes, but the limit is 1.\n",
+    }
+  })
+}
+
+test "no cart turns from a route that stops over half a meter short" with scenarios {
+  spur_end = each("20.6", "20.501")
+  with_tool(() => {
+    expect plan_junction(false, spur_end)
+      == CommandResult { stdout: "{junction_title}No problems.\n" }
+    expect read_file("out/handovers.csv") is some(sheet)
+      and sheet.lines()[1..] == [
+        "Main,forward,0.0,5.0,20.0,start,,A",
+        "Main,forward,49.1,54.1,20.0,handover,A,B",
+        "Main,back,0.0,95.0,20.0,start,,B",
+        "Main,back,49.1,45.9,20.0,handover,B,A",
+        "Spur,forward,0.0,50.0,55.0,start,,C",
+      ]
+  })
+}
+
 test "a mistake in the input leaves the earlier plan alone" with scenarios {
   (from, to) =
     each(("installed_identity", "installed"), (`"floor"`, `"grid_step_m": 0.001, "floor"`))
