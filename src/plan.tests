@@ -54,6 +54,26 @@ test "a radio that's told an identity finds the right cell, and only that one" (
   }
 }
 
+// This knows nothing of junctions. It drives each way through a crossing as a route of its own.
+test "a cart that turns where two routes meet finds each cell that it needs on a list" (
+  sketch: Sketch,
+  x: samples.Meter,
+  y: samples.Meter,
+) {
+  var factory = Factory { ..sketch.factory(), max_neighbors: 0 }
+  for spur_end in [0, y] {
+    (aisle, spur) = ([at(0, y), at(12, y)], [at(x, 12), at(x, spur_end)])
+    factory.routes = [route("Aisle", aisle), route("Spur", spur)]
+    lists = make_plan(factory).lists
+    factory.routes = aisle.flat_map(from => spur.map(to => route("Turn", [from, at(x, y), to])))
+    for trip in make_plan(factory).trips {
+      for event in trip.events {
+        if event.change is :handover(made) { expect lists[made.from].has(made.to) }
+      }
+    }
+  }
+}
+
 test "with an identity for each radio and none installed, a plan never fails" (sketch: Sketch) {
   var factory = sketch.factory()
   for edit each in factory.radios { each.installed_identity = none }
