@@ -22,7 +22,12 @@ pub data Radio {
   installed_identity: Identity?,
 }
 
-pub data Route { name: Text, points: List<Point>, is_one_way: Bool } where points.size >= 2
+pub data Route {
+  name: Text,
+  drawn: List<Point>,   // as given, which is what junctions go by
+  points: List<Point>,  // as driven, with each that's on a wall moved to the route's side of it
+  is_one_way: Bool,
+} where points.size >= 2
 
 pub type Frequency = F64 where 1.0 <= it <= 1_000_000.0, "must be 1 to 1,000,000 MHz"
 pub type Exponent = F64 where 1.0 <= it <= 10.0, "must be 1 to 10"

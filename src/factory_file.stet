@@ -92,6 +92,7 @@ spec fn has_routes(routes: [Route], entries: [RouteEntry], walls: [Wall]) -> Boo
   routes.size == entries.size and every number, entry in entries {
     routes[number].name == entry.name
       and routes[number].is_one_way == entry.one_way
+      and routes[number].drawn == entry.points.map(to_point)
       and routes[number].points == keep_sides(entry.points.map(to_point), walls)
   }
 }
@@ -175,7 +176,12 @@ fn read_routes(entries: [RouteEntry], floor: Outline, walls: [Wall]) -> List<Rou
       }
     }
 
-    Route { name: entry.name, points: keep_sides(points, walls), is_one_way: entry.one_way }
+    Route {
+      name: entry.name,
+      drawn: points,
+      points: keep_sides(points, walls),
+      is_one_way: entry.one_way,
+    }
   })
 }
 

@@ -19,6 +19,10 @@ pub fn Point.squared_distance(self, other: Point) -> Int {
 
 pub fn Point.distance_m(self, other: Point) -> F64 { F64(@squared_distance(other)).sqrt() / 1000.0 }
 
+pub fn Point.is_within(self, millimeters: Int, other: Point) -> Bool {
+  @squared_distance(other) <= millimeters * millimeters
+}
+
 // Positive if the point is to the left of the line from start to end, and 0 if it's on that line.
 pub fn turn(start: Point, end: Point, point: Point) -> Int {
   (end.x - start.x) * (point.y - start.y) - (end.y - start.y) * (point.x - start.x)
@@ -30,6 +34,9 @@ fn is_left(start: Point, end: Point, point: Point) -> Bool {
   side = turn(start, end, point)
   if side != 0 { side > 0 } else if end.y != start.y { end.y < start.y } else { end.x > start.x }
 }
+
+pub fn Segment.west(self) -> Int { min(@start.x, @end.x) }
+pub fn Segment.east(self) -> Int { max(@start.x, @end.x) }
 
 pub fn Segment.has(self, point: Point) -> Bool {
   turn(@start, @end, point) == 0
@@ -70,6 +77,11 @@ fn Fraction.is_before(self, other: Fraction) -> Bool {
   i128(@part) * other.whole < i128(other.part) * @whole
 }
 
+// A half is rounded up, so that a point is the same whichever segment it's measured along.
+fn Fraction.of(self, length: Int) -> Int {
+  Int((2 * i128(length) * @part + @whole).floor_div(2 * i128(@whole)))
+}
+
 // Where another segment's line meets this one's. They must not be parallel.
 fn Segment.meets_at(self, other: Segment) -> Fraction {
   part = turn(other.start, other.end, @start)
@@ -83,6 +95,24 @@ fn Segment.nearest_to(self, point: Point) -> Fraction {
     part: (@end.x - @start.x) * (point.x - @start.x) + (@end.y - @start.y) * (point.y - @start.y),
     whole: @start.squared_distance(@end),
   }
+}
+
+// The point where the two cross, to the nearest millimeter, if it's an end of neither.
+pub fn Segment.crossing(self, other: Segment) -> Point? {
+  if not @crosses(other) { return none }
+  place = @meets_at(other)
+  Point { x: @start.x + place.of(@end.x - @start.x), y: @start.y + place.of(@end.y - @start.y) }
+}
+
+// Whether some of this segment is that near to a point, or nearer.
+pub fn Segment.is_within(self, millimeters: Int, point: Point) -> Bool {
+  if @start.is_within(millimeters, point) or @end.is_within(millimeters, point) { return true }
+  if @start == @end { return false }
+
+  // `turn` is the distance from the line, times the segment's length.
+  place = @nearest_to(point)
+  side = i128(turn(@start, @end, point))
+  0 < place.part < place.whole and side * side <= i128(millimeters * millimeters) * place.whole
 }
 
 // The point that's `part` of `parts` equal parts along the segment. It's the same point whichever

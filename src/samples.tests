@@ -13,7 +13,7 @@ pub fn wall(start: Point, end: Point, loss_db: Loss) -> Wall {
 }
 
 pub fn route(name: Str, points: [Point], is_one_way: Bool = false) -> Route {
-  Route { name, points, is_one_way }
+  Route { name, drawn: points, points, is_one_way }
 }
 
 // A hall with no walls or routes. A radio of 0 dBm is heard in it at -40 dBm from 1 m, at -60 dBm
@@ -111,6 +111,7 @@ pub fn moved(take factory: Factory, offset: Point) -> Factory {
 
   factory.routes = factory.routes.map(each => Route {
     ..each,
+    drawn: each.drawn.map(point => plus(point, offset)),
     points: each.points.map(point => plus(point, offset)),
   })
 
