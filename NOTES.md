@@ -1,16 +1,16 @@
 # Notes
 
 ## Open questions about the spec
-- **Can a cart turn onto a route partway along it?** It's assumed not to, so a handover that only such a cart needs can be left off a full list. For now, give each way through a junction as a route of its own. The alternative is to follow every cell that a cart could be on wherever two routes meet, which makes the lists longer.
 
 ## Rules that must always hold
 1. Neighboring cells never share an identity.
 2. Two neighbors of the same cell never share an identity, even if one was left off its list.
-3. A handover that a cart route needs is never dropped to shorten a neighbor list.
+3. A handover that a cart route needs is never dropped to shorten a neighbor list, and nor is one that a cart needs after turning at a junction.
 4. An identity that's marked as installed stays fixed, and every other comes from the pool.
 5. Any assignment that fails is reported, and no settings come out of a plan that has one.
 6. If a cart would lose contact on its route, I'm told where.
 7. The output folder holds one whole plan, never parts of two, and writing it destroys none of my own files.
+8. In a factory with no junction, carts start only at their routes' starts, so the rule on junctions changes nothing in its plan.
 
 ## Other rules
 - A plan with problems still replaces the earlier plan. A run that ends with a mistake in the input leaves it alone.
@@ -21,6 +21,7 @@
 - An outline that crosses itself, and a leg that leaves the floor or runs along a wall, are judged by the points as given, rounded to millimeters. Only the first such slip is named.
 - A route may pass through a wall, which is how to draw a door.
 - A route's point that's exactly on a wall is on the side that the route comes from, or for its start, the side that it sets off on. In the tip of a corner of 45 degrees or less, it may count as outside.
+- Junctions go by the routes' points as given, before one on a wall is moved, and a crossing is rounded to the nearest millimeter. Two routes that share a stretch meet only at the points of theirs that are on it or beside it.
 - A radio's name is its file's name: at most 200 bytes, with no slash and no dot first. Names that differ only in case count as the same.
 - Lengths are rounded to millimeters, and positions are within 1,000 km of 0. Decibels have at most two decimals, and are at most 1,000.
 - A floor of over 100 million squares is refused, as it was most likely not measured in meters.

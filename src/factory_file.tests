@@ -1,4 +1,5 @@
 import ./handovers
+import ./junctions { Junctions }
 import ./samples { Few, Sketch }
 import ./signal { Estimator }
 
@@ -83,6 +84,13 @@ test "a field that's given twice is refused, so that neither value is lost" {
 test "two routes can't share a name, or the report couldn't tell them apart" {
   expect refusal(`"routes": [`, `"routes": [{"name": "gång", "points": [[1, 1], [2, 2]]}, `)
     == "two routes are named Gång"
+}
+
+test "a junction goes by a point as it's given, though one on a wall is moved for driving" {
+  spur = `"routes": [{"name": "Spur", "points": [[22, 5], [22, 12]]}, `
+  hall = read_factory(sample.replace(`"routes": [`, spur).replace("15]", "12.5]"))
+  expect hall.routes[0].points[1] == Point { x: 22_000, y: 11_999 }
+  expect Junctions(hall).is_near(samples.at(22, 12))
 }
 
 fn written(point: Point) -> [Position; 2] { [F64(point.x) / 1000.0, F64(point.y) / 1000.0] }

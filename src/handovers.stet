@@ -3,6 +3,7 @@ import parallel
 import ./factory { Cell, Factory, Loss, Millimeters, Route }
 import ./geometry { Point }
 import ./journey { Step }
+import ./junctions { Junctions }
 import ./signal { Estimator, Heard }
 
 pub table Direction | label: Str {
@@ -19,7 +20,7 @@ pub data Handover { from: Cell, to: Cell, has_overlap: Bool } where from != to
 pub type Change =
   | start(Cell)
   | handover(Handover)
-  // A cart needn't start on the strongest cell. One that started on another would make this one.
+  // A cart that started on another cell, or joined on one at a junction, would make this one.
   | possible_handover(Handover)
   | contact_lost
   | contact_regained(Cell)
@@ -57,10 +58,15 @@ fn next_cell(serving: Cell?, heard: [Heard], margin_db: Loss) -> Cell? {
   if strongest.dbm - own.dbm > margin_db { strongest.cell } else { own.cell }
 }
 
+// The cells that a cart could be on as it starts on a route, or joins it.
+fn starting_cells(heard: [Heard], margin_db: Loss) -> List<Cell> {
+  heard.map(each => each.cell).filter(cell => next_cell(cell, heard, margin_db) == cell)
+}
+
 type Cart {
   margin_db: Loss,
   serving: Cell?,
-  // The other cells that the cart could be on by now, had it started on another.
+  // The other cells that the cart could be on by now, had it started or joined on another.
   alternatives: List<Cell>,
   last_heard: List<Heard>,
   events: List<Event>,
@@ -88,9 +94,7 @@ fn Cart.new(spot: Spot, heard: [Heard], margin_db: Loss) -> Cart {
   claim result.steps.size == 1 and identical(result.steps[0], Step { spot, heard })
 
   serving = next_cell(none, heard, margin_db)
-  alternatives = heard
-    .map(each => each.cell)
-    .filter(cell => serving != cell and next_cell(cell, heard, margin_db) == cell)
+  alternatives = starting_cells(heard, margin_db).filter(cell => serving != cell)
   change: Change = if serving is some(cell) { :start(cell) } else { :contact_lost }
   Cart {
     margin_db,
@@ -102,7 +106,7 @@ fn Cart.new(spot: Spot, heard: [Heard], margin_db: Loss) -> Cart {
   }
 }
 
-fn Cart.move_to(edit self, spot: Spot, take heard: List<Heard>) {
+fn Cart.move_to(edit self, spot: Spot, take heard: List<Heard>, can_join: Bool) {
   claim @margin_db == old @margin_db
   claim identical(@steps, old @steps + [Step { spot, heard: old heard }])
 
@@ -144,6 +148,12 @@ fn Cart.move_to(edit self, spot: Spot, take heard: List<Heard>) {
     }
 
     if next != to { alternatives.push_unique(to) }
+  }
+
+  if can_join {
+    for cell in starting_cells(heard, @margin_db) {
+      if next != cell { alternatives.push_unique(cell) }
+    }
   }
 
   @serving = next
@@ -209,10 +219,17 @@ pub fn drive_routes(factory: Factory, estimator: Estimator) -> List<Trip> {
     if not route.is_one_way { drives.push((route, :back)) }
   }
 
-  parallel.map(drives, ((route, direction)) => drive(factory, estimator, route, direction))
+  joins = Junctions(factory)
+  parallel.map(drives, ((route, direction)) => drive(factory, estimator, joins, route, direction))
 }
 
-fn drive(factory: Factory, estimator: Estimator, route: Route, direction: Direction) -> Trip {
+fn drive(
+  factory: Factory,
+  estimator: Estimator,
+  joins: Junctions,
+  route: Route,
+  direction: Direction,
+) -> Trip {
   claim result.follows(route, direction, factory, estimator)
   claim result.misses_nothing(factory.signal.handover_margin_db)
 
@@ -245,7 +262,7 @@ fn drive(factory: Factory, estimator: Estimator, route: Route, direction: Direct
         at: leg.point_at(step, steps),
       }
 
-      cart.move_to(spot, estimator.heard_at(spot.at))
+      cart.move_to(spot, estimator.heard_at(spot.at), joins.is_near(spot.at))
     }
 
     prove leg == geometry.Segment { start: points[done], end: points[done + 1] }

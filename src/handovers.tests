@@ -125,6 +125,73 @@ test "a trip has the handovers of a cart on any cell that it could start on" (
   ) == possible
 }
 
+// Each step's handovers, as the meters driven, the cell that's left and the next.
+fn handovers_of(trip: Trip) -> List<(F64, Cell, Cell)> {
+  trip.events
+    .filter_map(
+      event => event.change.handover_made().map(made => (event.spot.distance_m, made.from, made.to))
+    )
+    .sorted()
+}
+
+test "a trip also has, once each, those of a cart that joins within a meter of a junction" (
+  sketch: Sketch,
+  spurs: [samples.Meter; 2],
+  y: samples.Meter,
+) {
+  aisle = route("Aisle", [at(0, y), at(12, y)])
+  alone = Factory { ..sketch.factory(), routes: [aisle] }
+  factory = Factory {
+    ..alone,
+    routes: [aisle] + spurs.map(x => route("Spur", [at(x, 0), at(x, 12)])),
+  }
+
+  estimator = Estimator(factory)
+  trips = drive_routes(factory, estimator)
+  eastward = List.filled_by(13, x => x)
+  for number, xs in [eastward, eastward.reversed()] {
+    heard_along = xs.map(x => estimator.heard_at(at(x, y)))
+    var expected = List<(F64, Cell, Cell)>()
+    for first, x in xs {
+      if first > 0 and spurs.all(spur => (spur - x).abs() > 1) { continue }
+      for start in heard_along[first] {
+        if heard_along[first].any(other => other.dbm > start.dbm + 3) { continue }
+        for last in first + 1..13 {
+          before = plain_drive(heard_along[first..last], start.cell).0
+          for (from, to) in plain_drive(heard_along[first..last + 1], start.cell).0[before.size..] {
+            expected.push_unique((F64(last), from, to))
+          }
+        }
+      }
+    }
+
+    // A cart that starts with no contact has only the trip's own handovers.
+    for own in handovers_of(drive_routes(alone, estimator)[number]) { expected.push_unique(own) }
+    expect handovers_of(trips[number]) == expected.sorted()
+  }
+
+  // What happens to the cart that drives the whole route is the same.
+  expect driven(factory)[..2].map(certain) == driven(alone).map(certain)
+}
+
+fn certain(events: List<(F64, Change)>) -> List<(F64, Change)> {
+  events.filter(((_, change)) => change is not :possible_handover(_))
+}
+
+test "a cart may join a route that only passes near a junction of two others" {
+  // At the junction, C is within the margin of A.
+  var factory = hall(100, 50, [radio("A", 20, 0), radio("B", 80, 0), radio("C", 50, 35)])
+  (gap, from_c) = each((1000, 1), (1001, 0))
+  corner = Point { x: 50_000, y: gap }
+  factory.routes = [
+    route("Aisle", [at(10, 0), at(90, 0)], is_one_way: true),
+    route("In", [at(40, 9), corner]),
+    route("Out", [corner, at(60, 9)]),
+  ]
+  expect driven(factory)[0].count(((_, change)) => change == :possible_handover(smooth(2, 1)))
+    == from_c
+}
+
 test "a leg is cut into as few steps as keep each within the limit" {
   expect [0.0, 0.001, 0.1, 0.101, 0.2, 2.5].map(length_m => step_count(length_m, 100))
     == [0, 1, 1, 2, 2, 25]

@@ -61,6 +61,19 @@ test "a break is reported even if only a cart that started on the weaker cell wo
     == [:no_overlap(0, spot, Handover { from: 1, to: 2, has_overlap: false })]
 }
 
+test "so is one that only a cart that joined at a junction would have" {
+  var factory = samples.break_for_the_weaker_cell()
+
+  // Where the route now starts, B is too weak to stay on.
+  factory.radios[0].at = at(0, 4)
+  factory.routes = [route("Door", [at(2, 4), at(2, 2), at(10, 2)], is_one_way: true)]
+  expect problems_in(factory) == []
+  factory.routes.push(route("Spur", [at(6, 0), at(6, 2)]))
+  spot = Spot { distance_m: 10.0, at: at(10, 2) }
+  expect problems_in(factory)
+    == [:no_overlap(0, spot, Handover { from: 1, to: 2, has_overlap: false })]
+}
+
 // This goes by what's heard along the route, and not by the trip's events.
 test "the gaps that are reported are the stretches with no usable cell" (
   sketch: Sketch,

@@ -30,6 +30,7 @@ def make_factory():
         walls.append({"kind": rng.choice(["rack", "panel"]), "points": [[x, y], end]})
 
     routes = [{"name": f"Aisle {y}", "points": [[0, y], [WIDTH, y]]} for y in range(BAY, DEPTH, BAY)]
+    routes += [{"name": f"Cross {x}", "points": [[x, 0], [x, DEPTH]]} for x in range(BAY, WIDTH, BAY)]
     return {
         "name": "Large",
         "floor": [[0, 0], [WIDTH, 0], [WIDTH, DEPTH], [0, DEPTH]],
@@ -67,6 +68,8 @@ assert all(shortened[name]["identity"] == settings[name]["identity"] for name in
 with open("plan/handovers.csv", encoding="utf-8-sig") as sheet:
     handovers = [row for row in csv.DictReader(sheet) if "handover" in row["event"]]
 assert len(handovers) > 300
+assert sum(row["event"] == "possible handover" for row in handovers) > 300
+assert len({tuple(row.values()) for row in handovers}) == len(handovers)
 for row in handovers:
     target = {"radio": row["to"], "identity": shortened[row["to"]]["identity"]}
     assert target in shortened[row["from"]]["neighbors"], row
