@@ -72,7 +72,8 @@ The proofs go by the estimated signals, at the center of each square, at each ra
 **Proved:**
 - **Neighbors.** Two cells are neighbors if they overlap in even one square, or one's radio stands in the other, as described above, or a route hands over between them. The squares span the floor, and each goes to its strongest usable cell.
 - **Identities.** In a plan's settings, neighbors never share an identity, and neither do two neighbors of the same cell. Nor do two radios in the same place, if both are usable there. An installed identity stays fixed, and every other is from the pool.
-- **Handovers.** Every route is driven from end to end, and back unless it's one-way. Whichever cell a cart starts on at the route's start, of those that it would stay on, each handover that it makes is found, and in the settings the radio that it leaves lists the next one, with that one's identity.
+- **Handovers.** Every route is driven from end to end, and back unless it's one-way. Whether a cart starts at the route's start or joins at a step near a junction, and on whichever cell, of those that it would stay on, each handover that it makes is found, and in the settings the radio that it leaves lists the next one, with that one's identity.
+- **Junctions.** Every junction is found, and no other point is taken for one. Past a route's start, a step is marked as one where carts join just if it's within reach of one.
 - **Lists.** In the settings, a list has only the radio's own neighbors, each with its own identity, and never has an identity twice or the radio's own. It's over its limit only if routes need all of it, and no neighbor is left off while there's room. A list that's over the limit is among the problems.
 - **Lost contact.** Each stretch of a route with no usable cell is among the problems, with its two ends, and so is each handover without overlap, even one that's only possible. In a plan with no problems, each step of a route has a usable cell in common with the one before.
 - **Failed assignments.** Every radio with no identity and every clash is among the problems. A plan that has one saves no file under radios/, and any other saves one for each radio.
@@ -84,8 +85,9 @@ The proofs go by the estimated signals, at the center of each square, at each ra
 
 **Only tested:**
 - The signal estimate itself: the loss by distance, and finding the walls on a path. It's compared with a plain model on generated factories, and never with measurements.
-- The geometry that the proofs take as given: which points are on the floor, which side of a wall a route is on, the length of a route's leg and the points along it, and the distances that are reported.
-- That there are no neighbors, handovers or problems beyond the real ones, and the order of a list.
+- The geometry that the proofs take as given: which points are on the floor, which side of a wall a route is on, where two legs cross, whether a point is within a given distance of a leg or of another point, the length of a route's leg and the points along it, and the distances that are reported.
+- That there are no neighbors, handovers or problems beyond the real ones, that a handover is listed once, and the order of a list.
+- Refusing an outline that crosses itself, and a leg that leaves the floor or runs along a wall. Each is compared with a plain model on generated drawings.
 - That the search finds an assignment, and that a valid factory is accepted. The search is compared with trying everything on small plans.
 - Parsing the JSON, rounding lengths, and reading the floor, the walls, the steps, and the radios' positions and heights.
 - The words of each problem, the map, the spreadsheet, the settings' JSON, and that each file's contents reach the disk.

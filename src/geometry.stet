@@ -3,6 +3,7 @@
 
 // 1,000 km either way is as far as `turn` can multiply without overflow.
 pub type Coordinate = Int where -1_000_000_000 <= it <= 1_000_000_000
+pub type Distance = Coordinate where it >= 0
 
 // x grows to the east, and y to the north.
 pub data Point { x: Coordinate, y: Coordinate }
@@ -19,7 +20,11 @@ pub fn Point.squared_distance(self, other: Point) -> Int {
 
 pub fn Point.distance_m(self, other: Point) -> F64 { F64(@squared_distance(other)).sqrt() / 1000.0 }
 
-pub fn Point.is_within(self, millimeters: Int, other: Point) -> Bool {
+pub fn Point.is_within(self, millimeters: Distance, other: Point) -> Bool {
+  claim if result {
+    (other.x - @x).abs() <= millimeters and (other.y - @y).abs() <= millimeters
+  }
+
   @squared_distance(other) <= millimeters * millimeters
 }
 
@@ -60,7 +65,9 @@ pub fn Segment.crosses(self, other: Segment) -> Bool { @straddles(other) and oth
 
 // Whether this segment has an end on each side of the other's line, and neither on it.
 fn Segment.straddles(self, other: Segment) -> Bool {
-  turn(other.start, other.end, @start).sign() * turn(other.start, other.end, @end).sign() < 0
+  (start_side, end_side) =
+    (turn(other.start, other.end, @start), turn(other.start, other.end, @end))
+  start_side < 0 < end_side or end_side < 0 < start_side
 }
 
 // Whether the two share more than a point. What they share ends at ends of theirs.
@@ -79,14 +86,21 @@ fn Fraction.is_before(self, other: Fraction) -> Bool {
 
 // A half is rounded up, so that a point is the same whichever segment it's measured along.
 fn Fraction.of(self, length: Int) -> Int {
+  require 0 <= @part <= @whole, -2_000_000_000 <= length <= 2_000_000_000
+  claim never panics
+  claim min(length, 0) <= result <= max(length, 0)
+
+  prove min(length, 0) * @whole <= length * @part <= max(length, 0) * @whole
   Int((2 * i128(length) * @part + @whole).floor_div(2 * i128(@whole)))
 }
 
 // Where another segment's line meets this one's. They must not be parallel.
-fn Segment.meets_at(self, other: Segment) -> Fraction {
+inline fn Segment.meets_at(self, other: Segment) -> Fraction {
   part = turn(other.start, other.end, @start)
-  whole = part - turn(other.start, other.end, @end)
-  Fraction { part: part * whole.sign(), whole: whole.abs() }
+  whole = (@end.x - @start.x) * (other.end.y - other.start.y)
+    - (@end.y - @start.y) * (other.end.x - other.start.x)
+  prove whole == part - turn(other.start, other.end, @end)
+  if whole < 0 { Fraction { part: -part, whole: -whole } } else { Fraction { part, whole } }
 }
 
 // Where this segment's line is nearest to a point. The segment must have some length.
@@ -99,13 +113,23 @@ fn Segment.nearest_to(self, point: Point) -> Fraction {
 
 // The point where the two cross, to the nearest millimeter, if it's an end of neither.
 pub fn Segment.crossing(self, other: Segment) -> Point? {
+  claim never panics
+  claim if result is not none { other.west() <= @east() and @west() <= other.east() }
+
   if not @crosses(other) { return none }
   place = @meets_at(other)
+  prove 0 < place.part < place.whole
   Point { x: @start.x + place.of(@end.x - @start.x), y: @start.y + place.of(@end.y - @start.y) }
 }
 
 // Whether some of this segment is that near to a point, or nearer.
-pub fn Segment.is_within(self, millimeters: Int, point: Point) -> Bool {
+pub fn Segment.is_within(self, millimeters: Distance, point: Point) -> Bool {
+  claim never panics
+  claim if result { @west() - millimeters <= point.x <= @east() + millimeters }
+
+  if point.x < @west() - millimeters or point.x > @east() + millimeters { return false }
+  if point.y < min(@start.y, @end.y) - millimeters { return false }
+  if point.y > max(@start.y, @end.y) + millimeters { return false }
   if @start.is_within(millimeters, point) or @end.is_within(millimeters, point) { return true }
   if @start == @end { return false }
 

@@ -60,6 +60,10 @@ fn next_cell(serving: Cell?, heard: [Heard], margin_db: Loss) -> Cell? {
 
 // The cells that a cart could be on as it starts on a route, or joins it.
 fn starting_cells(heard: [Heard], margin_db: Loss) -> List<Cell> {
+  claim every cell: Cell {
+    result.has(cell) == (journey.cell_after(cell, heard, margin_db) == cell)
+  }
+
   heard.map(each => each.cell).filter(cell => next_cell(cell, heard, margin_db) == cell)
 }
 
@@ -73,9 +77,9 @@ type Cart {
   steps: ProofOnly<List<Step>>,
 }
   claim @steps.size > 0 and @steps[@steps.size - 1].heard == @last_heard
-  // Wherever it started, the cart is on one of the cells that are being followed.
-  claim every cells: List<Cell?> {
-    if journey.is_drive(cells, @steps, @margin_db) {
+  // Wherever it started or joined, the cart is on one of the cells that are being followed.
+  claim every first: Int, cells: List<Cell?> {
+    if journey.is_drive(cells, first, @steps, @margin_db) {
       cells[@steps.size - 1] == @serving
         or (cells[@steps.size - 1] is some(cell) and @alternatives.has(cell))
     }
@@ -91,7 +95,7 @@ type Cart {
 
 fn Cart.new(spot: Spot, heard: [Heard], margin_db: Loss) -> Cart {
   claim result.margin_db == margin_db
-  claim result.steps.size == 1 and identical(result.steps[0], Step { spot, heard })
+  claim result.steps.size == 1 and identical(result.steps[0], Step { spot, heard, can_join: true })
 
   serving = next_cell(none, heard, margin_db)
   alternatives = starting_cells(heard, margin_db).filter(cell => serving != cell)
@@ -102,13 +106,13 @@ fn Cart.new(spot: Spot, heard: [Heard], margin_db: Loss) -> Cart {
     alternatives,
     last_heard: heard,
     events: [Event { spot, change }],
-    steps: proof_only([Step { spot, heard }]),
+    steps: proof_only([Step { spot, heard, can_join: true }]),
   }
 }
 
 fn Cart.move_to(edit self, spot: Spot, take heard: List<Heard>, can_join: Bool) {
   claim @margin_db == old @margin_db
-  claim identical(@steps, old @steps + [Step { spot, heard: old heard }])
+  claim identical(@steps, old @steps + [Step { spot, heard: old heard, can_join }])
 
   next = next_cell(@serving, heard, @margin_db)
   if next != @serving {
@@ -135,7 +139,7 @@ fn Cart.move_to(edit self, spot: Spot, take heard: List<Heard>, can_join: Bool) 
             spot,
             other,
             to,
-            Step { spot, heard }.hears(other) or @steps[@steps.size - 1].hears(to),
+            Step { spot, heard, can_join }.hears(other) or @steps[@steps.size - 1].hears(to),
           ))
     }
 
@@ -151,14 +155,19 @@ fn Cart.move_to(edit self, spot: Spot, take heard: List<Heard>, can_join: Bool) 
   }
 
   if can_join {
-    for cell in starting_cells(heard, @margin_db) {
+    spec followed = alternatives
+    joining = starting_cells(heard, @margin_db)
+    for done, cell in joining {
+      invariant every each in followed { alternatives.has(each) }
+      invariant every each in joining[..done] { next == each or alternatives.has(each) }
+
       if next != cell { alternatives.push_unique(cell) }
     }
   }
 
   @serving = next
   @alternatives = alternatives
-  @steps = proof_only(@steps + [Step { spot, heard }])
+  @steps = proof_only(@steps + [Step { spot, heard, can_join }])
   @last_heard = heard
 }
 
@@ -177,7 +186,7 @@ pub spec fn cover_routes(trips: [Trip], factory: Factory, estimator: Estimator) 
   }
 }
 
-// The trip's steps are the route's, and have the cells that are usable there.
+// The trip's steps are the route's, and have the cells that are usable there and the junctions.
 spec fn Trip.follows(
   self,
   route: Route,
@@ -191,6 +200,7 @@ spec fn Trip.follows(
     and @direction == direction
     and journey.is_along(@steps, corners, factory.route_step)
     and journey.is_heard(@steps, estimator)
+    and journey.is_joined(@steps, factory)
 }
 
 // The trip's events are what a cart would meet at its steps.
@@ -230,7 +240,7 @@ fn drive(
   route: Route,
   direction: Direction,
 ) -> Trip {
-  claim result.follows(route, direction, factory, estimator)
+  claim if joins.are_of(factory) { result.follows(route, direction, factory, estimator) }
   claim result.misses_nothing(factory.signal.handover_margin_db)
 
   points = match direction {
@@ -244,6 +254,7 @@ fn drive(
     invariant cart.margin_db == factory.signal.handover_margin_db
     invariant identical(spot, cart.steps[cart.steps.size - 1].spot)
     invariant journey.is_heard(cart.steps, estimator)
+    invariant if joins.are_of(factory) { journey.is_joined(cart.steps, factory) }
     invariant journey.points_of(cart.steps)
       == journey.points_along(points[..done + 1], factory.route_step)
 
@@ -255,6 +266,7 @@ fn drive(
       invariant cart.margin_db == factory.signal.handover_margin_db
       invariant identical(spot, cart.steps[cart.steps.size - 1].spot)
       invariant journey.is_heard(cart.steps, estimator)
+      invariant if joins.are_of(factory) { journey.is_joined(cart.steps, factory) }
       invariant journey.points_of(cart.steps) == before + journey.points_on(leg, steps)[..step - 1]
 
       spot = Spot {

@@ -1,12 +1,14 @@
 // Says where a trip's steps have to be, and what its events have to include. Nothing here runs.
 // The rule for changing cell is written apart from the cart's own, so that a slip can't be in both.
-import ./factory { Cell, Loss, Millimeters }
+import ./factory { Cell, Factory, Loss, Millimeters }
 import ./geometry { Point, Segment }
 import ./handovers { Event, Spot }
+import ./junctions
 import ./signal { Estimator, Heard }
 
-// A place where the signals were estimated, and the cells that are usable there.
-pub data Step { spot: Spot, heard: List<Heard> }
+// A place where the signals were estimated, the cells that are usable there, and whether a cart may
+// join the route there.
+pub data Step { spot: Spot, heard: List<Heard>, can_join: Bool }
 
 // The steps go from the first corner to the last, with each leg in equal parts.
 pub spec fn is_along(steps: [Step], corners: [Point], longest_step: Millimeters) -> Bool {
@@ -30,6 +32,13 @@ pub spec fn is_heard(steps: [Step], estimator: Estimator) -> Bool {
   every step in steps { identical(step.heard, estimator.heard_at(step.spot.at)) }
 }
 
+// A cart may join at the start, and at just those other steps that are near a junction.
+pub spec fn is_joined(steps: [Step], factory: Factory) -> Bool {
+  every at, step in steps {
+    step.can_join == (at == 0 or junctions.is_near_one(factory, step.spot.at))
+  }
+}
+
 pub spec fn Step.hears(self, cell: Cell) -> Bool {
   any each in @heard { each.cell == cell }
 }
@@ -45,17 +54,21 @@ pub spec fn cell_after(serving: Cell?, heard: [Heard], margin_db: Loss) -> Cell?
   (try heard.first_where(each => every other in heard { other.dbm <= each.dbm })).cell
 }
 
-// A cart could be on these cells, one for each step. It may start on any that it would stay on.
-pub spec fn is_drive(cells: [Cell?], steps: [Step], margin_db: Loss) -> Bool {
-  cells.size >= steps.size and every at, step in steps {
-    cells[at] == cell_after(cells[max(at - 1, 0)], step.heard, margin_db)
-  }
+// A cart that starts or joins at step `first` could be on these cells, one for each step from
+// there. It may begin on any that it would stay on.
+pub spec fn is_drive(cells: [Cell?], first: Int, steps: [Step], margin_db: Loss) -> Bool {
+  0 <= first < steps.size
+    and (first == 0 or steps[first].can_join)
+    and cells.size >= steps.size
+    and every at in first..steps.size {
+      cells[at] == cell_after(cells[max(at - 1, first)], steps[at].heard, margin_db)
+    }
 }
 
 // Each change of cell in each possible drive is an event, which says whether the two overlap.
 pub spec fn has_handovers(events: [Event], steps: [Step], margin_db: Loss) -> Bool {
-  every at in 1..steps.size, cells: List<Cell?> {
-    if is_drive(cells, steps, margin_db)
+  every at in 1..steps.size, first in 0..at, cells: List<Cell?> {
+    if is_drive(cells, first, steps, margin_db)
         and cells[at - 1] is some(from)
         and cells[at] is some(to)
         and from != to {

@@ -8,13 +8,89 @@ const widest_gap = 500
 // A cart may join a route this far from a junction, or a whole step away if that's longer.
 const shortest_reach = 1000
 
+// A route is given by its position in the factory's.
+data Leg { route: Size, segment: Segment }
+
+// Legs of two different routes cross there, or it's a point of one that's 0.5 m or less from a leg
+// of the other.
+spec fn is_junction(routes: [Route], point: Point) -> Bool {
+  opaque
+  any leg: Leg, other: Leg {
+    leg.is_of(routes) and other.is_of(routes) and leg.meets(other, point)
+  }
+}
+
+spec fn Leg.is_of(self, routes: [Route]) -> Bool {
+  opaque
+  route = routes.get(@route) else return false
+  any end in 1..route.drawn.size {
+    @segment == Segment { start: route.drawn[end - 1], end: route.drawn[end] }
+  }
+}
+
+spec fn Leg.meets(self, other: Leg, point: Point) -> Bool {
+  opaque
+  @route != other.route
+    and (@segment.crossing(other.segment) == point
+      or ((point == @segment.start or point == @segment.end)
+        and other.segment.is_within(500, point)))
+}
+
+// A junction is 1 m or less from the point, or a step or less if that's longer.
+pub spec fn is_near_one(factory: Factory, point: Point) -> Bool {
+  opaque
+  any junction: Point {
+    is_junction(factory.routes, junction)
+      and junction.is_within(max(1000, factory.route_step), point)
+  }
+}
+
 // The junctions are kept by square, so that a step only has to test the few that are around it.
 pub type Junctions { reach: Millimeters, by_square: Map<(Int, Int), List<Point>> }
+  claim every square, around in @by_square {
+    every junction in around {
+      square == (square_of(junction.x, @reach), square_of(junction.y, @reach))
+    }
+  }
+
+spec fn is_kept(
+  by_square: Map<(Int, Int), List<Point>>,
+  reach: Millimeters,
+  junction: Point,
+) -> Bool {
+  by_square.get((square_of(junction.x, reach), square_of(junction.y, reach))) is some(around)
+    and around.has(junction)
+}
+
+pub spec fn Junctions.are_of(self, factory: Factory) -> Bool {
+  opaque
+  every point: Point { @reaches(point) == is_near_one(factory, point) }
+}
+
+pub spec fn Junctions.reaches(self, point: Point) -> Bool {
+  opaque
+  any junction: Point {
+    is_kept(@by_square, @reach, junction) and junction.is_within(@reach, point)
+  }
+}
 
 pub fn Junctions.new(factory: Factory) -> Junctions {
+  claim result.are_of(factory)
+
   reach = max(shortest_reach, factory.route_step)
   var by_square = Map<(Int, Int), List<Point>>()
-  for junction in find_junctions(factory.routes) {
+  found = find_junctions(factory.routes)
+  for junction in found {
+    invariant every each: Point {
+      is_kept(by_square, reach, each) == (found.has(each) and not _rest.has(each))
+    }
+
+    invariant every square, around in by_square {
+      every each in around {
+        square == (square_of(each.x, reach), square_of(each.y, reach))
+      }
+    }
+
     square = (square_of(junction.x, reach), square_of(junction.y, reach))
     by_square.get_or_insert(square, []).push(junction)
   }
@@ -24,45 +100,137 @@ pub fn Junctions.new(factory: Factory) -> Junctions {
 
 // Whether a cart may join a route at this point.
 pub fn Junctions.is_near(self, point: Point) -> Bool {
-  for column in square_of(point.x - @reach, @reach)..=square_of(point.x + @reach, @reach) {
-    for row in square_of(point.y - @reach, @reach)..=square_of(point.y + @reach, @reach) {
-      around = @by_square.get((column, row)) else continue
-      if around.any(junction => junction.is_within(@reach, point)) { return true }
+  claim result == @reaches(point)
+
+  (west, east) = (square_of(point.x - @reach, @reach), square_of(point.x + @reach, @reach))
+  (south, north) = (square_of(point.y - @reach, @reach), square_of(point.y + @reach, @reach))
+  prove every junction: Point {
+    if junction.is_within(@reach, point) {
+      west <= square_of(junction.x, @reach) <= east
+        and south <= square_of(junction.y, @reach) <= north
+    }
+  }
+
+  for column in west..east + 1 {
+    invariant every junction: Point {
+      if is_kept(@by_square, @reach, junction) and junction.is_within(@reach, point) {
+        square_of(junction.x, @reach) >= column
+      }
+    }
+
+    for row in south..north + 1 {
+      invariant every junction: Point {
+        if is_kept(@by_square, @reach, junction)
+            and junction.is_within(@reach, point)
+            and square_of(junction.x, @reach) == column {
+          square_of(junction.y, @reach) >= row
+        }
+      }
+
+      if @has_near(column, row, point) { return true }
     }
   }
 
   false
 }
 
-fn square_of(coordinate: Int, reach: Millimeters) -> Int { coordinate.floor_div(4 * reach) }
-
-// A route is given by its position in the factory's.
-data Leg { route: Size, segment: Segment }
-
-fn find_junctions(routes: [Route]) -> Set<Point> {
-  var legs = List<Leg>()
-  for route, each in routes {
-    for segment in geometry.segments(each.drawn) { legs.push(Leg { route, segment }) }
+fn Junctions.has_near(self, column: Int, row: Int, point: Point) -> Bool {
+  claim result == any junction: Point {
+    is_kept(@by_square, @reach, junction)
+      and square_of(junction.x, @reach) == column
+      and square_of(junction.y, @reach) == row
+      and junction.is_within(@reach, point)
   }
 
-  // Going from west to east, a leg can only meet those that begin before it has ended.
-  legs.sort_by(leg => leg.segment.west())
+  around = @by_square.get((column, row)) else return false
+  around.any(junction => junction.is_within(@reach, point))
+}
+
+fn square_of(coordinate: Int, reach: Millimeters) -> Int { coordinate.floor_div(4 * reach) }
+
+fn find_junctions(routes: [Route]) -> Set<Point> {
+  claim every point: Point { result.has(point) == is_junction(routes, point) }
+
+  legs = legs_from_west(routes)
   var found = Set<Point>()
   for index, leg in legs {
-    for other in legs[index + 1..] {
-      if other.segment.west() > leg.segment.east() + widest_gap { break }
-      if other.route != leg.route {
-        add_junctions(edit found, leg.segment, other.segment)
-        add_junctions(edit found, other.segment, leg.segment)
-      }
+    invariant every point in found { is_junction(routes, point) }
+    invariant every a in 0..index, b in a + 1..legs.size { has_all(found, legs[a], legs[b]) }
+
+    spec before = found
+    later = legs[index + 1..]
+    add_junctions_of(edit found, leg, later)
+    prove every point in before { found.has(point) }
+    prove every b in index + 1..legs.size {
+      later[b - index - 1] == legs[b] and has_all(found, leg, legs[b])
     }
   }
 
+  prove every leg in legs, other in legs { has_all(found, leg, other) }
   found
 }
 
-fn add_junctions(edit found: Set<Point>, leg: Segment, other: Segment) {
-  if leg.crossing(other) is some(point) { found.add(point) }
-  if other.is_within(widest_gap, leg.start) { found.add(leg.start) }
-  if other.is_within(widest_gap, leg.end) { found.add(leg.end) }
+fn legs_from_west(routes: [Route]) -> List<Leg> {
+  claim every leg: Leg { result.has(leg) == leg.is_of(routes) }
+  claim is_from_west(result)
+
+  var legs = List<Leg>()
+  for route, each in routes {
+    invariant every leg: Leg { legs.has(leg) == (leg.route < route and leg.is_of(routes)) }
+
+    legs += geometry.segments(each.drawn).map(segment => Leg { route, segment })
+  }
+
+  legs.sorted_by(leg => leg.segment.west())
+}
+
+spec fn is_from_west(legs: [Leg]) -> Bool {
+  every a in 0..legs.size, b in a..legs.size { legs[a].segment.west() <= legs[b].segment.west() }
+}
+
+spec fn has_all(found: Set<Point>, leg: Leg, other: Leg) -> Bool {
+  every point: Point {
+    if leg.meets(other, point) or other.meets(leg, point) { found.has(point) }
+  }
+}
+
+// A leg can only meet those that begin before it has ended, going from west to east.
+fn add_junctions_of(edit found: Set<Point>, leg: Leg, others: [Leg]) {
+  proved require is_from_west(others)
+  claim every point: Point {
+    found.has(point)
+      == ((old found).has(point)
+        or any other in others { leg.meets(other, point) or other.meets(leg, point) })
+  }
+
+  for done, other in others {
+    invariant every point: Point {
+      found.has(point)
+        == ((old found).has(point)
+          or any each in others[..done] { leg.meets(each, point) or each.meets(leg, point) })
+    }
+
+    if other.segment.west() > leg.segment.east() + widest_gap {
+      prove every each in others[done..], point: Point {
+        not leg.meets(each, point) and not each.meets(leg, point)
+      }
+
+      return
+    }
+
+    add_meetings(edit found, leg, other)
+    add_meetings(edit found, other, leg)
+  }
+}
+
+fn add_meetings(edit found: Set<Point>, leg: Leg, other: Leg) {
+  claim every point: Point {
+    found.has(point) == ((old found).has(point) or leg.meets(other, point))
+  }
+
+  if leg.route == other.route { return }
+  if leg.segment.crossing(other.segment) is some(point) { found.add(point) }
+  for point in [leg.segment.start, leg.segment.end] {
+    if other.segment.is_within(widest_gap, point) { found.add(point) }
+  }
 }

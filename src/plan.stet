@@ -226,10 +226,11 @@ spec fn routes_are_served(settings: [Settings], trips: [Trip]) -> Bool {
   }
 }
 
-// The same from the cart's side: whichever cell it starts on, it never needs one that isn't listed.
+// The same from the cart's side: wherever it starts or joins, and on whichever cell, it never needs
+// one that isn't listed.
 spec fn no_cart_is_stranded(settings: [Settings], trip: Trip, margin_db: Loss) -> Bool {
-  every at in 1..trip.steps.size, from in 0..settings.size, to in 0..settings.size, cells: List<Cell?> {
-    if journey.is_drive(cells, trip.steps, margin_db)
+  every at in 1..trip.steps.size, first in 0..at, from in 0..settings.size, to in 0..settings.size, cells: List<Cell?> {
+    if journey.is_drive(cells, first, trip.steps, margin_db)
         and cells[at - 1] == from
         and cells[at] == to
         and from != to {

@@ -70,8 +70,8 @@ spec fn has_gaps(found: [Problem], number: Size, steps: [Step]) -> Bool {
 
 // So is each handover, in any possible drive, where neither step has both cells usable.
 spec fn has_bare_handovers(found: [Problem], number: Size, steps: [Step], margin_db: Loss) -> Bool {
-  every at in 1..steps.size, cells: List<Cell?> {
-    if journey.is_drive(cells, steps, margin_db)
+  every at in 1..steps.size, first in 0..at, cells: List<Cell?> {
+    if journey.is_drive(cells, first, steps, margin_db)
         and cells[at - 1] is some(from)
         and cells[at] is some(to)
         and from != to
