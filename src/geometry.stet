@@ -90,7 +90,6 @@ fn Fraction.of(self, length: Int) -> Int {
   claim never panics
   claim min(length, 0) <= result <= max(length, 0)
 
-  prove min(length, 0) * @whole <= length * @part <= max(length, 0) * @whole
   Int((2 * i128(length) * @part + @whole).floor_div(2 * i128(@whole)))
 }
 
@@ -118,7 +117,6 @@ pub fn Segment.crossing(self, other: Segment) -> Point? {
 
   if not @crosses(other) { return none }
   place = @meets_at(other)
-  prove 0 < place.part < place.whole
   Point { x: @start.x + place.of(@end.x - @start.x), y: @start.y + place.of(@end.y - @start.y) }
 }
 

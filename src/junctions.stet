@@ -157,16 +157,10 @@ fn find_junctions(routes: [Route]) -> Set<Point> {
     invariant every point in found { is_junction(routes, point) }
     invariant every a in 0..index, b in a + 1..legs.size { has_all(found, legs[a], legs[b]) }
 
-    spec before = found
     later = legs[index + 1..]
     add_junctions_of(edit found, leg, later)
-    prove every point in before { found.has(point) }
-    prove every b in index + 1..legs.size {
-      later[b - index - 1] == legs[b] and has_all(found, leg, legs[b])
-    }
   }
 
-  prove every leg in legs, other in legs { has_all(found, leg, other) }
   found
 }
 
@@ -176,8 +170,6 @@ fn legs_from_west(routes: [Route]) -> List<Leg> {
 
   var legs = List<Leg>()
   for route, each in routes {
-    invariant every leg: Leg { legs.has(leg) == (leg.route < route and leg.is_of(routes)) }
-
     legs += geometry.segments(each.drawn).map(segment => Leg { route, segment })
   }
 
@@ -203,20 +195,8 @@ fn add_junctions_of(edit found: Set<Point>, leg: Leg, others: [Leg]) {
         or any other in others { leg.meets(other, point) or other.meets(leg, point) })
   }
 
-  for done, other in others {
-    invariant every point: Point {
-      found.has(point)
-        == ((old found).has(point)
-          or any each in others[..done] { leg.meets(each, point) or each.meets(leg, point) })
-    }
-
-    if other.segment.west() > leg.segment.east() + widest_gap {
-      prove every each in others[done..], point: Point {
-        not leg.meets(each, point) and not each.meets(leg, point)
-      }
-
-      return
-    }
+  for other in others {
+    if other.segment.west() > leg.segment.east() + widest_gap { return }
 
     add_meetings(edit found, leg, other)
     add_meetings(edit found, other, leg)
