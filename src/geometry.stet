@@ -70,7 +70,7 @@ fn Segment.straddles(self, other: Segment) -> Bool {
   start_side < 0 < end_side or end_side < 0 < start_side
 }
 
-// Whether the two share more than a point. What they share ends at ends of theirs.
+// Whether the two share more than a point. If so, two different ends are among what they share.
 pub fn Segment.runs_along(self, other: Segment) -> Bool {
   if turn(@start, @end, other.start) != 0 or turn(@start, @end, other.end) != 0 { return false }
   shared = [@start, @end, other.start, other.end].filter(point => @has(point) and other.has(point))
@@ -95,6 +95,8 @@ fn Fraction.of(self, length: Int) -> Int {
 
 // Where another segment's line meets this one's. They must not be parallel.
 inline fn Segment.meets_at(self, other: Segment) -> Fraction {
+  claim if @straddles(other) { 0 < result.part < result.whole }
+
   part = turn(other.start, other.end, @start)
   whole = (@end.x - @start.x) * (other.end.y - other.start.y)
     - (@end.y - @start.y) * (other.end.x - other.start.x)
@@ -268,8 +270,8 @@ pub fn Outline.holds(self, segment: Segment) -> Bool {
     }
   }
 
-  // A stretch outside can only begin at one of those places or at the start, so look just past
-  // each.
+  // A stretch outside can only begin at one of those places or at the start. Just past a place,
+  // the segment is inside if an odd number of crossings lie ahead, or else it has to be on an edge.
   (start, end) = (Fraction { part: 0, whole: 1 }, Fraction { part: 1, whole: 1 })
   places = [start] + crossings + followed.flat_map(((from, to)) => [from, to])
   places.filter(place => not place.is_before(start) and place.is_before(end)).all(place => {

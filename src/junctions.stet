@@ -146,6 +146,7 @@ fn Junctions.has_near(self, column: Int, row: Int, point: Point) -> Bool {
   around.any(junction => junction.is_within(@reach, point))
 }
 
+// A square is wide enough that most steps are within reach of just one or two.
 fn square_of(coordinate: Int, reach: Millimeters) -> Int { coordinate.floor_div(4 * reach) }
 
 fn find_junctions(routes: [Route]) -> Set<Point> {
@@ -157,8 +158,7 @@ fn find_junctions(routes: [Route]) -> Set<Point> {
     invariant every point in found { is_junction(routes, point) }
     invariant every a in 0..index, b in a + 1..legs.size { has_all(found, legs[a], legs[b]) }
 
-    later = legs[index + 1..]
-    add_junctions_of(edit found, leg, later)
+    add_junctions_of(edit found, leg, legs[index + 1..])
   }
 
   found
@@ -186,7 +186,7 @@ spec fn has_all(found: Set<Point>, leg: Leg, other: Leg) -> Bool {
   }
 }
 
-// A leg can only meet those that begin before it has ended, going from west to east.
+// Going from west to east, a leg can't meet those that begin too far past its end.
 fn add_junctions_of(edit found: Set<Point>, leg: Leg, others: [Leg]) {
   proved require is_from_west(others)
   claim every point: Point {
