@@ -1,6 +1,7 @@
 # Notes
 
 ## Open questions about the spec
+- **Should a handover in the gap between two routes be kept?** A cart joins only on a cell that it would stay on, so one that it needs while it crosses a gap of up to 0.5 m can be left off a full list. Say that Spur ends on C at y = 20.4, a 6 dB door is at 20.2, and Main is at 20, where A leads by more than the margin. Then C to A is on neither route, and it isn't kept. It is once Spur is drawn up to Main. The alternative is to drive each gap as a leg, which adds rows to the spreadsheet.
 
 ## Rules that must always hold
 1. Neighboring cells never share an identity.
