@@ -1,7 +1,7 @@
 # Notes
 
 ## Open questions about the spec
-- **Should a handover in the gap between two routes be kept?** A cart joins only on a cell that it would stay on, so one that it needs while it crosses a gap of up to 0.5 m can be left off a full list. Say that Spur ends on C at y = 20.4, a 6 dB door is at 20.2, and Main is at 20, where A leads by more than the margin. Then C to A is on neither route, and it isn't kept. It is once Spur is drawn up to Main. The alternative is to drive each gap as a leg, which adds rows to the spreadsheet.
+None.
 
 ## Rules that must always hold
 1. Neighboring cells never share an identity.
@@ -12,6 +12,10 @@
 6. If a cart would lose contact on its route, I'm told where.
 7. The output folder holds one whole plan, never parts of two, and writing it destroys none of my own files.
 8. In a factory with no junction, carts start only at their routes' starts, so the rule on junctions changes nothing in its plan.
+9. With `--from`, no radio is renumbered needlessly. Unless it's installed, its old identity is either outside the pool, or now held by a radio that it can't share with.
+10. Making just the listed changes to the old settings gives the new ones, apart from a list's order and repeats.
+11. The plan in service is never changed.
+12. A factory that gets settings without `--from` always gets them with it.
 
 ## Other rules
 - A plan with problems still replaces the earlier plan. A run that ends with a mistake in the input leaves it alone.
@@ -30,7 +34,10 @@
 - A handover counts as lost contact if neither the step before it nor the step after it has both cells usable.
 - Cells on either side of a gap in coverage don't become neighbors by it.
 - Uncovered floor that no route crosses isn't a problem, and is only shown on the map and in the percentage.
-- The same factory always gives the same plan.
+- The same factory always gives the same plan, and so do the same factory and plan in service.
+- With `--from OLD`, only OLD's radios/ counts. Each file is taken as it stands, and radios are matched by exact name. It's refused if OLD has no settings, if something in radios/ isn't the settings of the radio that it's named for, or if FOLDER is OLD or is inside it.
+- With `--from`, an installed identity comes first. Then, in the factory's order, each other radio keeps its old identity if it can, and the rest get free ones. Only if the search finds no way to do that are kept radios renumbered, as few as it can manage.
+- With `--from`, the summary ends with the radios to change, unless an assignment failed. Changes aren't problems.
 
 ### Settled by the owner
 - Two installed identities that clash both stay as they are. The clash is reported, and no settings are written.
@@ -42,3 +49,4 @@
 - Signals are only estimated at steps, and coarse steps aren't refused. So a 7 cm shadow behind a post is missed at the default `route_step_m`, with any handover that it causes, and a `grid_step_m` that's as wide as a cell misses neighbors.
 - A plan's file is still the plan's once it's been edited. A note that's added to report.txt, or an identity that's changed in a radio's file, is lost with the old plan.
 - A file that's put in the folder while a plan is being saved is lost, from the look for the user's files until the new plan is synced and in place.
+- The gap of up to 0.5 m between two routes isn't driven, so a handover that's needed only there isn't kept. Routes are to be drawn to meet.
