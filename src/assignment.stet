@@ -75,6 +75,13 @@ pub fn Assignment.taken_around(self, cell: Cell) -> Set<Identity> {
   Set.of(@constraints.rivals.links[cell].filter_map(rival => @identities[rival]))
 }
 
+// Whether the cell could be given the identity without taking it from a rival.
+pub fn Assignment.is_free_for(self, cell: Cell, identity: Identity) -> Bool {
+  not @constraints.is_installed(cell)
+    and not @constraints.rivals.links[cell].any(rival => @identities[rival] == identity)
+    and @constraints.pool.has(identity)
+}
+
 pub fn Assignment.unassigned(self) -> List<Cell> {
   claim every cell in 0..@identities.size { result.has(cell) == (@identities[cell] is none) }
 

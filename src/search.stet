@@ -20,6 +20,48 @@ pub fn assign(constraints: Constraints, positions: [Point]) -> Assignment {
   assignment
 }
 
+// Works like `assign`, but each cell keeps its previous identity if it can.
+pub fn reassign(constraints: Constraints, positions: [Point], previous: [Identity?]) -> Assignment {
+  require positions.size == constraints.installed.size, previous.size == positions.size
+  claim identical(result.constraints, Frozen.of(constraints))
+
+  var assignment = Assignment(constraints)
+  give_back(edit assignment, previous)
+  kept = copy assignment.identities
+
+  // The rest are planned as if the kept identities were installed.
+  around_kept = assign(Constraints { ..constraints, installed: kept }, positions)
+  for cell in assignment.unassigned() {
+    assignment.give(cell, around_kept.identities[cell] else continue)
+  }
+
+  if kept != constraints.installed and not assignment.unassigned().is_empty() {
+    fresh = assign(constraints, positions)
+    if fresh.unassigned().size < assignment.unassigned().size { assignment = fresh }
+    give_back(edit assignment, previous)
+  }
+
+  assignment
+}
+
+// Gives each cell in turn its previous identity, if that's free. One that moves may free another's.
+fn give_back(edit assignment: Assignment, previous: [Identity?]) {
+  claim identical(assignment.constraints, old assignment.constraints)
+
+  loop {
+    var has_moved = false
+    for cell, wanted in previous {
+      identity = wanted else continue
+      if assignment.identities[cell] != identity and assignment.is_free_for(cell, identity) {
+        assignment.give(cell, identity)
+        has_moved = true
+      }
+    }
+
+    if not has_moved { return }
+  }
+}
+
 // Keeps giving the lowest free identity to the cell that has the fewest left (DSatur).
 fn fill_hardest_first(edit assignment: Assignment) {
   claim identical(assignment.constraints, old assignment.constraints)

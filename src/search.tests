@@ -10,8 +10,14 @@ fn none_installed(rivals: CellGraph, pool_size: Size) -> Constraints {
   }
 }
 
+fn in_a_row(count: Size) -> List<Point> { List.filled_by(count, cell => Point { x: cell, y: 0 }) }
+
 fn assign_in_a_row(constraints: Constraints) -> Assignment {
-  assign(constraints, List.filled_by(constraints.installed.size, cell => Point { x: cell, y: 0 }))
+  assign(constraints, in_a_row(constraints.installed.size))
+}
+
+fn reassign_in_a_row(constraints: Constraints, previous: [Identity?]) -> Assignment {
+  reassign(constraints, in_a_row(previous.size), previous)
 }
 
 // Tries everything for the cells from `cell` on, and returns the fewest that have to go without.
@@ -29,8 +35,8 @@ fn fewest_without(constraints: Constraints, edit chosen: List<Identity?>, cell: 
   fewest
 }
 
-test "in a small plan, the search does as well as trying everything" {
-  var rng = random.new(each(0..100))
+// Eight cells and a pool of three. Some are installed, even outside the pool.
+fn small_plan(edit rng: random.Rng) -> Constraints {
   var rivals = CellGraph(8)
   for a in 0..8 {
     for b in 0..a {
@@ -43,7 +49,13 @@ test "in a small plan, the search does as well as trying everything" {
     installed.push(if rng.below(4) == 0 { u16(rng.below(4)) } else { none })
   }
 
-  constraints = Constraints { rivals, installed, pool: pool_of(3) }
+  Constraints { rivals, installed, pool: pool_of(3) }
+}
+
+test "in a small plan, the search does as well as trying everything" {
+  var rng = random.new(each(0..100))
+  constraints = small_plan(edit rng)
+  var installed = copy constraints.installed
   expect assign_in_a_row(constraints).unassigned().size
     == fewest_without(constraints, edit installed, 0)
 }
@@ -102,4 +114,69 @@ test "no identity is reused while the pool has a spare one" {
 test "an identity is reused as far away as it can be" {
   constraints = Constraints { ..none_installed(CellGraph(4), 3), installed: [none, 0, 1, 2] }
   expect assign_in_a_row(constraints).identities == [2, 0, 1, 2]
+}
+
+// Cells in a row, where those side by side are rivals.
+fn chain(count: Size, pool_size: Size) -> Constraints {
+  var rivals = CellGraph(count)
+  for cell in 1..count { rivals.link(cell - 1, cell) }
+  none_installed(rivals, pool_size)
+}
+
+test "an installed identity comes first, and then the earlier cell's" {
+  expect reassign_in_a_row(chain(3, 2), [1, 1, 1]).identities == [1, 0, 1]
+  constraints = Constraints { ..chain(3, 2), installed: [none, 1, none] }
+  expect reassign_in_a_row(constraints, [1, 0, 1]).identities == [0, 1, 0]
+}
+
+test "an identity that has left the pool isn't kept" {
+  expect reassign_in_a_row(chain(2, 2), [2, 0]).identities == [1, 0]
+}
+
+test "a kept identity stays where it's reused close by, and a new one is reused far away" {
+  constraints = none_installed(CellGraph(5), 3)
+  expect reassign_in_a_row(constraints, [none, 0, 0, 1, 2]).identities == [2, 0, 0, 1, 2]
+}
+
+fn any_previous(edit rng: random.Rng, count: Size) -> List<Identity?> {
+  List.filled_by(count, _ => if rng.below(4) == 0 { none } else { u16(rng.below(4)) })
+}
+
+// The installed identities and the kept ones, by the first two rules.
+fn plainly_kept(constraints: Constraints, previous: [Identity?]) -> List<Identity?> {
+  var kept = copy constraints.installed
+  for cell, wanted in previous {
+    is_taken = constraints.rivals.links[cell].any(rival => kept[rival] == wanted)
+    if kept[cell] is none and constraints.pool.any(each => each == wanted) and not is_taken {
+      kept[cell] = wanted
+    }
+  }
+
+  kept
+}
+
+test "if there's room, it's as if the kept identities were installed" {
+  var rng = random.new(each(0..100))
+  constraints = Constraints { ..small_plan(edit rng), pool: pool_of(each(3, 6)) }
+  previous = any_previous(edit rng, 8)
+  by_hand =
+    assign_in_a_row(Constraints { ..constraints, installed: plainly_kept(constraints, previous) })
+  if by_hand.unassigned().is_empty() {
+    expect reassign_in_a_row(constraints, previous).identities == by_hand.identities
+  }
+}
+
+test "previous identities leave no more cells without, and none is given up needlessly" {
+  var rng = random.new(each(0..100))
+  constraints = small_plan(edit rng)
+  previous = any_previous(edit rng, 8)
+  made = reassign_in_a_row(constraints, previous)
+  expect made.unassigned().size <= assign_in_a_row(constraints).unassigned().size
+  for cell, wanted in previous {
+    identity = wanted else continue
+    expect made.identities[cell] == identity
+      or constraints.is_installed(cell)
+      or not constraints.pool.has(identity)
+      or made.taken_around(cell).has(identity)
+  }
 }
