@@ -36,6 +36,8 @@ None.
 - Uncovered floor that no route crosses isn't a problem, and is only shown on the map and in the percentage.
 - The same factory always gives the same plan, and so do the same factory and plan in service.
 - With `--from OLD`, only OLD's radios/ counts. Each file is taken as it stands, and radios are matched by exact name. It's refused if OLD has no settings, if something in radios/ isn't the settings of the radio that it's named for, or if FOLDER is OLD or is inside it.
+- A file in OLD's radios/ isn't settings if a field is missing or unknown, or if it's a link. Only the first such file is named. radios/ itself can't be a link that leads out of OLD.
+- A FOLDER that has OLD inside it would change the plan in service too. If another run replaces OLD while it's being read, that's refused.
 - With `--from`, an installed identity comes first. Then, in the factory's order, each other radio keeps its old identity if it can, and the rest get free ones. Only if the search finds no way to do that are kept radios renumbered, as few as it can manage.
 - With `--from`, the summary ends with the radios to change, unless an assignment failed. Changes aren't problems.
 

@@ -1,13 +1,14 @@
-// cellplan FACTORY FOLDER
+// cellplan FACTORY FOLDER [--from OLD]
 import cli
 import error
 import io
 import system
 import ./factory { Factory }
 import ./factory_file
+import ./in_service
 import ./journey
 import ./output
-import ./plan
+import ./plan { Settings }
 import ./problems
 import ./report
 
@@ -15,9 +16,12 @@ import ./report
 data Options {
   factory: cli.File,  // a JSON file with the floor, walls, radios and routes
   folder: cli.File,   // where to write the plan, in place of any earlier one
+  from: cli.File?,    // the plan in service: keep its identities, and list what to change
 }
 
-Options is cli.Cli { factory as "FACTORY", folder as "FOLDER" }
+Options is cli.Cli {
+  factory as "FACTORY", folder as "FOLDER", from as "--from OLD"
+}
 
 // The only way to change a file is the one that first looks for the user's own.
 claim never uses files except [files.read, output.save]
@@ -54,6 +58,26 @@ fn load(file: cli.File) -> Factory {
   }
 }
 
+// Reads the plan in service, unless saving the new one in `folder` would change it.
+fn load_in_service(from: cli.File, folder: cli.File) -> List<Settings> {
+  settings = in_service.read(from.path()) catch e {
+    fail Failure.bad_input(match e {
+      in_service.Refusal(refusal) => refusal.message(from.text())
+      io.Error(reason) => reason.unquoted()
+    })
+  }
+
+  would_change = in_service.would_change(folder.path(), from.path()) catch e {
+    fail Failure.write_failed("can't write the plan: {e.unquoted()}")
+  }
+
+  if would_change {
+    fail Failure.bad_input("{folder.text()} would change the plan in service")
+  }
+
+  settings
+}
+
 fn save(folder: cli.File, files: [output.File]) {
   output.save(folder.path(), files) catch e {
     fail match e {
@@ -73,7 +97,8 @@ fn run(options: Options) -> u8 {
   }
 
   described = load(options.factory)
-  made = plan.make_plan(described) catch e {
+  settings = options.from.map(from => load_in_service(from, options.folder))
+  made = plan.make_plan(described, settings) catch e {
     fail Failure.bad_input("{options.factory.text()}: {e.message()}")
   }
 

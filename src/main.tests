@@ -1,6 +1,9 @@
 // These tests run the real main on a simulated machine.
+import json
+import ./factory { Identity }
 import server/scenarios {
-  CommandResult, check_all_or_nothing, check_concurrent, read_file, run_command, write_file,
+  CommandResult, check_all_or_nothing, check_concurrent, main_host, read_file, run_command,
+  write_file,
 }
 
 const workshop_bytes: [u8] = embed "../examples/workshop.json"
@@ -352,6 +355,132 @@ test "a file that's missing or wrong ends with 2, and a folder that can't be mad
       exit_code: 3,
       stderr: "cellplan: can't write the plan: in: it isn't a folder\n",
     }
+  })
+}
+
+// A line of radios 40 m apart, named A, B and so on, with a pool from 1 to `last`. Each gets its
+// power and any other fields from `radios`.
+fn write_line(radios: [Text], last: Int) {
+  entries = List.filled_by(radios.size, cell => {
+    "\{\"name\": \"{Char(u8(65 + cell))}\", \"at\": [{20 + 40 * cell}, 10], \"power_dbm\": {radios[cell]}}"
+  })
+
+  length = 40 * radios.size
+  write_file(
+    "line",
+    """
+      \{
+        "name": "Line",
+        "floor": [[0, 0], [{length}, 0], [{length}, 20], [0, 20]],
+        "radios": [{entries.join(", ")}],
+        "routes": [\{"name": "Aisle", "points": [[5, 15], [{length - 5}, 15]]}],
+        "identity_pool": [\{"first": 1, "last": {last}}]
+      }
+      """,
+  )
+}
+
+fn write_old(radio: Str, identity: Int, neighbors: [(Text, Int)]) {
+  listed = neighbors.map(((name, number)) => "\{\"radio\": \"{name}\", \"identity\": {number}}")
+  write_file(
+    "old/radios/{radio}.json",
+    "\{\"radio\": \"{radio}\", \"identity\": {identity}, \"power_dbm\": 10, \"neighbors\": [{listed.join(", ")}]}",
+  )
+}
+
+// A line of three is in service in "old", and "line" has a fourth radio.
+fn with_three_in_service(scene: fn()) {
+  with_tool(() => {
+    write_old("A", 3, [("B", 1)])
+    write_old("B", 1, [("C", 2), ("A", 3)])
+    write_old("C", 2, [("B", 1)])
+    write_line(["10", "10", "10", "10"], 3)
+    scene()
+  })
+}
+
+// The identities in the files of the radios with these one-letter names.
+fn identities_of(names: Str) -> List<Identity?> {
+  names.char_list().map(name => {
+    contents = try read_file("out/radios/{name}.json")
+    json.decode<Settings>(contents).identity
+  })
+}
+
+fn all_files() -> Map<Text, List<u8>> { main_host().edit_disk(disk => disk.files) }
+
+// The command ends with 2 and this message, and writes nothing.
+fn expect_refusal(command: Str, message: Str) {
+  earlier = all_files()
+  expect run_command(command) == CommandResult { exit_code: 2, stderr: "cellplan: {message}\n" }
+  expect all_files() == earlier
+}
+
+test "the radios in service keep their identities, and only radios/ counts" with scenarios {
+  with_three_in_service(() => {
+    write_file("old/report.txt", "mine")
+    write_file("old/drafts/D.json", "mine")
+    earlier = all_files()
+    expect run_command("line out --from old").exit_code == 0
+    expect identities_of("ABCD") == [3, 1, 2, 3]
+    expect earlier.all((name, contents) => all_files().get(name) == contents)
+  })
+}
+
+test "a folder with no settings can't be planned from" with scenarios {
+  from = each("missing", "./missing/deeper/", "line", "bare", "hollow", "flat", "old/radios")
+  with_three_in_service(() => {
+    write_file("bare/report.txt", "")
+    write_file("flat/radios", "")
+    main_host().edit_disk(disk => { disk.folders["hollow/radios"] = true })
+    expect_refusal("line out --from {from}", "{from} has no settings")
+  })
+}
+
+test "nor can one with anything else among its settings" with scenarios {
+  sound = `{"radio": "B", "identity": 1, "power_dbm": 10, "neighbors": []}`
+  (name, contents): (Text, Text) = each(
+    ("B.json", sound[..30]),
+    ("B.json", ""),
+    ("B.json", sound.replace("\"B\"", "\"b\"")),
+    ("B.json", sound.replace(": 1,", ": 65536,")),
+    ("B.json", sound.replace(`, "neighbors": []`, "")),
+    ("B.json", sound.replace("[]", `[], "tilt": 3`)),
+    ("B before.json", sound),
+    ("B", sound),
+    (".notes", "mine"),
+    ("D.json/B.json", sound),
+  )
+  with_three_in_service(() => {
+    write_file("old/radios/{name}", contents)
+    expect_refusal(
+      "line out --from ./old/",
+      "./old/radios/{name.cut('/').0} isn't the settings of the radio that it's named for",
+    )
+  })
+}
+
+test "the plan in service can't be written over or into, however it's spelled" with scenarios {
+  from = each("old", "./old/", "old/radios/..")
+  with_three_in_service(() => {
+    for folder in ["old", "old/", "old/next", "old/a/b", "old/radios", "/here/old", "."] {
+      expect_refusal("line {folder} --from {from}", "{folder} would change the plan in service")
+    }
+
+    for folder in ["missing/../old", "old/missing/../next", "old/radios/A.json/next"] {
+      expect_refusal("line {folder} --from {from}", "{folder} would change the plan in service")
+    }
+
+    expect run_command("line older --from {from}").exit_code == 0
+    expect run_command("line old/../next --from {from}").exit_code == 0
+  })
+}
+
+test "a plan in service that another run replaces is read whole, or not at all" with scenarios {
+  with_tool(() => {
+    expect run_command("in old").exit_code == 0
+    check_concurrent("in out --from old", "renamed old", busy: ["while it was being read"])
+    check_concurrent("in old", "in out --from old", busy: ["while it was being read"])
   })
 }
 

@@ -14,7 +14,7 @@ import ./report
 const report_name = "report.txt"
 const map_name = "coverage.svg"
 const handovers_name = "handovers.csv"
-const radios_name = "radios"
+pub const radios_name = "radios"
 
 pub data File { name: Text, contents: Text }
 
@@ -119,10 +119,14 @@ fn is_from_a_plan(folder: Path, name: Str) -> Bool {
 fn find_foreign_settings(folder: Path) -> Text? {
   for entry in io.list(folder) {
     if entry.stat.kind is not :file { return entry.name }
-    contents = io.read("{folder}/{entry.name}")
-    settings = json.decode_strict<Settings>(contents) catch _ { return entry.name }
-    if entry.name != "{settings.radio}.json" { return entry.name }
+    if settings_in(entry.name, io.read("{folder}/{entry.name}")) is none { return entry.name }
   }
 
   none
+}
+
+// Returns none unless a file holds the settings of the radio that it's named for.
+pub fn settings_in(name: Str, contents: [u8]) -> Settings? {
+  settings = json.decode_strict<Settings>(contents) catch _ { return none }
+  if name == "{settings.radio}.json" { settings } else { none }
 }

@@ -27,7 +27,7 @@ pub data Plan {
   settings: List<Settings>?,  // none if any assignment failed
 }
 
-pub fn make_plan(factory: Factory) -> Plan {
+pub fn make_plan(factory: Factory, in_service: List<Settings>? = none) -> Plan {
   claim if succeeds { (result.settings is none) == result.assignment.has_failure() }
   claim if succeeds { result.assignment.identities.size == factory.radios.size }
   claim if succeeds and result.settings is some(settings) {
@@ -147,7 +147,8 @@ pub fn make_plan(factory: Factory) -> Plan {
     pool: factory.pool,
   }
 
-  assigned = search.assign(constraints, factory.radios.map(radio => radio.at))
+  previous = previous_identities(factory, in_service else [])
+  assigned = search.reassign(constraints, factory.radios.map(radio => radio.at), previous)
   Plan {
     estimator: proof_only(estimator),
     coverage: covered,
@@ -158,6 +159,11 @@ pub fn make_plan(factory: Factory) -> Plan {
     lists,
     assignment: assigned,
   }
+}
+
+// Each cell's identity in the plan in service, if that has a radio of its name.
+fn previous_identities(factory: Factory, in_service: [Settings]) -> List<Identity?> {
+  factory.radios.map(radio => in_service.first_where(each => each.radio == radio.name)?.identity)
 }
 
 spec fn links_every_overlap(

@@ -52,6 +52,22 @@ for name in coverage.svg radios radios/Lager-1.json; do
   mv aside "plan/$name"
 done
 
+# No link leads a new plan into the one in service, or lets that depend on the one that's replaced.
+ln -s plan current
+ln -s plan/radios settings
+for folder in current current/next settings/next settings/..; do
+  expect_exit 2 "$examples/workshop.json" "$folder" --from plan
+  grep -qxF "cellplan: $folder would change the plan in service" printed
+done
+expect_exit 2 "$examples/workshop.json" plan --from current
+grep -qxF 'cellplan: plan would change the plan in service' printed
+mkdir -p linked-folder linked-file/radios
+ln -s ../plan/radios linked-folder/
+ln -s ../../plan/radios/Lager-1.json linked-file/radios/
+expect_exit 2 "$examples/workshop.json" plan --from linked-folder
+expect_exit 2 "$examples/workshop.json" plan --from linked-file
+grep -qF "linked-file/radios/Lager-1.json isn't the settings" printed
+
 # The folder can't be a link or the current one, and its parent has to exist.
 ln -s plan link
 expect_exit 3 "$examples/workshop.json" link
