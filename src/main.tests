@@ -427,6 +427,78 @@ test "the radios in service keep their identities, and only radios/ counts" with
   })
 }
 
+// Plans "line" from "old". It has no problems, and the summary ends with these lines.
+fn expect_changes(radio_count: Size, lines: [Text]) {
+  title =
+    "Cell plan for Line\n{radio_count} radios, 3 identities in use, 100.0% of the floor covered"
+  summary = "{title}\n\nNo problems.\n\n{lines.join("\n")}\n"
+  expect run_command("line out --from old") == CommandResult { stdout: summary }
+  expect read_file("out/report.txt") is some(text) and text.starts_with("{summary}\nCells (")
+}
+
+test "the same factory has no changes, and still gets every radio's file" with scenarios {
+  with_three_in_service(() => {
+    write_line(["10", "10", "10"], 6)
+    expect_changes(3, ["No changes."])
+    expect identities_of("ABC") == [3, 1, 2]
+  })
+}
+
+test "a new radio changes only its neighbor's list" with scenarios {
+  with_three_in_service(() => {
+    expect_changes(4, ["2 radios to change:", "- C: add D (3)", "- D: new, with identity 3"])
+  })
+}
+
+test "a neighbor that's renumbered is both added and dropped" with scenarios {
+  with_three_in_service(() => {
+    write_line(["10", "10", `10.5, "installed_identity": 3`], 3)
+    expect_changes(3, [
+      "3 radios to change:",
+      "- A: identity 3 to 2",
+      "- B: add A (2), add C (3), drop A (3), drop C (2)",
+      "- C: identity 2 to 3, power 10.00 to 10.50 dBm",
+    ])
+  })
+}
+
+test "radios that can't keep their identities are renumbered, and one that's gone is removed"
+    with scenarios {
+  with_tool(() => {
+    write_old("A", 1, [])
+    write_old("C", 1, [("D", 9)])
+    write_old("D", 9, [("C", 1), ("E", 2)])
+    write_old("E", 2, [("D", 9)])
+    write_line(["10", `10, "installed_identity": 2`, "10", "10"], 3)
+    expect_changes(4, [
+      "5 radios to change:",
+      "- A: add B (2)",
+      "- B: new, with identity 2",
+      "- C: identity 1 to 3, add B (2), add D (1), drop D (9)",
+      "- D: identity 9 to 1, add C (3), drop C (1), drop E (2)",
+      "- E: removed",
+    ])
+  })
+}
+
+test "no changes are listed if an assignment fails" with scenarios {
+  with_three_in_service(() => {
+    write_line([`10, "installed_identity": 3`, "10", `10, "installed_identity": 3`], 3)
+    expect run_command("line out --from old") == CommandResult {
+      exit_code: 1,
+      stdout: """
+        Cell plan for Line
+        3 radios, 2 identities in use, 100.0% of the floor covered
+
+        1 problem:
+        - A and C are both installed with identity 3, but they're both neighbors of B.
+        There are no settings, since an assignment failed.
+
+        """,
+    }
+  })
+}
+
 test "a folder with no settings can't be planned from" with scenarios {
   from = each("missing", "./missing/deeper/", "line", "bare", "hollow", "flat", "old/radios")
   with_three_in_service(() => {

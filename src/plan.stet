@@ -16,6 +16,10 @@ pub data Neighbor { radio: Text, identity: Identity }
 
 pub Settings is Json
 
+pub fn settings_for(all: [Settings], radio: Str) -> read Settings? {
+  all.first_where(settings => settings.radio == radio)
+}
+
 pub data Plan {
   estimator: ProofOnly<Estimator>,
   coverage: Coverage,
@@ -24,7 +28,8 @@ pub data Plan {
   neighbors: CellGraph,
   lists: List<List<Cell>>,
   assignment: Assignment,
-  settings: List<Settings>?,  // none if any assignment failed
+  settings: List<Settings>?,    // none if any assignment failed
+  in_service: List<Settings>?,  // what it was planned from, if anything
 }
 
 pub fn make_plan(factory: Factory, in_service: List<Settings>? = none) -> Plan {
@@ -147,7 +152,7 @@ pub fn make_plan(factory: Factory, in_service: List<Settings>? = none) -> Plan {
     pool: factory.pool,
   }
 
-  previous = previous_identities(factory, in_service else [])
+  previous = factory.radios.map(radio => settings_for(in_service else [], radio.name)?.identity)
   assigned = search.reassign(constraints, factory.radios.map(radio => radio.at), previous)
   Plan {
     estimator: proof_only(estimator),
@@ -158,12 +163,8 @@ pub fn make_plan(factory: Factory, in_service: List<Settings>? = none) -> Plan {
     settings: all_settings(factory, assigned, lists),
     lists,
     assignment: assigned,
+    in_service,
   }
-}
-
-// Each cell's identity in the plan in service, if that has a radio of its name.
-fn previous_identities(factory: Factory, in_service: [Settings]) -> List<Identity?> {
-  factory.radios.map(radio => in_service.first_where(each => each.radio == radio.name)?.identity)
 }
 
 spec fn links_every_overlap(

@@ -1,5 +1,7 @@
 // Describes a plan in words.
+import printf
 import unicode
+import ./changes { Change, Update }
 import ./factory { Cell, Factory }
 import ./geometry { Point }
 import ./handovers { Spot, Trip }
@@ -34,7 +36,40 @@ pub fn summary(factory: Factory, made: Plan, found: [Problem]) -> Text {
   remarks = notes(factory, served)
   if not remarks.is_empty() { text.add("\nNotes:\n") }
   for remark in remarks { text.add("- {remark}\n") }
+  if made.in_service is some(in_service) and made.settings is some(planned) {
+    text.add(list_changes(changes.between(in_service, planned)))
+  }
+
   text
+}
+
+fn list_changes(all: [Change]) -> Text {
+  if all.is_empty() { return "\nNo changes.\n" }
+  var text = "\n{all.size.with_noun("radio")} to change:\n"
+
+  // The names in a file that was edited could have line breaks in them.
+  for change in all {
+    text.add("- {printf.replace_control_chars(describe_change(change))}\n")
+  }
+
+  text
+}
+
+fn describe_change(change: Change) -> Text {
+  match change.action {
+    :new(identity) => "{change.radio}: new, with identity {identity}"
+    :update(update) => "{change.radio}: {describe_update(update)}"
+    :removed => "{change.radio}: removed"
+  }
+}
+
+fn describe_update(update: Update) -> Text {
+  var parts = List<Text>()
+  if update.identity is some((from, to)) { parts.push("identity {from} to {to}") }
+  if update.power_dbm is some((from, to)) { parts.push("power {from} to {to} dBm") }
+  for added in update.adds { parts.push("add {added.radio} ({added.identity})") }
+  for dropped in update.drops { parts.push("drop {dropped.radio} ({dropped.identity})") }
+  parts.join(", ")
 }
 
 pub fn full_report(factory: Factory, made: Plan, found: [Problem]) -> Text {

@@ -80,5 +80,87 @@ test "the report names every radio that has no identity" (sketch: Sketch) {
   }
 }
 
+test "the changes come after the problems and the notes, with a line for each radio" {
+  var factory = Factory { ..row_of_cells(2), max_neighbors: 0 }
+  factory.radios[1].installed_identity = 77
+  factory.routes = [route("Aisle", [at(0, 2), at(40, 2)], is_one_way: true)]
+  var in_service = plan.make_plan(factory).settings else panic("the pool is large enough")
+  in_service[0].identity = 9
+  in_service[0].power_dbm = -0.5
+  in_service[0].neighbors = [plan.Neighbor { radio: "R\n- R1", identity: 77 }]
+  made = plan.make_plan(factory, in_service)
+  expect summary(factory, made, problems.find_problems(factory, made)).ends_with("""
+    but the limit is 0.
+
+    Notes:
+    - R1 keeps its installed identity 77, which isn't in the pool.
+
+    1 radio to change:
+    - R0: identity 9 to 1, power -0.50 to 0.00 dBm, add R1 (77), drop R\u{fffd}- R1 (77)
+
+    """)
+}
+
+// A radio as an engineer sees it, in the words of the summary.
+data Loaded { identity: Text, power: Text, neighbors: Set<(Text, Text)> }
+
+fn loaded(all: [plan.Settings]) -> Map<Text, Loaded> {
+  Map.of(
+    all,
+    settings => (
+      settings.radio,
+      Loaded {
+        identity: "{settings.identity}",
+        power: "{settings.power_dbm}",
+        neighbors: Set.of(settings.neighbors.map(listed => (listed.radio, "({listed.identity})"))),
+      },
+    ),
+  )
+}
+
+// Each part has to start from what the radio has, and to change it.
+fn Loaded.follow(edit self, part: Str) {
+  match part.words().list() {
+    ["identity", from, "to", to] => { expect replace(edit @identity, to) == from and from != to }
+    ["power", from, "to", to, "dBm"] => { expect replace(edit @power, to) == from and from != to }
+    ["add", name, identity] => { expect @neighbors.add((name, identity)) }
+    ["drop", name, identity] => { expect @neighbors.swap_remove((name, identity)) }
+    else => panic("an unknown part: {part}")
+  }
+}
+
+test "following the summary's lines turns the old settings into the new ones" (
+  earlier: Sketch,
+  later: Sketch,
+) {
+  (first, second) = (with_room(earlier.factory()), with_room(later.factory()))
+  in_service = plan.make_plan(first).settings else panic("the pool is large enough")
+  made = plan.make_plan(second, in_service)
+  wanted = loaded(made.settings else panic("the pool is large enough"))
+  var radios = loaded(in_service)
+  text = summary(second, made, problems.find_problems(second, made))
+  for line in (text.cut_text(" to change:\n").1 else "").lines() {
+    (name, some(action)) = line.trim_prefix("- ").cut_text(": ") else panic("a line has a name")
+    if action == "removed" {
+      expect radios.swap_remove(name) is not none
+    } else if action.strip_prefix("new, with identity ") is some(identity) {
+      expect not radios.has(name)
+      radios[name] = Loaded { ..wanted.get(name) else panic("it has a file"), identity }
+    } else {
+      edit changed = radios.get(name) else panic("it's in service")
+      for part in action.split_text(", ") { changed.follow(part) }
+    }
+  }
+
+  expect radios == wanted
+}
+
+// The factory with nothing installed, and a pool that has an identity for each radio.
+fn with_room(take factory: Factory) -> Factory {
+  for edit each in factory.radios { each.installed_identity = none }
+  factory.pool = List.filled_by(factory.radios.size, index => u16(index))
+  factory
+}
+
 expect percent(9999, 10_000) == "99.9%"
 expect tenths(-0.01) == "0.0"
