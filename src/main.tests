@@ -481,6 +481,24 @@ test "radios that can't keep their identities are renumbered, and one that's gon
   })
 }
 
+test "a kept radio is renumbered if nothing else makes room" with scenarios {
+  with_tool(() => {
+    write_old("A", 1, [("B", 2)])
+    write_old("B", 2, [("A", 1)])
+    write_old("D", 1, [("E", 3)])
+    write_old("E", 3, [("D", 1)])
+    write_line(["10", `10, "installed_identity": 2`, "10", "10", "10"], 3)
+    expect_changes(5, [
+      "4 radios to change:",
+      "- B: add C (3)",
+      "- C: new, with identity 3",
+      "- D: add C (3), add E (2), drop E (3)",
+      "- E: identity 3 to 2",
+    ])
+    expect identities_of("ABCDE") == [1, 2, 3, 1, 2]
+  })
+}
+
 test "no changes are listed if an assignment fails" with scenarios {
   with_three_in_service(() => {
     write_line([`10, "installed_identity": 3`, "10", `10, "installed_identity": 3`], 3)

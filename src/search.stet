@@ -15,8 +15,8 @@ pub fn assign(constraints: Constraints, positions: [Point]) -> Assignment {
 
   var assignment = Assignment(constraints)
   fill_hardest_first(edit assignment)
-  repair(edit assignment)
-  spread(edit assignment, positions)
+  repair(edit assignment, constraints.installed)
+  spread(edit assignment, positions, constraints.installed)
   assignment
 }
 
@@ -36,12 +36,36 @@ pub fn reassign(constraints: Constraints, positions: [Point], previous: [Identit
   }
 
   if kept != constraints.installed and not assignment.unassigned().is_empty() {
-    fresh = assign(constraints, positions)
-    if fresh.unassigned().size < assignment.unassigned().size { assignment = fresh }
+    make_room(edit assignment, kept, assign(constraints, positions))
+    give_back(edit assignment, previous)
+    spread(edit assignment, positions, previous)
     give_back(edit assignment, previous)
   }
 
   assignment
+}
+
+// Renumbers as few of the kept cells as it can, to leave no more without than a fresh start does.
+fn make_room(edit assignment: Assignment, kept: [Identity?], fresh: Assignment) {
+  repair(edit assignment, kept)
+  if shortfall(fresh, kept) < shortfall(assignment, kept) {
+    assignment = fresh
+    repair(edit assignment, kept)
+  }
+}
+
+// A cell without an identity is worse than any number that are renumbered.
+fn shortfall(assignment: Assignment, kept: [Identity?]) -> (Size, Size) {
+  (assignment.unassigned().size, renumbered_in(assignment, kept).size)
+}
+
+fn renumbered_in(assignment: Assignment, kept: [Identity?]) -> List<Cell> {
+  var cells = List<Cell>()
+  for cell, identity in kept {
+    if identity is not none and assignment.identities[cell] != identity { cells.push(cell) }
+  }
+
+  cells
 }
 
 // Gives each cell in turn its previous identity, if that's free. One that moves may free another's.
@@ -79,12 +103,14 @@ fn fill_hardest_first(edit assignment: Assignment) {
 }
 
 // Coverage is only an estimate, so an identity is safest when it's reused far away, or not at all.
-// This moves each cell to the free identity whose nearest other user is farthest from it.
-fn spread(edit assignment: Assignment, positions: [Point]) {
+// This moves each cell to the free identity whose nearest other user is farthest from it, unless
+// the cell has its previous one.
+fn spread(edit assignment: Assignment, positions: [Point], previous: [Identity?]) {
   claim identical(assignment.constraints, old assignment.constraints)
 
   for cell, position in positions {
     if assignment.constraints.is_installed(cell) { continue }
+    if previous[cell] is some(held) and assignment.identities[cell] == held { continue }
     var nearest_user = Map<Identity, Int>()
     for other, identity in assignment.identities {
       if other != cell and identity is some(used) {
@@ -106,52 +132,104 @@ data Move { cell: Cell, identity: Identity }
 
 // A tabu search (PartialCol). Each turn, a waiting cell takes the identity that the fewest rivals
 // have, and those wait in its place. They may not take it straight back.
-fn repair(edit best: Assignment) {
+//
+// Once it has an answer, it looks for one that renumbers fewer of the kept cells: whenever as many
+// are renumbered, one of them takes its identity back.
+fn repair(edit best: Assignment, kept: [Identity?]) {
   claim identical(best.constraints, old best.constraints)
 
   var current = copy best
   var waiting = best.unassigned().filter(cell => not best.constraints.is_shut_out(cell))
-  var fewest_waiting = waiting.size, effort_left = effort_per_cell * best.identities.size
+  var renumbered = renumbered_in(best, kept)
+  var fewest_waiting = waiting.size, fewest_renumbered = renumbered.size
+  var effort_left = effort_per_cell * best.identities.size
   var tabu = Tabu { rng: random.new(1) }
-  while not waiting.is_empty() and effort_left > 0 {
-    effort_left -= waiting.size
+
+  // Kept cells may move only once a search with none renumbered has failed, so one is the fewest.
+  while (fewest_waiting > 0 or fewest_renumbered > 1) and effort_left > 0 {
     tabu.turn += 1
-    move = tabu.rng.choice(best_moves(current, waiting, tabu)) else continue
+    moves = if fewest_waiting == 0 and renumbered.size >= fewest_renumbered {
+      effort_left -= renumbered.size
+      best_returns(current, renumbered, kept, tabu)
+    } else {
+      effort_left -= waiting.size
+      best_moves(current, waiting, kept, tabu)
+    }
+
+    move = tabu.rng.choice(moves) else continue
+    if current.identities[move.cell] is some(left) {
+      tabu.ban(Move { cell: move.cell, identity: left }, 0)
+    }
+
     displaced = current.give(move.cell, move.identity)
     waiting.retain(cell => cell != move.cell)
     waiting.extend(displaced)
+    if kept[move.cell] == move.identity { renumbered.retain(cell => cell != move.cell) }
     for cell in displaced {
       tabu.ban(Move { cell, identity: move.identity }, waiting.size)
+      if kept[cell] == move.identity { renumbered.push(cell) }
     }
 
-    if waiting.size < fewest_waiting {
-      fewest_waiting = waiting.size
+    if (waiting.size, renumbered.size) < (fewest_waiting, fewest_renumbered) {
+      (fewest_waiting, fewest_renumbered) = (waiting.size, renumbered.size)
       best = copy current
     }
   }
 }
 
-// The moves that displace the fewest cells, of those that are allowed.
-fn best_moves(assignment: Assignment, waiting: [Cell], tabu: Tabu) -> List<Move> {
+// What a move costs for each cell that it leaves waiting, and for each that it renumbers.
+const waiting_cost = 2
+const renumbering_cost = 1
+
+// The waiting cells' cheapest moves, of those that are allowed.
+fn best_moves(
+  assignment: Assignment,
+  waiting: [Cell],
+  kept: [Identity?],
+  tabu: Tabu,
+) -> List<Move> {
   constraints = assignment.constraints
-  var moves = List<Move>(), fewest = Int.max_value()
+  var moves = List<Move>(), lowest = Int.max_value()
   for cell in waiting {
-    var holders = Map<Identity, Int>()
+    var costs = Map<Identity, Int>()
+    if kept[cell] is some(own) { costs[own] = -renumbering_cost }
     for rival in constraints.rivals.links[cell] {
-      if assignment.identities[rival] is some(held) { holders.increment(held) }
+      held = assignment.identities[rival] else continue
+      costs.get_or_insert(held, 0) += waiting_cost
+        + if kept[rival] == held { renumbering_cost } else { 0 }
     }
 
     for identity in constraints.pool {
-      count = holders.get(identity) else 0
+      cost = costs.get(identity) else 0
       move = Move { cell, identity }
-      if count > fewest or tabu.is_banned(move) or constraints.rules_out(cell, identity) {
-        continue
-      }
+      if cost > lowest or tabu.is_banned(move) or constraints.rules_out(cell, identity) { continue }
 
-      if count < fewest { moves.clear() }
-      fewest = count
+      if cost < lowest { moves.clear() }
+      lowest = cost
       moves.push(move)
     }
+  }
+
+  moves
+}
+
+// The allowed moves back to a kept identity that leave the fewest cells waiting.
+fn best_returns(
+  assignment: Assignment,
+  renumbered: [Cell],
+  kept: [Identity?],
+  tabu: Tabu,
+) -> List<Move> {
+  var moves = List<Move>(), fewest = Int.max_value()
+  for cell in renumbered {
+    move = Move { cell, identity: kept[cell] else panic("only a kept cell is renumbered") }
+    rivals = assignment.constraints.rivals.links[cell]
+    displaced = rivals.count(rival => assignment.identities[rival] == move.identity)
+    count = if assignment.identities[cell] is none { displaced - 1 } else { displaced }
+    if count > fewest or tabu.is_banned(move) { continue }
+    if count < fewest { moves.clear() }
+    fewest = count
+    moves.push(move)
   }
 
   moves

@@ -99,7 +99,7 @@ test "the repair finds a hidden answer that filling in order usually misses" {
     var filled = Assignment(none_installed(rivals, 5))
     fill_hardest_first(edit filled)
     if not filled.unassigned().is_empty() { misses += 1 }
-    repair(edit filled)
+    repair(edit filled, copy filled.constraints.installed)
     expect filled.unassigned() == []
   }
 
@@ -179,4 +179,69 @@ test "previous identities leave no more cells without, and none is given up need
       or not constraints.pool.has(identity)
       or made.taken_around(cell).has(identity)
   }
+}
+
+// Tries everything for the cells from `cell` on, and returns the fewest kept cells that have to be
+// renumbered, or none if they can't all have an identity.
+fn fewest_renumbered(
+  constraints: Constraints,
+  kept: [Identity?],
+  edit chosen: List<Identity?>,
+  cell: Cell,
+) -> Int? {
+  if cell == chosen.size { return 0 }
+  if chosen[cell] is not none {
+    return fewest_renumbered(constraints, kept, edit chosen, cell + 1)
+  }
+
+  var counts = List<Int>()
+  for identity in constraints.pool {
+    if constraints.rivals.links[cell].any(rival => chosen[rival] == identity) { continue }
+    chosen[cell] = identity
+    if fewest_renumbered(constraints, kept, edit chosen, cell + 1) is some(rest) {
+      counts.push(if kept[cell] is none or kept[cell] == identity { rest } else { rest + 1 })
+    }
+
+    chosen[cell] = none
+  }
+
+  counts.min()
+}
+
+fn count_renumbered(made: Assignment, kept: [Identity?]) -> Int {
+  List
+    .filled_by(kept.size, cell => kept[cell] is not none and made.identities[cell] != kept[cell])
+    .count(is_renumbered => is_renumbered)
+}
+
+test "in a small plan, room is made by renumbering as few as trying everything does" {
+  var hard_plans = 0
+  for seed in 0..400 {
+    var rng = random.new(seed)
+    constraints = small_plan(edit rng)
+    previous = any_previous(edit rng, 8)
+    kept = plainly_kept(constraints, previous)
+    var chosen = copy constraints.installed
+    fewest = fewest_renumbered(constraints, kept, edit chosen, 0) else continue
+    made = reassign_in_a_row(constraints, previous)
+    expect made.unassigned() == [] and count_renumbered(made, kept) == fewest
+    if fewest > 1 { hard_plans += 1 }
+  }
+
+  expect hard_plans > 10
+}
+
+test "where two rows are joined, only the shorter one is renumbered" {
+  (short, long) = (each(1, 4, 9), 40)
+  var previous: List<Identity?> = List.filled_by(short + 1 + long, cell => u16(cell % 2))
+  previous[short] = none
+  for cell in 0..short { previous[cell] = u16((cell + 1) % 2) }
+  expect reassign_in_a_row(chain(previous.size, 2), previous).identities
+    == List.filled_by(previous.size, cell => some(u16(cell % 2)))
+}
+
+test "if no room can be made, it's the new cell that goes without" {
+  var constraints = chain(3, 2)
+  constraints.rivals.link(0, 2)
+  expect reassign_in_a_row(constraints, [none, 1, 0]).identities == [none, 1, 0]
 }
