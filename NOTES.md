@@ -39,7 +39,7 @@ None.
 - A file in OLD's radios/ isn't settings if a field is missing or unknown, or if it's a link. Only the first such file is named. radios/ itself can't be a link that leads out of OLD.
 - A FOLDER that has OLD inside it would change the plan in service too. If another run replaces OLD while it's being read, that's refused.
 - With `--from`, an installed identity comes first. Then, in the factory's order, each other radio keeps its old identity if it can, and the rest get free ones. Only if the search finds no way to do that are kept radios renumbered, as few as it can manage.
-- If no room can be made, the radios in service keep their identities in the report, and it's the others that have none.
+- If there's no room for every radio, the report leaves as few as it can without an identity, and then renumbers as few as it can. So it's a new radio that's named, where that's as good as one in service.
 - With `--from`, the summary ends with the radios to change, unless an assignment failed. Changes aren't problems. A control character in a name from OLD is shown as U+FFFD.
 
 ### Settled by the owner

@@ -46,12 +46,51 @@ pub fn reassign(constraints: Constraints, positions: [Point], previous: [Identit
 }
 
 // Renumbers as few of the kept cells as it can, to leave no more without than a fresh start does.
-fn make_room(edit assignment: Assignment, kept: [Identity?], fresh: Assignment) {
+fn make_room(edit assignment: Assignment, kept: [Identity?], take fresh: Assignment) {
   repair(edit assignment, kept)
+  swap_back(edit assignment, kept)
+  swap_back(edit fresh, kept)
   if shortfall(fresh, kept) < shortfall(assignment, kept) {
     assignment = fresh
     repair(edit assignment, kept)
   }
+}
+
+// In a regular hall with no identity to spare, a cell can only get its own back if many others move
+// too. So this swaps two identities among all the cells that it takes, wherever that does better.
+fn swap_back(edit assignment: Assignment, kept: [Identity?]) {
+  claim identical(assignment.constraints, old assignment.constraints)
+
+  loop {
+    earlier = shortfall(assignment, kept)
+    for cell in renumbered_in(assignment, kept) {
+      if kept[cell] is some(own)
+          and swapped(copy assignment, cell, own) is some(other)
+          and shortfall(other, kept) < shortfall(assignment, kept) {
+        assignment = other
+      }
+    }
+
+    if shortfall(assignment, kept) == earlier { return }
+  }
+}
+
+// The cell takes the identity, the rivals that had it take the cell's, and so on (a Kempe chain).
+// Returns none if an installed cell would have to.
+fn swapped(take assignment: Assignment, cell: Cell, identity: Identity) -> Assignment? {
+  claim if result is some(made) { identical(made.constraints, (old assignment).constraints) }
+
+  given_up = try assignment.identities[cell]
+  var moves: List<Move> = [Move { cell, identity }]
+  while moves.pop() is some(move) {
+    if assignment.constraints.rules_out(move.cell, move.identity) { return none }
+    other = if move.identity == identity { given_up } else { identity }
+    for rival in assignment.give(move.cell, move.identity) {
+      moves.push(Move { cell: rival, identity: other })
+    }
+  }
+
+  assignment
 }
 
 // A cell without an identity is worse than any number that are renumbered.

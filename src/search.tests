@@ -240,6 +240,15 @@ test "where two rows are joined, only the shorter one is renumbered" {
     == List.filled_by(previous.size, cell => some(u16(cell % 2)))
 }
 
+test "in a regular hall with no identity to spare, no more than two identities' cells move" {
+  rivals = lattice(12, [(1, 0), (0, 1), (1, 1), (1, -1)]).within_two_links()
+  var constraints = none_installed(rivals, 9)
+  previous = List.filled_by(144, cell => some(u16(cell / 12 % 3 * 3 + cell % 3)))
+  constraints.installed[65] = u16(each(0, 4))
+  made = reassign_in_a_row(constraints, previous)
+  expect made.unassigned() == [] and count_renumbered(made, previous) <= 2 * 144 / 9
+}
+
 test "if no room can be made, it's the new cell that goes without" {
   var constraints = chain(3, 2)
   constraints.rivals.link(0, 2)
