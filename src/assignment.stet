@@ -19,6 +19,12 @@ pub fn Constraints.is_shut_out(self, cell: Cell) -> Bool {
   @pool.all(identity => @rules_out(cell, identity))
 }
 
+pub spec fn Constraints.has_clash(self) -> Bool {
+  any a in 0..@installed.size, b in 0..a {
+    @installed[a] is not none and @installed[a] == @installed[b] and @rivals.has(b, a)
+  }
+}
+
 pub type Assignment {
   pub readonly constraints: Frozen<Constraints>,
   pub readonly identities: List<Identity?>,
@@ -54,6 +60,14 @@ pub fn Assignment.give(edit self, cell: Cell, identity: Identity) -> ignorable L
   require @constraints.pool.has(identity), not @constraints.rules_out(cell, identity)
   claim identical(@constraints, old @constraints)
   claim @identities[cell] == identity
+  claim every other in 0..@identities.size {
+    other == cell
+      or @identities[other] == if result.has(other) { none } else { (old @identities)[other] }
+  }
+
+  claim every other in result {
+    @constraints.rivals.has(cell, other) and (old @identities)[other] == identity
+  }
 
   rivals = @constraints.rivals.links[cell].keys()
   var displaced = List<Cell>()
@@ -72,6 +86,10 @@ pub fn Assignment.give(edit self, cell: Cell, identity: Identity) -> ignorable L
 
 // The identities that a cell's rivals have.
 pub fn Assignment.taken_around(self, cell: Cell) -> Set<Identity> {
+  claim every rival in @constraints.rivals.links[cell] {
+    if @identities[rival] is some(held) { result.has(held) }
+  }
+
   Set.of(@constraints.rivals.links[cell].filter_map(rival => @identities[rival]))
 }
 
@@ -82,7 +100,12 @@ pub fn Assignment.is_free_for(self, cell: Cell, identity: Identity) -> Bool {
     and @constraints.pool.has(identity)
 }
 
+pub spec fn Assignment.is_complete(self) -> Bool {
+  every identity in @identities { identity is not none }
+}
+
 pub fn Assignment.unassigned(self) -> List<Cell> {
+  claim result.is_empty() == @is_complete()
   claim every cell in 0..@identities.size { result.has(cell) == (@identities[cell] is none) }
 
   var cells = List<Cell>()
@@ -125,6 +148,9 @@ pub fn Assignment.has_failure(self) -> Bool {
       @identities[a] == @identities[b] and @constraints.rivals.has(b, a)
     }
   }
+
+  // Whether any rivals clash doesn't depend on the search.
+  claim result == (not @is_complete() or @constraints.has_clash())
 
   not @unassigned().is_empty() or not @clashes().is_empty()
 }

@@ -39,8 +39,16 @@ pub fn CellGraph.within_two_links(self) -> CellGraph {
     if @has(middle, a) and @has(middle, b) and a != b { result.has(a, b) }
   }
 
+  claim every a: Cell, b: Cell {
+    if result.has(a, b) { @is_within_two_links(a, b) }
+  }
+
   var wider = self
   for done in 0..@size() {
+    invariant every a: Cell, b: Cell {
+      if wider.has(a, b) { @is_within_two_links(a, b) }
+    }
+
     invariant every middle in 0..done, a: Cell, b: Cell {
       if @has(middle, a) and @has(middle, b) and a != b { wider.has(a, b) }
     }
@@ -51,10 +59,17 @@ pub fn CellGraph.within_two_links(self) -> CellGraph {
   wider
 }
 
+pub spec fn CellGraph.is_within_two_links(self, a: Cell, b: Cell) -> Bool {
+  @has(a, b) or (a != b and any middle in 0..@size() { @has(middle, a) and @has(middle, b) })
+}
+
 fn CellGraph.link_all(edit self, cells: [Cell]) {
   proved require every cell in cells { cell < @size() }
   claim @size() == old @size() and @includes(old self)
   claim every a in cells, b in cells { a == b or @has(a, b) }
+  claim every a: Cell, b: Cell {
+    if @has(a, b) { (old self).has(a, b) or (cells.has(a) and cells.has(b)) }
+  }
 
   for i in 0..cells.size {
     for j in 0..cells.size {

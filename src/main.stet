@@ -42,6 +42,22 @@ claim before output.save(_, files) {
     }
 }
 
+// With --from, the plan is made from the settings that were read there, and is saved only in a
+// folder that was found to be apart from them.
+claim before output.save(folder, _) {
+  last cli.read<Options> returned options
+    and last plan.make_plan returned made
+    and match options.from {
+      none => made.in_service is none
+      some(from) => last in_service.would_change(target, source) returned false
+        and target == folder
+        and source == from.path()
+        and last in_service.read(path) returned settings
+        and path == from.path()
+        and made.in_service == settings
+    }
+}
+
 const has_problems: u8 = 1
 
 // The ways that a run can end without a plan. Each holds the message for the user.

@@ -17,6 +17,11 @@ pub data Neighbor { radio: Text, identity: Identity }
 pub Settings is Json
 
 pub fn settings_for(all: [Settings], radio: Str) -> read Settings? {
+  claim match result {
+    some(found) => found.radio == radio and all.has(found)
+    none => every settings in all { settings.radio != radio }
+  }
+
   all.first_where(settings => settings.radio == radio)
 }
 
@@ -118,6 +123,11 @@ pub fn make_plan(factory: Factory, in_service: List<Settings>? = none) -> Plan {
     }
   }
 
+  claim if succeeds { identical(result.in_service, in_service) }
+  claim if succeeds and result.settings is some(settings) and in_service is some(earlier) {
+    renumbers_none_needlessly(settings, earlier, factory, result.neighbors)
+  }
+
   estimator = Estimator(factory)
   covered = coverage.estimate(factory, estimator)
   trips = handovers.drive_routes(factory, estimator)
@@ -154,13 +164,30 @@ pub fn make_plan(factory: Factory, in_service: List<Settings>? = none) -> Plan {
 
   previous = factory.radios.map(radio => settings_for(in_service else [], radio.name)?.identity)
   assigned = search.reassign(constraints, factory.radios.map(radio => radio.at), previous)
+  prove every cell in 0..factory.radios.size {
+    every rival in assigned.constraints.rivals.links[cell] {
+      graph.is_within_two_links(cell, rival)
+    }
+  }
+
+  prove if in_service is some(earlier) {
+    every cell, radio in factory.radios {
+      previous[cell] == settings_for(earlier, radio.name)?.identity
+    }
+  }
+
+  settings = all_settings(factory, assigned, lists)
+  prove if settings is some(all) {
+    every cell in 0..factory.radios.size { assigned.identities[cell] == all[cell].identity }
+  }
+
   Plan {
     estimator: proof_only(estimator),
     coverage: covered,
     trips,
     needed,
     neighbors: graph,
-    settings: all_settings(factory, assigned, lists),
+    settings,
     lists,
     assignment: assigned,
     in_service,
@@ -186,6 +213,27 @@ spec fn identities_differ(settings: [Settings], graph: CellGraph) -> Bool {
         or (a != b
           and any middle in 0..settings.size { graph.has(middle, a) and graph.has(middle, b) }) {
       settings[a].identity != settings[b].identity
+    }
+  }
+}
+
+// Unless a radio is installed or has its old identity, that's outside the pool, or is held by a
+// neighbor or a neighbor's neighbor.
+spec fn renumbers_none_needlessly(
+  settings: [Settings],
+  in_service: [Settings],
+  factory: Factory,
+  graph: CellGraph,
+) -> Bool {
+  opaque
+  settings.size == factory.radios.size and every cell, radio in factory.radios {
+    if settings_for(in_service, radio.name) is some(earlier)
+        and settings[cell].identity != earlier.identity {
+      radio.installed_identity is not none
+        or not factory.pool.has(earlier.identity)
+        or any other in 0..settings.size {
+          graph.is_within_two_links(cell, other) and settings[other].identity == earlier.identity
+        }
     }
   }
 }

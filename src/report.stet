@@ -19,6 +19,9 @@ pub fn is_report(contents: [u8]) -> Bool {
 // What matters most: whether the plan can be used, and if not, why.
 pub fn summary(factory: Factory, made: Plan, found: [Problem]) -> Text {
   claim every problem in found { result.contains("- {describe(factory, made, problem)}\n") }
+  claim if made.in_service is some(in_service) and made.settings is some(planned) {
+    result.ends_with(list_changes(changes.between(in_service, planned)))
+  }
 
   served = made.coverage.squares_by_cell(factory.radios.size)
   in_use = Set.of(made.assignment.identities.filter_map(identity => identity))
@@ -44,6 +47,10 @@ pub fn summary(factory: Factory, made: Plan, found: [Problem]) -> Text {
 }
 
 fn list_changes(all: [Change]) -> Text {
+  claim every change in all {
+    result.contains("- {printf.replace_control_chars(describe_change(change))}\n")
+  }
+
   if all.is_empty() { return "\nNo changes.\n" }
   var text = "\n{all.size.with_noun("radio")} to change:\n"
 

@@ -24,6 +24,17 @@ pub fn assign(constraints: Constraints, positions: [Point]) -> Assignment {
 pub fn reassign(constraints: Constraints, positions: [Point], previous: [Identity?]) -> Assignment {
   require positions.size == constraints.installed.size, previous.size == positions.size
   claim identical(result.constraints, Frozen.of(constraints))
+  claim loses_none_needlessly(result, previous)
+
+  // Previous identities never make it fail, and with none it's just `assign`.
+  claim if assign(constraints, positions) returns fresh and fresh.has_failure() returns false {
+    not result.has_failure()
+  }
+
+  claim if previous.all(identity => identity is none)
+      and assign(constraints, positions) returns fresh {
+    result.identities == fresh.identities
+  }
 
   var assignment = Assignment(constraints)
   give_back(edit assignment, previous)
@@ -31,10 +42,18 @@ pub fn reassign(constraints: Constraints, positions: [Point], previous: [Identit
 
   // The rest are planned as if the kept identities were installed.
   around_kept = assign(Constraints { ..constraints, installed: kept }, positions)
-  for cell in assignment.unassigned() {
+  rest = assignment.unassigned()
+  for done, cell in rest {
+    invariant identical(assignment.constraints, Frozen.of(constraints))
+    invariant every other in 0..kept.size {
+      assignment.identities[other]
+        == if rest[..done].has(other) { around_kept.identities[other] } else { kept[other] }
+    }
+
     assignment.give(cell, around_kept.identities[cell] else continue)
   }
 
+  prove assignment.identities == around_kept.identities
   if kept != constraints.installed and not assignment.unassigned().is_empty() {
     make_room(edit assignment, kept, assign(constraints, positions))
     give_back(edit assignment, previous)
@@ -45,8 +64,25 @@ pub fn reassign(constraints: Constraints, positions: [Point], previous: [Identit
   assignment
 }
 
+// Unless a cell is installed or has its previous identity, that's outside the pool or a rival's.
+pub spec fn loses_none_needlessly(assignment: Assignment, previous: [Identity?]) -> Bool {
+  previous.size == assignment.identities.size and every cell, wanted in previous {
+    if wanted is some(identity) and assignment.identities[cell] != identity {
+      assignment.constraints.installed[cell] is not none
+        or not assignment.constraints.pool.has(identity)
+        or any rival in assignment.constraints.rivals.links[cell] {
+          assignment.identities[rival] == identity
+        }
+    }
+  }
+}
+
 // Renumbers as few of the kept cells as it can, to leave no more without than a fresh start does.
 fn make_room(edit assignment: Assignment, kept: [Identity?], take fresh: Assignment) {
+  proved require identical(fresh.constraints, assignment.constraints)
+  claim identical(assignment.constraints, old assignment.constraints)
+  claim if (old fresh).is_complete() { assignment.is_complete() }
+
   repair(edit assignment, kept)
   swap_back(edit assignment, kept)
   swap_back(edit fresh, kept)
@@ -60,6 +96,7 @@ fn make_room(edit assignment: Assignment, kept: [Identity?], take fresh: Assignm
 // too. So this swaps two identities among all the cells that it takes, wherever that does better.
 fn swap_back(edit assignment: Assignment, kept: [Identity?]) {
   claim identical(assignment.constraints, old assignment.constraints)
+  claim if (old assignment).is_complete() { assignment.is_complete() }
 
   loop {
     earlier = shortfall(assignment, kept)
@@ -95,6 +132,8 @@ fn swapped(take assignment: Assignment, cell: Cell, identity: Identity) -> Assig
 
 // A cell without an identity is worse than any number that are renumbered.
 fn shortfall(assignment: Assignment, kept: [Identity?]) -> (Size, Size) {
+  claim (result.0 == 0) == assignment.is_complete()
+
   (assignment.unassigned().size, renumbered_in(assignment, kept).size)
 }
 
@@ -109,7 +148,15 @@ fn renumbered_in(assignment: Assignment, kept: [Identity?]) -> List<Cell> {
 
 // Gives each cell in turn its previous identity, if that's free. One that moves may free another's.
 fn give_back(edit assignment: Assignment, previous: [Identity?]) {
+  require previous.size == assignment.identities.size
   claim identical(assignment.constraints, old assignment.constraints)
+  claim loses_none_needlessly(assignment, previous)
+  claim every cell, wanted in previous {
+    assignment.identities[cell] == (old assignment).identities[cell]
+      or (wanted is not none and assignment.identities[cell] == wanted)
+  }
+
+  claim if (old assignment).is_complete() { assignment.is_complete() }
 
   loop {
     var has_moved = false
@@ -146,8 +193,11 @@ fn fill_hardest_first(edit assignment: Assignment) {
 // the cell has its previous one.
 fn spread(edit assignment: Assignment, positions: [Point], previous: [Identity?]) {
   claim identical(assignment.constraints, old assignment.constraints)
+  claim if (old assignment).is_complete() { assignment.is_complete() }
 
   for cell, position in positions {
+    invariant if (old assignment).is_complete() { assignment.is_complete() }
+
     if assignment.constraints.is_installed(cell) { continue }
     if previous[cell] is some(held) and assignment.identities[cell] == held { continue }
     var nearest_user = Map<Identity, Int>()
@@ -176,6 +226,7 @@ data Move { cell: Cell, identity: Identity }
 // are renumbered, one of them takes its identity back.
 fn repair(edit best: Assignment, kept: [Identity?]) {
   claim identical(best.constraints, old best.constraints)
+  claim if (old best).is_complete() { best.is_complete() }
 
   var current = copy best
   var waiting = best.unassigned().filter(cell => not best.constraints.is_shut_out(cell))
@@ -186,6 +237,12 @@ fn repair(edit best: Assignment, kept: [Identity?]) {
 
   // Kept cells may move only once a search with none renumbered has failed, so one is the fewest.
   while (fewest_waiting > 0 or fewest_renumbered > 1) and effort_left > 0 {
+    invariant if (old best).is_complete() {
+      fewest_waiting == 0
+        and best.is_complete()
+        and every cell, identity in current.identities { identity is not none or waiting.has(cell) }
+    }
+
     tabu.turn += 1
     moves = if fewest_waiting == 0 and renumbered.size >= fewest_renumbered {
       effort_left -= renumbered.size
