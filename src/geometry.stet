@@ -100,6 +100,8 @@ inline fn Segment.meets_at(self, other: Segment) -> Fraction {
   part = turn(other.start, other.end, @start)
   whole = (@end.x - @start.x) * (other.end.y - other.start.y)
     - (@end.y - @start.y) * (other.end.x - other.start.x)
+
+  // So if the ends are on opposite sides of the other line, the part is less than the whole.
   prove whole == part - turn(other.start, other.end, @end)
   if whole < 0 { Fraction { part: -part, whole: -whole } } else { Fraction { part, whole } }
 }

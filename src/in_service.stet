@@ -21,8 +21,7 @@ pub fn read(folder: Path) -> List<Settings> {
     fail Refusal.no_settings
   }
 
-  // Another run that replaces the folder removes these files one by one, even before they're
-  // listed.
+  // Another run that replaces the folder removes its files one by one, so some could be missed.
   all = read_each(radios) catch io.Error { reason: :missing, .. } { fail Refusal.replaced }
   opened = radios.stat() else fail Refusal.replaced
   if not (io.stat(path) is some(now) and now.is_same_file(opened)) { fail Refusal.replaced }

@@ -56,6 +56,8 @@ pub fn reassign(constraints: Constraints, positions: [Point], previous: [Identit
   prove assignment.identities == around_kept.identities
   if kept != constraints.installed and not assignment.unassigned().is_empty() {
     make_room(edit assignment, kept, assign(constraints, positions))
+
+    // Spreading mustn't take an identity that could be given back, and may free another.
     give_back(edit assignment, previous)
     spread(edit assignment, positions, previous)
     give_back(edit assignment, previous)
