@@ -19,6 +19,28 @@ The folder is replaced whole each time, so edit the factory's file and not the p
 
 It exits with 0 for a sound plan, 1 for a plan with problems, 2 for a mistake in the input or a refused folder, and 3 if it couldn't write. The problems are a radio with no identity, installed identities that clash, a list that the routes make too long, and a cart that loses contact.
 
+## Adding a radio to a hall that's in service
+
+Keep the folder of the plan that's in service. Add the radio to the factory's file, and plan into another folder, `--from` that one. This is the workshop with a fourth radio, Port:
+
+    tmp/main examples/workshop-extended.json tmp/workshop-2 --from tmp/workshop
+
+The summary then ends with the radios to load, or with `No changes.`:
+
+    3 radios to change:
+    - Mitt: add Port (103)
+    - Öst: add Port (103)
+    - Port: new, with identity 103
+
+Load those radios from tmp/workshop-2/radios, which has every radio's file, and give that folder to `--from` next time. A line can also say `identity 2 to 3`, `power 10.00 to 12.50 dBm`, `drop A (5)` or `removed`. A neighbor that's renumbered is both added and dropped, and a list's order, or a repeat in it, is no change. Changes don't affect the exit code, and none are listed if an assignment fails.
+
+1. An installed identity comes first, whatever the plan in service says.
+2. Then, in the factory's order, each other radio keeps its old identity, if that's in the pool, and no radio that it can't share with is installed with it or has kept it.
+3. The rest get free identities, reused far apart.
+4. Only if the search finds no way to do that are kept radios renumbered to make room, as few as it can manage.
+
+Only radios/ is read, and each file is taken as it stands, even if it was edited. Radios are matched by exact name, so one that's renamed is removed and new. The run ends with 2, and writes nothing, if that folder has no settings, if anything in its radios/ isn't the settings of the radio that it's named for, or if the new plan would go in that folder or replace it.
+
 ## Describing a factory
 
 ```json
@@ -37,7 +59,7 @@ It exits with 0 for a sound plan, 1 for a plan with problems, 2 for a mistake in
 }
 ```
 
-A point is `[east, north]` in meters. `floor` is the outline's corners, and takes nothing from a signal unless you also draw it as a wall. It's refused if two edges cross at a point that's an end of neither. They may touch or lie on each other, so to draw a courtyard, go in to it, round it, and back out along the same line. Draw a wall that two rooms share just once. A route's leg may touch the floor's edge or follow it, and is refused if it leaves the floor. It may touch a wall or cross it, and is refused if it runs along one, since its side is then unknown. `power_dbm` is the radiated power of the signal that the carts measure. Once a radio is in service, give it its `installed_identity`, or a later plan may renumber it.
+A point is `[east, north]` in meters. `floor` is the outline's corners, and takes nothing from a signal unless you also draw it as a wall. It's refused if two edges cross at a point that's an end of neither. They may touch or lie on each other, so to draw a courtyard, go in to it, round it, and back out along the same line. Draw a wall that two rooms share just once. A route's leg may touch the floor's edge or follow it, and is refused if it leaves the floor. It may touch a wall or cross it, and is refused if it runs along one, since its side is then unknown. `power_dbm` is the radiated power of the signal that the carts measure. Once a radio is in service, plan with `--from`, or a later plan may renumber it. Give it an `installed_identity` if it must never be renumbered, even to make room.
 
 | Optional field | Default | Meaning |
 |-|-|-|
@@ -78,6 +100,9 @@ The proofs go by the estimated signals, at the center of each square, at each ra
 - **Lost contact.** Each stretch of a route with no usable cell is among the problems, with its two ends, and so is each handover without overlap, even one that's only possible. In a plan with no problems, each step of a route has a usable cell in common with the one before.
 - **Failed assignments.** Every radio with no identity and every clash is among the problems. A plan that has one saves no file under radios/, and any other saves one for each radio.
 - **Being told.** Each problem has a line in the summary, which is printed and begins the report. Once the plan is saved and printed, the exit code is 0 if it has no problems and 1 if it has any. A run that doesn't get that far ends with 2 or more, unless it only printed the help.
+- **Keeping identities.** In the settings of a plan that's made with `--from`, a radio that isn't installed has its old identity, unless that's outside the pool, or is now held by a neighbor or a neighbor's neighbor. If the search succeeds without the old identities, it succeeds with them.
+- **Changes.** Making the listed changes to a radio's old settings gives its new ones, apart from a list's order and repeats. Each new or removed radio is listed, and no radio or part that doesn't change. The summary ends with those changes, and has a line for each.
+- **The plan in service.** With `--from`, a plan is saved only after a check found that its folder is apart from the one in service. That check is only tested.
 - **Reading.** The radios' names, powers and installed identities, the pool, the routes, `max_neighbors` and `signal` are taken from the parsed JSON as they're given, except that the routes are rounded to millimeters, and a route's point that's exactly on a wall may be moved by one.
 - **Your files.** Saving the plan is the only way that a file is changed, and the folder is replaced only after a look in it for your own files found none.
 
@@ -89,6 +114,8 @@ The proofs go by the estimated signals, at the center of each square, at each ra
 - That there are no neighbors, handovers or problems beyond the real ones, that a handover is listed once, and the order of a list.
 - Refusing an outline that crosses itself, and a leg that leaves the floor or runs along a wall. Each is compared with a plain model on generated drawings.
 - That the search finds an assignment, and that a valid factory is accepted. The search is compared with trying everything on small plans.
+- With `--from`: which of two radios keeps an identity that both had, that kept radios move only if the search finds no other way, and how few do, which is compared with trying everything on small plans.
+- Reading the plan in service and refusing it, even while another run replaces it. The order and the words of the changes, which a test follows line by line on generated factories.
 - Parsing the JSON, rounding lengths, and reading the floor, the walls, the steps, and the radios' positions and heights.
 - The words of each problem, the map, the spreadsheet, the settings' JSON, and that each file's contents reach the disk.
 - That a crash, a full disk or a second run at the same time leaves one whole plan, and that your own files are recognized. One that you add while the plan is being saved isn't noticed, and is lost.

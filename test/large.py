@@ -5,6 +5,8 @@ import csv
 import json
 import os
 import random
+import re
+import shutil
 import subprocess
 import xml.etree.ElementTree as xml
 from pathlib import Path
@@ -43,9 +45,9 @@ def make_factory():
 
 
 # Returns the finished run, and each radio's settings by name.
-def plan(factory):
+def plan(factory, *options):
     Path("factory.json").write_text(json.dumps(factory))
-    run = subprocess.run([os.environ["PROGRAM"], "factory.json", "plan"], capture_output=True, text=True)
+    run = subprocess.run([os.environ["PROGRAM"], "factory.json", "plan", *options], capture_output=True, text=True)
     files = [json.loads(path.read_bytes()) for path in Path("plan").glob("radios/*")]
     return run, {settings["radio"]: settings for settings in files}
 
@@ -60,6 +62,29 @@ for radio in factory["radios"]:
     assert own["identity"] == radio.get("installed_identity", own["identity"]) < POOL_SIZE
     group = [own["identity"]] + [settings[other["radio"]]["identity"] for other in own["neighbors"]]
     assert len(set(group)) == len(group) > 1, own
+
+# That plan goes into service. Planning again from it changes nothing.
+shutil.copytree("plan", "old")
+run, same = plan(factory, "--from", "old")
+assert run.stdout.endswith("\n\nNo changes.\n") and same == settings, run
+
+
+# Plans from "old", and returns the radios that are renumbered, which the summary has to list.
+def renumbered_in(changed):
+    run, planned = plan(changed, "--from", "old")
+    assert run.returncode == 0, run
+    renumbered = [name for name in planned if planned[name]["identity"] != settings.get(name, planned[name])["identity"]]
+    assert sorted(renumbered) == sorted(re.findall(r"^- (.*): identity", run.stdout, re.MULTILINE)), run
+    return renumbered
+
+
+added = {"name": "New", "at": [400.5, 200.5], "power_dbm": 24}
+assert renumbered_in({**factory, "radios": factory["radios"] + [added]}) == []
+
+# A much smaller pool leaves no room around the radios that could keep theirs. Few of those move.
+renumbered = renumbered_in({**factory, "identity_pool": [{"first": 0, "last": 22}]})
+assert 0 < sum(settings[name]["identity"] <= 22 for name in renumbered) <= 4, renumbered
+assert all(json.loads(Path(f"old/radios/{name}.json").read_bytes()) == settings[name] for name in settings)
 
 # Shorter lists change no identity, and keep every handover.
 run, shortened = plan({**factory, "max_neighbors": 1})

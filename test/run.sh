@@ -52,6 +52,15 @@ for name in coverage.svg radios radios/Lager-1.json; do
   mv aside "plan/$name"
 done
 
+# README.md's way to add a radio.
+expect_exit 0 "$examples/workshop.json" workshop
+expect_exit 0 "$examples/workshop-extended.json" workshop-2 --from workshop
+test "$(tail -n 4 printed)" = '3 radios to change:
+- Mitt: add Port (103)
+- Öst: add Port (103)
+- Port: new, with identity 103'
+cmp workshop/radios/Väst.json workshop-2/radios/Väst.json
+
 # No link leads a new plan into the one in service, or lets that depend on the one that's replaced.
 ln -s plan current
 ln -s plan/radios settings
