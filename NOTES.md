@@ -1,12 +1,12 @@
 # Notes
 
 ## Open questions about the spec
-None.
+- What should happen when `leave_off` names a radio that a route needs a handover to? The ticket says that named radios are left off, but SPEC.md says that such a handover is never dropped to shorten a list (rule 3). For now the radio stays on the list, and a note says why. That isn't a problem, so the exit code doesn't change. It could be a problem, or a mistake in the input, if you'd rather be stopped.
 
 ## Rules that must always hold
 1. Neighboring cells never share an identity.
 2. Two neighbors of the same cell never share an identity, even if one was left off its list.
-3. A handover that a cart route needs is never dropped to shorten a neighbor list, and nor is one that a cart needs after turning at a junction.
+3. A handover that a cart route needs is never dropped to shorten a neighbor list, and nor is one that a cart needs after turning at a junction. That holds even if `leave_off` names the radio.
 4. An identity that's marked as installed stays fixed, and every other comes from the pool.
 5. Any assignment that fails is reported, and no settings come out of a plan that has one.
 6. If a cart would lose contact on its route, I'm told where.
@@ -16,6 +16,8 @@ None.
 10. Making just the listed changes to the old settings gives the new ones, apart from a list's order and repeats.
 11. The plan in service is never changed.
 12. A factory that gets settings without `--from` always gets them with it.
+13. One radio's `leave_off` never changes which radios another lists.
+14. In a factory with no `leave_off`, a neighbor is left off a list only for lack of room, so the field changes nothing in its plan.
 
 ## Other rules
 - A plan with problems still replaces the earlier plan. A run that ends with a mistake in the input leaves it alone.
@@ -41,6 +43,9 @@ None.
 - With `--from`, an installed identity comes first. Then, in the factory's order, each other radio keeps its old identity if it can, and the rest get free ones. Only if the search finds no way to do that are kept radios renumbered, as few as it can manage.
 - If there's no room for every radio, the report leaves as few as it can without an identity, and then renumbers as few as it can. So it's a new radio that's named, where that's as good as one in service.
 - With `--from`, the summary ends with the radios to change, unless an assignment failed. Changes aren't problems. A control character in a name from OLD is shown as U+FFFD.
+- The radios in a radio's `leave_off` are left off its list, even when there's room, unless a route needs them there. A place that's freed goes to the next neighbor. They're still its neighbors, so no identity changes.
+- A name in `leave_off` is matched exactly, and a repeat counts once. One that isn't another radio's is a mistake in the input. Only the first is named, going by the radios' order and then the list's.
+- A radio in `leave_off` that isn't a neighbor gets a note, and isn't shown after `left off:` in the report's table, which has only neighbors. One that a route needs gets a note too. Both kinds follow the radio's other notes, together, in the factory's order of the radios that are named.
 
 ### Settled by the owner
 - Two installed identities that clash both stay as they are. The clash is reported, and no settings are written.
