@@ -20,6 +20,7 @@ pub data Radio {
   height_m: F64,  // above the carts' antennas
   power_dbm: Level,
   installed_identity: Identity?,
+  leave_off: Set<Cell>,  // other radios, which its list should do without
 }
 
 pub data Route {

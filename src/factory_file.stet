@@ -1,7 +1,9 @@
 // Reads the engineer's JSON file, and refuses one that can't be what they meant.
 import json { Json }
 import unicode
-import ./factory { Factory, Identity, Level, Loss, Millimeters, Radio, Route, SignalModel, Wall }
+import ./factory {
+  Cell, Factory, Identity, Level, Loss, Millimeters, Radio, Route, SignalModel, Wall,
+}
 import ./geometry { Outline, Point, Segment }
 
 // The message says where the mistake is, and what it is.
@@ -31,6 +33,7 @@ data RadioEntry {
   power_dbm: Level,
   height_m: Height = 4.0,
   installed_identity: Identity?,
+  leave_off: List<Text> = [],
 }
 
 data FactoryFile {
@@ -136,6 +139,9 @@ fn read_radios(entries: [RadioEntry], floor: Outline, walls: [Wall]) -> List<Rad
 
   if entries.is_empty() { fail Mistake { message: "radios: needs at least one radio" } }
   refuse_repeats("radios", entries.map(entry => entry.name))
+  var cells_by_name = Map<Text, Cell>()
+  for cell, entry in entries { cells_by_name[entry.name] = cell }
+
   entries.map(entry => {
     at = to_point(entry.at)
     if not floor.has(at) {
@@ -154,8 +160,24 @@ fn read_radios(entries: [RadioEntry], floor: Outline, walls: [Wall]) -> List<Rad
       height_m: entry.height_m,
       power_dbm: entry.power_dbm,
       installed_identity: entry.installed_identity,
+      leave_off: read_leave_off(entry, cells_by_name),
     }
   })
+}
+
+fn read_leave_off(entry: RadioEntry, cells_by_name: Map<Text, Cell>) -> Set<Cell> {
+  var cells = Set<Cell>()
+  for name in entry.leave_off {
+    if name != entry.name and cells_by_name.get(name) is some(cell) {
+      cells.add(cell)
+    } else {
+      fail Mistake {
+        message: "radio {entry.name}: leave_off has \"{name}\", which isn't another radio",
+      }
+    }
+  }
+
+  cells
 }
 
 fn read_routes(entries: [RouteEntry], floor: Outline, walls: [Wall]) -> List<Route> {

@@ -62,6 +62,18 @@ test "parts that don't fit together are refused" {
   expect refusal("[40, 15]", "[40, 25]") == "route Gång: points[1] is outside the floor"
 }
 
+test "leave_off may name a later radio, a repeat counts once, and an empty list is the same as none" {
+  hall = read_factory(sample.replace(": 7}", `: 7, "leave_off": ["Öst", "Öst"]}`))
+  expect hall.radios.map(radio => radio.leave_off.keys()) == [[1], []]
+  expect read_factory(sample.replace(": 7}", `: 7, "leave_off": []}`)) == read_factory(sample)
+}
+
+test "a name in leave_off has to be exactly another radio's" {
+  name = each("Väst", "öst", "Öst ", "O\u{308}st", "Gång", "")
+  expect refusal(": 7}", ": 7, \"leave_off\": [\"Öst\", \"{name}\"]}")
+    == "radio Väst: leave_off has \"{name}\", which isn't another radio"
+}
+
 test "a radio's name has to be fit for a file" {
   name = each("../x", ".x", `a\\b`, `a\nb`, " ", "x".repeat(201))
   expect refusal("Öst", name).contains("names a file")
@@ -111,6 +123,7 @@ fn file_for(described: Factory) -> FactoryFile {
       power_dbm: radio.power_dbm,
       height_m: radio.height_m,
       installed_identity: radio.installed_identity,
+      leave_off: radio.leave_off.map(other => described.radios[other].name),
     }),
     routes: described.routes.map(route => RouteEntry {
       name: route.name,
@@ -129,9 +142,15 @@ test "a factory is accepted, and reads back as it was written" (
   sketch: Sketch,
   grid_step: Millimeters,
   route_step: Millimeters,
+  leave_offs: samples.LeaveOffs,
 ) {
   // A factory's file can't have a leg along a wall.
-  var valid = Factory { ..sketch.factory(), grid_step, route_step }
+  var valid = Factory {
+    ..samples.with_leave_offs(sketch.factory(), leave_offs),
+    grid_step,
+    route_step,
+  }
+
   legs = valid.routes.flat_map(route => geometry.segments(route.points))
   valid.walls.retain(wall => not legs.any(leg => share_two_places(leg, wall.segment)))
   for offset in [Point { x: -6001, y: -77 }, Point { x: 999_000_123, y: -999_000_456 }] {

@@ -584,3 +584,18 @@ test "whatever fails, the folder has the old plan or the new one" with scenarios
 test "two runs at once act as if one ran after the other" with scenarios {
   with_tool(() => check_concurrent("in out", "renamed out", busy: ["busy"]))
 }
+
+// A radio for `write_line`, with these one-letter names in its leave_off.
+fn leaving_off(names: Str) -> Text {
+  quoted = names.char_list().map(name => "\"{name}\"")
+  "10, \"leave_off\": [{quoted.join(", ")}]"
+}
+
+test "the first name in a leave_off that isn't another radio's is refused" with scenarios {
+  with_tool(() => {
+    write_line([leaving_off("CbX"), "10", leaving_off("C")], 3)
+    expect_refusal("line out", `line: radio A: leave_off has "b", which isn't another radio`)
+    write_line(["10", "10", leaving_off("C")], 3)
+    expect_refusal("line out", `line: radio C: leave_off has "C", which isn't another radio`)
+  })
+}

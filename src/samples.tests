@@ -5,7 +5,7 @@ import ./geometry { Outline, Point, Segment }
 pub fn at(x: Int, y: Int) -> Point { Point { x: x * 1000, y: y * 1000 } }
 
 pub fn radio(name: Str, x: Int, y: Int, power_dbm: Level = 0) -> Radio {
-  Radio { name, at: at(x, y), height_m: 0.0, power_dbm, installed_identity: none }
+  Radio { name, at: at(x, y), height_m: 0.0, power_dbm, installed_identity: none, leave_off: Set() }
 }
 
 pub fn wall(start: Point, end: Point, loss_db: Loss) -> Wall {
@@ -97,6 +97,19 @@ pub fn Sketch.factory(self) -> Factory {
 }
 
 fn corner(position: (Meter, Meter)) -> Point { at(position.0, position.1) }
+
+// For each radio of a sketch, whether it leaves off each other one.
+pub type LeaveOffs = [[Bool; 8]; 8]
+
+pub fn with_leave_offs(take factory: Factory, chosen: LeaveOffs) -> Factory {
+  for cell in 0..factory.radios.size {
+    for other in 0..factory.radios.size {
+      if other != cell and chosen[cell][other] { factory.radios[cell].leave_off.add(other) }
+    }
+  }
+
+  factory
+}
 
 // The same factory somewhere else, by millimeters to the east and north.
 pub fn moved(take factory: Factory, offset: Point) -> Factory {
