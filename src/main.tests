@@ -359,8 +359,19 @@ test "a file that's missing or wrong ends with 2, and a folder that can't be mad
 }
 
 // A line of radios 40 m apart, named A, B and so on, with a pool from 1 to `last`. Each gets its
-// power and any other fields from `radios`.
+// power and any other fields from `radios`. An aisle passes them all.
 fn write_line(radios: [Text], last: Int) {
+  write_line_with(radios, last, aisle_to(40 * radios.size - 5))
+}
+
+fn aisle_to(end: Int) -> Text {
+  "\"routes\": [\{\"name\": \"Aisle\", \"points\": [[5, 15], [{end}, 15]]}]"
+}
+
+const no_routes = `"routes": []`
+
+// The same, with these fields of the factory in place of the aisle.
+fn write_line_with(radios: [Text], last: Int, fields: Str) {
   entries = List.filled_by(radios.size, cell => {
     "\{\"name\": \"{Char(u8(65 + cell))}\", \"at\": [{20 + 40 * cell}, 10], \"power_dbm\": {radios[cell]}}"
   })
@@ -373,7 +384,7 @@ fn write_line(radios: [Text], last: Int) {
         "name": "Line",
         "floor": [[0, 0], [{length}, 0], [{length}, 20], [0, 20]],
         "radios": [{entries.join(", ")}],
-        "routes": [\{"name": "Aisle", "points": [[5, 15], [{length - 5}, 15]]}],
+        {fields},
         "identity_pool": [\{"first": 1, "last": {last}}]
       }
       """,
@@ -597,5 +608,74 @@ test "the first name in a leave_off that isn't another radio's is refused" with 
     expect_refusal("line out", `line: radio A: leave_off has "b", which isn't another radio`)
     write_line(["10", "10", leaving_off("C")], 3)
     expect_refusal("line out", `line: radio C: leave_off has "C", which isn't another radio`)
+  })
+}
+
+// The names on the list in a radio's file, one after another.
+fn listed_by(radio: Str) -> Text {
+  contents = read_file("out/radios/{radio}.json") else panic("the plan has settings")
+  json.decode<Settings>(contents).neighbors.map(listed => listed.radio).join("")
+}
+
+fn expect_row(radio: Str, end: Str) {
+  text = read_file("out/report.txt") else panic("the plan has a report")
+  expect text.lines().any(line => line.starts_with("{radio}  ") and line.ends_with("  {end}"))
+}
+
+test "a neighbor is left off even when there's room, and only one way" with scenarios {
+  with_three_in_service(() => {
+    write_line_with(["10", leaving_off("C"), "10"], 3, no_routes)
+    expect_changes(3, ["1 radio to change:", "- B: drop C (2)"])
+    expect listed_by("B") == "A" and listed_by("C") == "B"
+    expect_row("B", "A (left off: C)")
+  })
+}
+
+test "a place that's freed goes to the next neighbor" with scenarios {
+  with_three_in_service(() => {
+    write_old("B", 1, [("A", 3)])
+    write_line_with(["10", leaving_off("AA"), "10"], 3, `"max_neighbors": 1`)
+    expect_changes(3, ["1 radio to change:", "- B: add C (2), drop A (3)"])
+  })
+}
+
+test "the report shows those that were left off along with those that didn't fit" with scenarios {
+  with_tool(() => {
+    write_line_with(["10", leaving_off("C"), "10"], 3, `"max_neighbors": 0`)
+    expect run_command("line out").exit_code == 0
+    expect_row("B", "none (left off: A, C)")
+  })
+}
+
+test "an empty leave_off leaves nothing off, and a list may end up empty" with scenarios {
+  with_three_in_service(() => {
+    write_old("B", 1, [("A", 3)])
+    write_line_with(["10", leaving_off(""), leaving_off("B")], 3, no_routes)
+    expect_changes(3, ["2 radios to change:", "- B: add C (2)", "- C: drop B (1)"])
+  })
+}
+
+test "a new radio that's left off, where no route goes, changes no list" with scenarios {
+  with_three_in_service(() => {
+    write_line_with(["10", "10", leaving_off("D"), "10"], 3, aisle_to(65))
+    expect_changes(4, ["1 radio to change:", "- D: new, with identity 3"])
+  })
+}
+
+test "a neighbor that's left off still can't share an identity with the radio's others"
+    with scenarios {
+  with_tool(() => {
+    write_line_with([leaving_off("B"), leaving_off("AC"), leaving_off("B")], 2, no_routes)
+    ran = run_command("line out")
+    expect ran.exit_code == 1 and ran.stdout.contains("has no identity")
+  })
+}
+
+test "a neighbor that a route needs stays on the list" with scenarios {
+  with_tool(() => {
+    write_line_with(["10", leaving_off("AC"), "10"], 3, aisle_to(65))
+    expect run_command("line out").exit_code == 0
+    expect listed_by("B") == "A"
+    expect_row("B", "A* (left off: C)")
   })
 }

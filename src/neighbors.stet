@@ -281,13 +281,15 @@ pub fn find_neighbors(hosts: [Cell?], overlaps: Overlaps, needed: Set<(Cell, Cel
   neighbors
 }
 
-// The neighbors that the routes need, and then those that overlap most, while there's room.
+// The neighbors that the routes need, and then those that overlap most, while there's room. One
+// that's in `leave_off` is listed only if a route needs it, or a cart would lose contact.
 pub fn neighbor_list(
   cell: Cell,
   neighbors: CellGraph,
   overlaps: Overlaps,
   needed: Set<(Cell, Cell)>,
   max_neighbors: Size,
+  leave_off: Set<Cell>,
 ) -> List<Cell> {
   require cell < neighbors.size()
   claim every other in result { neighbors.has(cell, other) }
@@ -297,7 +299,11 @@ pub fn neighbor_list(
   }
 
   claim result.size <= max_neighbors or every other in result { needed.has((cell, other)) }
-  claim result.size >= max_neighbors or every other in neighbors.links[cell] { result.has(other) }
+  claim result.size >= max_neighbors
+    or every other in neighbors.links[cell] { result.has(other) or leave_off.has(other) }
+  claim every other in result {
+    if leave_off.has(other) { needed.has((cell, other)) }
+  }
 
   ranked = neighbors.links[cell].keys().sorted_by(other => (-overlaps.between(cell, other), other))
   var list = ranked.filter(other => needed.has((cell, other)))
@@ -305,7 +311,9 @@ pub fn neighbor_list(
     invariant list.all_distinct(each => each)
     invariant every each in list { needed.has((cell, each)) or ranked[..done].has(each) }
 
-    if list.size < max_neighbors and not needed.has((cell, other)) { list.push(other) }
+    if list.size < max_neighbors and not needed.has((cell, other)) and not leave_off.has(other) {
+      list.push(other)
+    }
   }
 
   list

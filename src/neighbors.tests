@@ -106,7 +106,12 @@ test "a list keeps what the routes need, and then the largest overlaps" {
   pairs: List<(Cell, Cell)> = [(0, 3), (0, 5), (1, 0)]
   needed = Set.of(pairs)
   neighbors = find_neighbors(List.filled_by(6, _ => none), overlaps, needed)
-  expect neighbor_list(0, neighbors, overlaps, needed, 32) == [3, 5, 2, 4, 1]
-  expect neighbor_list(0, neighbors, overlaps, needed, 3) == [3, 5, 2]
-  expect neighbor_list(0, neighbors, overlaps, needed, 1) == [3, 5]
+  expect neighbor_list(0, neighbors, overlaps, needed, 32, Set()) == [3, 5, 2, 4, 1]
+  expect neighbor_list(0, neighbors, overlaps, needed, 3, Set()) == [3, 5, 2]
+  expect neighbor_list(0, neighbors, overlaps, needed, 1, Set()) == [3, 5]
+
+  // The place of one that's left off goes to the next, and one that a route needs stays.
+  leave_off = Set.of<Cell>([2, 3])
+  expect neighbor_list(0, neighbors, overlaps, needed, 32, leave_off) == [3, 5, 4, 1]
+  expect neighbor_list(0, neighbors, overlaps, needed, 3, leave_off) == [3, 5, 4]
 }

@@ -111,15 +111,26 @@ pub fn make_plan(factory: Factory, in_service: List<Settings>? = none) -> Plan {
     every own in settings { is_unambiguous(own) }
   }
 
-  // A list is over the limit only if routes need all of it, and under it only if it has them all.
+  // A list is over the limit only if routes need all of it, and under it only if it has every
+  // neighbor that isn't in its own radio's leave_off.
   claim if succeeds and result.settings is some(settings) {
     every cell in 0..settings.size {
       size = settings[cell].neighbors.size
       size == result.lists[cell].size
         and (size <= factory.max_neighbors
           or every other in result.lists[cell] { is_needed(result.trips, cell, other) })
-        and (size >= factory.max_neighbors
-          or every other in result.neighbors.links[cell] { result.lists[cell].has(other) })
+        and (size >= factory.max_neighbors or every other in result.neighbors.links[cell] {
+          result.lists[cell].has(other) or factory.radios[cell].leave_off.has(other)
+        })
+    }
+  }
+
+  // A radio that's in another's leave_off is on that one's list only if a route needs it there.
+  claim if succeeds {
+    every cell, radio in factory.radios {
+      every other in result.lists[cell] {
+        if radio.leave_off.has(other) { is_needed(result.trips, cell, other) }
+      }
     }
   }
 
@@ -147,7 +158,14 @@ pub fn make_plan(factory: Factory, in_service: List<Settings>? = none) -> Plan {
   }
 
   lists = List.filled_by(factory.radios.size, cell => {
-    neighbors.neighbor_list(cell, graph, overlaps, needed, factory.max_neighbors)
+    neighbors.neighbor_list(
+      cell,
+      graph,
+      overlaps,
+      needed,
+      factory.max_neighbors,
+      factory.radios[cell].leave_off,
+    )
   })
 
   prove are_of_neighbors(lists, graph)

@@ -1,5 +1,5 @@
 import ./geometry { Point }
-import ./samples { Sketch, at, hall, radio, route, row_of_cells }
+import ./samples { LeaveOffs, Sketch, at, hall, radio, route, row_of_cells }
 
 test "a row of cells needs three identities, even if its lists are empty" {
   var factory = Factory { ..row_of_cells(5), pool: [1, 2, 3], max_neighbors: each(0, 32) }
@@ -71,6 +71,35 @@ test "a cart that turns where two routes meet finds each cell that it needs on a
         if event.change is :handover(made) { expect lists[made.from].has(made.to) }
       }
     }
+  }
+}
+
+test "a list is the whole one without what's left off, then cut to the limit" (
+  sketch: Sketch,
+  chosen: LeaveOffs,
+) {
+  whole = make_plan(Factory { ..sketch.factory(), max_neighbors: 32 })
+  made = make_plan(samples.with_leave_offs(sketch.factory(), chosen))
+  for cell, list in whole.lists {
+    needed = list.filter(other => whole.needed.has((cell, other)))
+    others = list.filter(other => not needed.has(other) and not chosen[cell][other])
+    expect made.lists[cell]
+      == needed + others.first_items(max(sketch.max_neighbors - needed.size, 0))
+  }
+}
+
+test "one radio's leave_off changes no other's list, and no identity" (
+  sketch: Sketch,
+  chosen: LeaveOffs,
+) {
+  factory = samples.with_leave_offs(sketch.factory(), chosen)
+  made = make_plan(factory)
+  for cell in 0..factory.radios.size {
+    var without = copy factory
+    without.radios[cell].leave_off = Set()
+    plain = make_plan(without)
+    expect plain.assignment.identities == made.assignment.identities
+    for other, list in plain.lists { expect other == cell or list == made.lists[other] }
   }
 }
 
