@@ -671,11 +671,48 @@ test "a neighbor that's left off still can't share an identity with the radio's 
   })
 }
 
-test "a neighbor that a route needs stays on the list" with scenarios {
+test "a neighbor that a route needs stays on the list, and a note says so" with scenarios {
   with_tool(() => {
     write_line_with(["10", leaving_off("AC"), "10"], 3, aisle_to(65))
-    expect run_command("line out").exit_code == 0
+    expect run_command("line out") == CommandResult {
+      stdout: """
+        Cell plan for Line
+        3 radios, 3 identities in use, 100.0% of the floor covered
+
+        No problems.
+
+        Notes:
+        - B can't leave off A, since a route needs that handover.
+
+        """,
+    }
+
     expect listed_by("B") == "A"
     expect_row("B", "A* (left off: C)")
+  })
+}
+
+test "a radio that's left off but isn't a neighbor gets a note" with scenarios {
+  with_tool(() => {
+    first = "{leaving_off("DCD")}, \"installed_identity\": 9"
+    write_line_with([first, `10, "installed_identity": 8`, "10", leaving_off("A")], 3, no_routes)
+    expect run_command("line out") == CommandResult {
+      stdout: """
+        Cell plan for Line
+        4 radios, 4 identities in use, 100.0% of the floor covered
+
+        No problems.
+
+        Notes:
+        - A keeps its installed identity 9, which isn't in the pool.
+        - A leaves off C, which isn't its neighbor.
+        - A leaves off D, which isn't its neighbor.
+        - B keeps its installed identity 8, which isn't in the pool.
+        - D leaves off A, which isn't its neighbor.
+
+        """,
+    }
+
+    expect_row("A", "B")
   })
 }

@@ -36,7 +36,7 @@ pub fn summary(factory: Factory, made: Plan, found: [Problem]) -> Text {
     text.add("There are no settings, since an assignment failed.\n")
   }
 
-  remarks = notes(factory, served)
+  remarks = notes(factory, made, served)
   if not remarks.is_empty() { text.add("\nNotes:\n") }
   for remark in remarks { text.add("- {remark}\n") }
   if made.in_service is some(in_service) and made.settings is some(planned) {
@@ -134,7 +134,7 @@ fn describe_clash(factory: Factory, made: Plan, first: Cell, second: Cell) -> Te
 }
 
 // What's odd, but may be meant.
-fn notes(factory: Factory, served: [Int]) -> List<Text> {
+fn notes(factory: Factory, made: Plan, served: [Int]) -> List<Text> {
   var remarks = List<Text>()
   for cell, radio in factory.radios {
     if radio.installed_identity is some(identity) and not factory.pool.has(identity) {
@@ -142,6 +142,15 @@ fn notes(factory: Factory, served: [Int]) -> List<Text> {
     }
 
     if served[cell] == 0 { remarks.push("{radio.name} covers no square of the floor.") }
+    for other in radio.leave_off.keys().sorted() {
+      if not made.neighbors.has(cell, other) {
+        remarks.push("{radio.name} leaves off {factory.name_of(other)}, which isn't its neighbor.")
+      } else if made.needed.has((cell, other)) {
+        remarks.push(
+          "{radio.name} can't leave off {factory.name_of(other)}, since a route needs that handover."
+        )
+      }
+    }
   }
 
   remarks

@@ -80,6 +80,41 @@ test "the report names every radio that has no identity" (sketch: Sketch) {
   }
 }
 
+test "notes on leave_off follow a radio's others, in the factory's order" {
+  var factory = row_of_cells(3)
+  factory.radios.push(radio("Off", 1, 1, -100))
+  factory.routes = [route("Aisle", [at(0, 2), at(40, 2)], is_one_way: true)]
+  factory.radios[0].leave_off = Set.of<Cell>([3, 1, 2])
+  factory.radios[1].leave_off = Set.of<Cell>([0])  // No cart drives that way.
+  factory.radios[3].leave_off = Set.of<Cell>([0])
+  expect report_on(factory).contains("""
+    No problems.
+
+    Notes:
+    - R0 can't leave off R1, since a route needs that handover.
+    - R0 leaves off R2, which isn't its neighbor.
+    - R0 leaves off Off, which isn't its neighbor.
+    - Off covers no square of the floor.
+    - Off leaves off R0, which isn't its neighbor.
+
+    Cells (
+    """)
+}
+
+test "a radio in leave_off is off the list just if no note says that it can't be" (
+  sketch: Sketch,
+  chosen: samples.LeaveOffs,
+) {
+  factory = samples.with_leave_offs(sketch.factory(), chosen)
+  text = report_on(factory)
+  for cell, list in plan.make_plan(factory).lists {
+    for other in 0..factory.radios.size {
+      expect text.contains("- R{cell} can't leave off R{other},")
+        == (chosen[cell][other] and list.has(other))
+    }
+  }
+}
+
 test "the changes come after the problems and the notes, with a line for each radio" {
   var factory = Factory { ..row_of_cells(2), max_neighbors: 0 }
   factory.radios[1].installed_identity = 77
