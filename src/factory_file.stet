@@ -88,7 +88,21 @@ spec fn has_radios(radios: [Radio], entries: [RadioEntry]) -> Bool {
     radios[cell].name == entry.name
       and radios[cell].installed_identity == entry.installed_identity
       and radios[cell].power_dbm == entry.power_dbm
+      and has_leave_off(radios[cell].leave_off, entry, entries)
   }
+}
+
+// The cells are other radios that the entry names, and there's one for each name.
+spec fn has_leave_off(cells: Set<Cell>, entry: RadioEntry, entries: [RadioEntry]) -> Bool {
+  opaque
+  (every cell in cells {
+    cell < entries.size
+      and entries[cell].name != entry.name
+      and entry.leave_off.has(entries[cell].name)
+  })
+    and every name in entry.leave_off {
+      any cell in cells { cell < entries.size and entries[cell].name == name }
+    }
 }
 
 spec fn has_routes(routes: [Route], entries: [RouteEntry], walls: [Wall]) -> Bool {
@@ -139,9 +153,7 @@ fn read_radios(entries: [RadioEntry], floor: Outline, walls: [Wall]) -> List<Rad
 
   if entries.is_empty() { fail Mistake { message: "radios: needs at least one radio" } }
   refuse_repeats("radios", entries.map(entry => entry.name))
-  var cells_by_name = Map<Text, Cell>()
-  for cell, entry in entries { cells_by_name[entry.name] = cell }
-
+  cells_by_name = index_names(entries)
   entries.map(entry => {
     at = to_point(entry.at)
     if not floor.has(at) {
@@ -160,12 +172,30 @@ fn read_radios(entries: [RadioEntry], floor: Outline, walls: [Wall]) -> List<Rad
       height_m: entry.height_m,
       power_dbm: entry.power_dbm,
       installed_identity: entry.installed_identity,
-      leave_off: read_leave_off(entry, cells_by_name),
+      leave_off: read_leave_off(entry, entries, cells_by_name),
     }
   })
 }
 
-fn read_leave_off(entry: RadioEntry, cells_by_name: Map<Text, Cell>) -> Set<Cell> {
+fn index_names(entries: [RadioEntry]) -> Map<Text, Cell> {
+  claim every name, cell in result { cell < entries.size and entries[cell].name == name }
+
+  var cells_by_name = Map<Text, Cell>()
+  for cell, entry in entries { cells_by_name[entry.name] = cell }
+  cells_by_name
+}
+
+fn read_leave_off(
+  entry: RadioEntry,
+  entries: [RadioEntry],
+  cells_by_name: Map<Text, Cell>,
+) -> Set<Cell> {
+  proved require every name, cell in cells_by_name {
+    cell < entries.size and entries[cell].name == name
+  }
+
+  claim if succeeds { has_leave_off(result, entry, entries) }
+
   var cells = Set<Cell>()
   for name in entry.leave_off {
     if name != entry.name and cells_by_name.get(name) is some(cell) {

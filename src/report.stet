@@ -19,6 +19,16 @@ pub fn is_report(contents: [u8]) -> Bool {
 // What matters most: whether the plan can be used, and if not, why.
 pub fn summary(factory: Factory, made: Plan, found: [Problem]) -> Text {
   claim every problem in found { result.contains("- {describe(factory, made, problem)}\n") }
+
+  // A radio in leave_off never stays on the list without a word.
+  claim every cell, radio in factory.radios {
+    every other in radio.leave_off {
+      if is_listed(made, cell, other) {
+        result.contains("- {describe_kept(factory, cell, other)}\n")
+      }
+    }
+  }
+
   claim if made.in_service is some(in_service) and made.settings is some(planned) {
     result.ends_with(list_changes(changes.between(in_service, planned)))
   }
@@ -36,13 +46,24 @@ pub fn summary(factory: Factory, made: Plan, found: [Problem]) -> Text {
     text.add("There are no settings, since an assignment failed.\n")
   }
 
-  remarks = notes(factory, made, served)
-  if not remarks.is_empty() { text.add("\nNotes:\n") }
-  for remark in remarks { text.add("- {remark}\n") }
+  text.add(list_notes(notes(factory, made, served)))
   if made.in_service is some(in_service) and made.settings is some(planned) {
     text.add(list_changes(changes.between(in_service, planned)))
   }
 
+  text
+}
+
+spec fn is_listed(made: Plan, cell: Cell, other: Cell) -> Bool {
+  cell < made.lists.size and made.lists[cell].has(other)
+}
+
+fn list_notes(remarks: [Text]) -> Text {
+  claim every remark in remarks { result.contains("- {remark}\n") }
+
+  if remarks.is_empty() { return "" }
+  var text = "\nNotes:\n"
+  for remark in remarks { text.add("- {remark}\n") }
   text
 }
 
@@ -135,25 +156,52 @@ fn describe_clash(factory: Factory, made: Plan, first: Cell, second: Cell) -> Te
 
 // What's odd, but may be meant.
 fn notes(factory: Factory, made: Plan, served: [Int]) -> List<Text> {
+  claim every cell, radio in factory.radios {
+    every other in radio.leave_off {
+      if is_listed(made, cell, other) { result.has(describe_kept(factory, cell, other)) }
+    }
+  }
+
   var remarks = List<Text>()
   for cell, radio in factory.radios {
+    invariant every done in 0..cell {
+      every other in factory.radios[done].leave_off {
+        if is_listed(made, done, other) { remarks.has(describe_kept(factory, done, other)) }
+      }
+    }
+
     if radio.installed_identity is some(identity) and not factory.pool.has(identity) {
       remarks.push("{radio.name} keeps its installed identity {identity}, which isn't in the pool.")
     }
 
     if served[cell] == 0 { remarks.push("{radio.name} covers no square of the floor.") }
-    for other in radio.leave_off.keys().sorted() {
-      if not made.neighbors.has(cell, other) {
-        remarks.push("{radio.name} leaves off {factory.name_of(other)}, which isn't its neighbor.")
-      } else if made.needed.has((cell, other)) {
-        remarks.push(
-          "{radio.name} can't leave off {factory.name_of(other)}, since a route needs that handover."
-        )
-      }
+    remarks.append(leave_off_notes(factory, made, cell))
+  }
+
+  remarks
+}
+
+fn leave_off_notes(factory: Factory, made: Plan, cell: Cell) -> List<Text> {
+  claim every other in factory.radios[cell].leave_off {
+    if is_listed(made, cell, other) { result.has(describe_kept(factory, cell, other)) }
+  }
+
+  var remarks = List<Text>()
+  for other in factory.radios[cell].leave_off.keys().sorted() {
+    if made.lists[cell].has(other) {
+      remarks.push(describe_kept(factory, cell, other))
+    } else if not made.neighbors.has(cell, other) {
+      remarks.push(
+        "{factory.name_of(cell)} leaves off {factory.name_of(other)}, which isn't its neighbor."
+      )
     }
   }
 
   remarks
+}
+
+fn describe_kept(factory: Factory, cell: Cell, other: Cell) -> Text {
+  "{factory.name_of(cell)} can't leave off {factory.name_of(other)}, since a route needs that handover."
 }
 
 fn cell_table(factory: Factory, made: Plan) -> Text {
