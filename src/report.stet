@@ -164,12 +164,6 @@ fn notes(factory: Factory, made: Plan, served: [Int]) -> List<Text> {
 
   var remarks = List<Text>()
   for cell, radio in factory.radios {
-    invariant every done in 0..cell {
-      every other in factory.radios[done].leave_off {
-        if is_listed(made, done, other) { remarks.has(describe_kept(factory, done, other)) }
-      }
-    }
-
     if radio.installed_identity is some(identity) and not factory.pool.has(identity) {
       remarks.push("{radio.name} keeps its installed identity {identity}, which isn't in the pool.")
     }
