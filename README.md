@@ -41,6 +41,21 @@ Load those radios from tmp/workshop-2/radios, which has every radio's file, and 
 
 Only radios/ is read, and each file is taken as it stands, even if it was edited. Radios are matched by exact name, so one that's renamed is removed and new. The run ends with 2, and writes nothing, if that folder has no settings, if anything in its radios/ isn't the settings of the radio that it's named for, or if the new plan would go in that folder or replace it.
 
+## Leaving a neighbor off a list
+
+A cart measures every cell on its radio's list. To shorten one radio's list, name the others that it can do without:
+
+    {"name": "Montering-1", "at": [90, 22], "power_dbm": 10, "leave_off": ["Montering-4"]}
+
+They're left off even when there's room, and a place that's freed goes to the next neighbor. It works one way, so Montering-4 may still list Montering-1. They're still neighbors, so no identity changes, and report.txt shows them after `left off:`, along with any that didn't fit. With `--from`, the changes are listed as usual.
+
+**A radio stays on the list if a route needs the handover to it,** even one that's only possible, since a cart would lose contact without it. Those have a * in report.txt. Naming one gets a note, and so does naming a radio that isn't a neighbor. Neither is a problem:
+
+    - Montering-1 can't leave off Montering-2, since a route needs that handover.
+    - Montering-1 leaves off Utlastning, which isn't its neighbor.
+
+Names are matched exactly, and a repeat counts once. A name that's no radio's, or is the radio's own, is a mistake in the input.
+
 ## Describing a factory
 
 ```json
@@ -64,6 +79,7 @@ A point is `[east, north]` in meters. `floor` is the outline's corners, and take
 | Optional field | Default | Meaning |
 |-|-|-|
 | a radio's `height_m` | 4 | Its height above the carts' antennas |
+| a radio's `leave_off` | [] | The names of other radios to leave off its list, unless a route needs them |
 | a route's `one_way` | false | Otherwise it's also driven back |
 | `max_neighbors` | 32 | The length of a neighbor list |
 | `grid_step_m` | 1 | The side of a square in which coverage is estimated |
@@ -82,7 +98,7 @@ A point is `[east, north]` in meters. `floor` is the outline's corners, and take
 - **A cart** stays on its cell until that's unusable, or another is stronger by more than the handover margin. It may start on any cell that it would stay on, and those starts' handovers are listed as "possible", and kept too.
 - **A junction** is a point where legs of two different routes cross, or one of a route's points that's 0.5 m or less from a leg of another. A cart may join any route at each step that's 1 m or less from a junction, or `route_step_m` or less if that's longer. It joins in each direction that the route is driven, on any cell that it would stay on there, and its handovers are "possible" ones too. Carts aren't assumed to join or turn round anywhere else, nor where a route meets only itself, so if yours do, draw that way as a route of its own. The gap between a route's point and another route isn't driven, so draw them to meet, above all at a door.
 - **Two cells are neighbors** if a route hands over between them. They also are if one is the strongest in a square, and the other is usable there, and is either within the neighbor margin or the strongest in the next square. And a radio that's usable where it stands is a neighbor of the strongest cell there, however much stronger that is.
-- **A list** has the neighbors that the routes need, and then those with the largest overlap, while there's room.
+- **A list** has the neighbors that the routes need, and then those with the largest overlap that aren't in the radio's `leave_off`, while there's room.
 - **Identities** go by all the neighbors, listed or not, and are reused far apart. The search can miss an assignment that exists when the pool is very tight. The report then says that it found no way, and not that there is none.
 
 On four cores, 800 m by 400 m with 200 radios and 3,000 walls takes 2 seconds. Nine times as much of each takes 90 seconds and 1.8 GB.
@@ -96,14 +112,14 @@ The proofs go by the estimated signals, at the center of each square, at each ra
 - **Identities.** In a plan's settings, neighbors never share an identity, and neither do two neighbors of the same cell. Nor do two radios in the same place, if both are usable there. An installed identity stays fixed, and every other is from the pool.
 - **Handovers.** Every route is driven from end to end, and back unless it's one-way. Whether a cart starts at the route's start or joins at a step near a junction, and on whichever cell, of those that it would stay on, each handover that it makes is found, and in the settings the radio that it leaves lists the next one, with that one's identity.
 - **Junctions.** Every junction is found, and no other point is taken for one. Past a route's start, a step is marked as one where carts join just if it's within reach of one.
-- **Lists.** In the settings, a list has only the radio's own neighbors, each with its own identity, and never has an identity twice or the radio's own. It's over its limit only if routes need all of it, and no neighbor is left off while there's room. A list that's over the limit is among the problems.
+- **Lists.** In the settings, a list has only the radio's own neighbors, each with its own identity, and never has an identity twice or the radio's own. It's over its limit only if routes need all of it, and no neighbor is left off while there's room, unless it's in that radio's own `leave_off`. One that's in `leave_off` is listed just if a route needs it, and then the summary has a note on it. A list that's over the limit is among the problems.
 - **Lost contact.** Each stretch of a route with no usable cell is among the problems, with its two ends, and so is each handover without overlap, even one that's only possible. In a plan with no problems, each step of a route has a usable cell in common with the one before.
 - **Failed assignments.** Every radio with no identity and every clash is among the problems. A plan that has one saves no file under radios/, and any other saves one for each radio.
 - **Being told.** Each problem has a line in the summary, which is printed and begins the report. Once the plan is saved and printed, the exit code is 0 if it has no problems and 1 if it has any. A run that doesn't get that far ends with 2 or more, unless it only printed the help.
 - **Keeping identities.** In the settings of a plan that's made with `--from`, a radio that isn't installed has its old identity, unless that's outside the pool, or is now held by a neighbor or a neighbor's neighbor. If the search succeeds without the old identities, it succeeds with them.
 - **Changes.** Making the listed changes to a radio's old settings gives its new ones, apart from a list's order and repeats. Each new or removed radio is listed, and no radio or part that doesn't change. The summary ends with those changes, and has a line for each.
 - **The plan in service.** With `--from`, a plan is saved only after a check found that its folder is apart from the one in service. That check is only tested.
-- **Reading.** The radios' names, powers and installed identities, the pool, the routes, `max_neighbors` and `signal` are taken from the parsed JSON as they're given, except that the routes are rounded to millimeters, and a route's point that's exactly on a wall may be moved by one.
+- **Reading.** The radios' names, powers, installed identities and `leave_off`, the pool, the routes, `max_neighbors` and `signal` are taken from the parsed JSON as they're given, except that the routes are rounded to millimeters, and a route's point that's exactly on a wall may be moved by one.
 - **Your files.** Saving the plan is the only way that a file is changed, and the folder is replaced only after a look in it for your own files found none.
 
 **Checked on every call,** and relied on by the proofs: that a step of the search offers only an identity from the pool, which no installed radio nearby has.
@@ -112,6 +128,7 @@ The proofs go by the estimated signals, at the center of each square, at each ra
 - The signal estimate itself: the loss by distance, and finding the walls on a path. It's compared with a plain model on generated factories, and never with measurements.
 - The geometry that the proofs take as given: which points are on the floor, which side of a wall a route is on, where two legs cross, whether a point is within a given distance of a leg or of another point, the length of a route's leg and the points along it, and the distances that are reported.
 - That there are no neighbors, handovers or problems beyond the real ones, that a handover is listed once, and the order of a list.
+- That a radio's `leave_off` changes no other radio's list and no identity, and which neighbor gets a place that's freed, all on generated factories. The note on a radio that isn't a neighbor, the notes' order, and the report's `left off:`.
 - Refusing an outline that crosses itself, and a leg that leaves the floor or runs along a wall. Each is compared with a plain model on generated drawings.
 - That the search finds an assignment, and that a valid factory is accepted. The search is compared with trying everything on small plans.
 - With `--from`: which of two radios keeps an identity that both had, that kept radios move only if the search finds no other way, and how few do, which is compared with trying everything on small plans.

@@ -99,6 +99,16 @@ for row in handovers:
     target = {"radio": row["to"], "identity": shortened[row["to"]]["identity"]}
     assert target in shortened[row["from"]]["neighbors"], row
 
+# If every radio leaves off all the others, the lists have just the handovers, each with a note.
+names = list(settings)
+radios = [{**radio, "leave_off": [name for name in names if name != radio["name"]]} for radio in factory["radios"]]
+run, bare = plan({**factory, "radios": radios})
+assert run.returncode == 0, run
+assert all(bare[name]["identity"] == settings[name]["identity"] for name in names)
+listed = {(name, other["radio"]) for name in names for other in bare[name]["neighbors"]}
+assert listed == {(row["from"], row["to"]) for row in handovers}
+assert listed == set(re.findall(r"^- (.*) can't leave off (.*), since", run.stdout, re.MULTILINE))
+
 # A hopeless search ends, and leaves none of the earlier plan's settings.
 run, settings = plan({**factory, "identity_pool": [{"first": 0, "last": 7}]})
 assert run.returncode == 1 and "has no identity" in run.stdout and not settings, run
