@@ -107,32 +107,35 @@ On four cores, 800 m by 400 m with 200 radios and 3,000 walls takes 2 seconds. N
 
 The proofs go by the estimated signals, at the center of each square, at each radio and at each step along a route. They say nothing of what lies between those points, so a dead spot that's shorter than `route_step_m` can be missed. They cover the runs that finish, and not one that crashes or runs out of memory.
 
+**They also take each route by itself, so the turn from one route onto another isn't proved.** A cart is taken to join a route on a cell that it would stay on there, and it may really arrive on another. That happens where two routes meet exactly on a wall, such as a door, or a loop starts and ends on one. The handover through the wall can then be left off a list, and lost contact there isn't reported (see REVIEWS.md). So let the routes meet a little way past the door.
+
 **Proved:**
-- **Neighbors.** Two cells are neighbors if they overlap in even one square, or one's radio stands in the other, as described above, or a route hands over between them. The squares span the floor, and each goes to its strongest usable cell.
+- **Neighbors.** Two cells are neighbors if they overlap in even one square, if one's radio stands in the other, or if a route hands over between them, all as in "How it plans". The squares span the floor, and each goes to its strongest usable cell.
 - **Identities.** In a plan's settings, neighbors never share an identity, and neither do two neighbors of the same cell. Nor do two radios in the same place, if both are usable there. An installed identity stays fixed, and every other is from the pool.
-- **Handovers.** Every route is driven from end to end, and back unless it's one-way. Whether a cart starts at the route's start or joins at a step near a junction, and on whichever cell, of those that it would stay on, each handover that it makes is found, and in the settings the radio that it leaves lists the next one, with that one's identity.
-- **Junctions.** Every junction is found, and no other point is taken for one. Past a route's start, a step is marked as one where carts join just if it's within reach of one.
-- **Lists.** In the settings, a list has only the radio's own neighbors, each with its own identity, and never has an identity twice or the radio's own. It's over its limit only if routes need all of it, and no neighbor is left off while there's room, unless it's in that radio's own `leave_off`. One that's in `leave_off` is listed just if a route needs it, and then the summary has a note on it. A list that's over the limit is among the problems.
+- **Handovers.** Every route is driven from end to end, and back unless it's one-way. A cart may begin at the route's start or near a junction, on any cell that it would stay on there. Each handover that it then makes along that route is found. In the settings, the radio that it leaves lists the next one, with the right identity.
+- **Junctions.** Every junction is found, and no other point is taken for one. Carts join a route at its start and at each step near a junction, and nowhere else.
+- **Lists.** In the settings, a list has only the radio's neighbors, each with the right identity, and never has an identity twice or the radio's own. It's over its limit only if routes need all of it, and that's then among the problems. While there's room, only the radios in its `leave_off` are left off.
+- **Leaving off.** A radio in `leave_off` stays on the list if a route needs the handover to it, and the summary then has a note on it. Otherwise it's left off.
 - **Lost contact.** Each stretch of a route with no usable cell is among the problems, with its two ends, and so is each handover without overlap, even one that's only possible. In a plan with no problems, each step of a route has a usable cell in common with the one before.
 - **Failed assignments.** Every radio with no identity and every clash is among the problems. A plan that has one saves no file under radios/, and any other saves one for each radio.
-- **Being told.** Each problem has a line in the summary, which is printed and begins the report. Once the plan is saved and printed, the exit code is 0 if it has no problems and 1 if it has any. A run that doesn't get that far ends with 2 or more, unless it only printed the help.
-- **Keeping identities.** In the settings of a plan that's made with `--from`, a radio that isn't installed has its old identity, unless that's outside the pool, or is now held by a neighbor or a neighbor's neighbor. If the search succeeds without the old identities, it succeeds with them.
-- **Changes.** Making the listed changes to a radio's old settings gives its new ones, apart from a list's order and repeats. Each new or removed radio is listed, and no radio or part that doesn't change. The summary ends with those changes, and has a line for each.
+- **Being told.** Each problem has a line in the summary, which is printed and begins the report. Once the plan is saved and printed, the exit code is 0 if it has no problems and 1 if it has any. A run that doesn't get that far ends with 2 or more. That's proved only once the command line has been accepted.
+- **Keeping identities.** In the settings of a plan that's made with `--from`, a radio that isn't installed has its old identity, unless that's outside the pool, or is now held by a neighbor or a neighbor's neighbor. If the search finds every radio an identity without the old ones, it does so with them too.
+- **Changes.** Making the listed changes to a radio's old settings gives its new ones, apart from a list's order and repeats. Each new or removed radio is listed, and nothing that stays the same. If the plan has settings, the summary ends with a line for each radio to change. What each line says is only tested.
 - **The plan in service.** With `--from`, a plan is saved only after a check found that its folder is apart from the one in service. That check is only tested.
-- **Reading.** The radios' names, powers, installed identities and `leave_off`, the pool, the routes, `max_neighbors` and `signal` are taken from the parsed JSON as they're given, except that the routes are rounded to millimeters, and a route's point that's exactly on a wall may be moved by one.
-- **Your files.** Saving the plan is the only way that a file is changed, and the folder is replaced only after a look in it for your own files found none.
+- **Reading.** The radios' names, powers, installed identities and `leave_off`, the pool, the routes, `max_neighbors` and `signal` are taken from the parsed JSON as they're given. Only the routes are altered: they're rounded to millimeters, and a point that's exactly on a wall may be moved a millimeter to one side.
+- **Your files.** Saving the plan is the only way that a file is changed, and the folder is replaced only after a look in it found no file of yours. Telling your files from a plan's is only tested.
 
-**Checked on every call,** and relied on by the proofs: that a step of the search offers only an identity from the pool, which no installed radio nearby has.
+**Checked on every call,** and relied on by the proofs: that the search offers a radio only an identity from the pool, and never one that's installed on a neighbor or a neighbor's neighbor.
 
 **Only tested:**
 - The signal estimate itself: the loss by distance, and finding the walls on a path. It's compared with a plain model on generated factories, and never with measurements.
 - The geometry that the proofs take as given: which points are on the floor, which side of a wall a route is on, where two legs cross, whether a point is within a given distance of a leg or of another point, the length of a route's leg and the points along it, and the distances that are reported.
 - That there are no neighbors, handovers or problems beyond the real ones, that a handover is listed once, and the order of a list.
-- That a radio's `leave_off` changes no other radio's list and no identity, and which neighbor gets a place that's freed, all on generated factories. The note on a radio that isn't a neighbor, the notes' order, and the report's `left off:`.
+- With `leave_off`: that it changes no other radio's list and no identity, and which neighbor gets a place that's freed, all on generated factories. Also the note on a radio that isn't a neighbor, the notes' order, and the report's `left off:`.
 - Refusing an outline that crosses itself, and a leg that leaves the floor or runs along a wall. Each is compared with a plain model on generated drawings.
 - That the search finds an assignment, and that a valid factory is accepted. The search is compared with trying everything on small plans.
 - With `--from`: which of two radios keeps an identity that both had, that kept radios move only if the search finds no other way, and how few do, which is compared with trying everything on small plans.
 - Reading the plan in service and refusing it, even while another run replaces it. The order and the words of the changes, which a test follows line by line on generated factories.
 - Parsing the JSON, rounding lengths, and reading the floor, the walls, the steps, and the radios' positions and heights.
 - The words of each problem, the map, the spreadsheet, the settings' JSON, and that each file's contents reach the disk.
-- That a crash, a full disk or a second run at the same time leaves one whole plan, and that your own files are recognized. One that you add while the plan is being saved isn't noticed, and is lost.
+- That a crash, a full disk or a second run at the same time leaves one whole plan. A file that you add while the plan is being saved isn't noticed, and is lost.
