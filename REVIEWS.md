@@ -76,3 +76,57 @@ The gaps that you've settled are as NOTES.md says. Routes that stop 0.1 m short 
 - Pools from 8 to 65,535 on 200 radios, and regular halls with no identity to spare. 1,800 radios took 226 s on this machine, where README.md says 90.
 
 I didn't look at the map as a picture, or try a full disk.
+
+## 2027-01-09, a second review, at d5a8ff6
+
+Two more bugs. The first gives an unsafe plan with no warning. The code hasn't changed since the review above, so its three still stand.
+
+### 1. Along the floor's north or east edge, a signal passes a wall with no loss
+
+```json
+{
+  "name": "Edge",
+  "floor": [[0, 0], [80, 0], [80, 20], [0, 20]],
+  "wall_loss_db": {"concrete": 30},
+  "walls": [{"kind": "concrete", "points": [[40, 0], [40, 20]]}],
+  "radios": [{"name": "A", "at": [35, 20], "power_dbm": 10}],
+  "routes": [{"name": "R", "points": [[50, 20], [75, 20]]}],
+  "identity_pool": [{"first": 1, "last": 9}]
+}
+```
+
+**Right:** exit 1, with no contact along all of R (rule 6 in NOTES.md). The wall runs from edge to edge, the only radio is on its other side, and the plan itself has that half of the floor uncovered. A radio on the floor's edge is accepted, and README.md says that a leg may follow the edge. The mirror image, with A and R at y = 0, gets the right answer, and so does A at y = 19.999.
+
+**Got:** exit 0 and `No problems.`, with `R, forward, 25.0 m: A` in the report. With the hall turned, the east edge is wrong too, and the west is right.
+
+**A route only has to end on that edge, as at a dock.** Put A at (30, 20) and B at (75, 10), each at 10 dBm, with the one route `[[48, 5], [48, 20]]`. The cart never leaves B's room, but handovers.csv has it go from B to A at (48.0, 20.0), and each lists the other. If both are installed with identity 1, that's called a clash, and there are no settings. The mirror image has no handover and no problems.
+
+### 2. Routes with many points take minutes if their aisle runs north
+
+The floor is 40 m from west to east and 410 m from south to north, with no walls, and the pool is 1 to 9. There's a 10 dBm radio at (25, 20), (25, 60) and so on to (25, 380). 80 routes go up one aisle, each to its own station, with a point every 0.1 m, as in paths exported from the carts. The file is 2 MB.
+
+```python
+routes = [
+    {"name": f"R{y}", "points": [[20, k / 10] for k in range(10 * y + 1)] + [[35, y]]}
+    for y in range(5, 401, 5)
+]
+```
+
+**Right:** the plan in a second or two. With x and y swapped throughout, so that the aisle runs east, the same settings take 1.4 s. With just the routes' corners, they take under 0.1 s.
+
+**Got:** those settings after 182 s, and no word meanwhile. Twice the points take four times as long: 20 routes along the whole aisle took 37 s, and 40 took 156 s.
+
+### For the owner to decide
+
+- **On a slanted wall, rounding picks the side.** Only what's exactly on a wall is refused, and few points on a slanted one are, once they're in millimeters. Take a 90 m by 30 m floor with a 30 dB wall from (0, 0) to (90, 30), and the route `[[30, 20], [50, 25]]`. A 10 dBm radio at (39, 13) is refused. At (40, 13.333) it's put south of the wall, and the route has no contact. At (41, 13.667) it's put north, and there are `No problems.`, whichever side it's really mounted on. A leg along that wall isn't refused either: with the radio at (40, 20), `[[32, 10.667], [62, 20.667]]` gets 212 problems, in stretches as short as 0.1 m. Should anything within a few millimeters of a wall be refused?
+- **A failed plan removes the settings in its folder.** Plan the workshop, and then plan it into the same folder with a pool of 100 to 101. radios/ is gone, with no new settings in its place. That's as NOTES.md says, but if the folder was the plan in service, one forgotten `--from` leaves nothing to plan from. Should such a run leave the folder alone?
+- **Radios on one mast hide each other on the map.** Their symbols and labels are drawn at the same spot, one over the other. Should they be set apart?
+
+### What else I tried, and found sound
+- 1,000 generated factories with slanted walls and outlines, some far from 0, and varied heights and `signal`, against a model of my own. It agreed on each row of handovers.csv other than the possible handovers, each square's color in both of the map's panels, and the percentage covered. The exit code agreed with the rows.
+- 362 radios added one at a time with `--from`, to 100 halls of 30 to 80 radios with a tight pool. It never renumbered more than my own search, which tried up to two of the radios nearby. Planning again from each result gave `No changes.`
+- A write that fails partway, by a limit on file size, which left the old plan whole. A full or closed standard output. A folder that's private, has a long name or one that isn't UTF-8, or holds the working folder.
+- 25 odd values in the JSON, and 15 odd names for a radio, such as `CON` and ones with invisible characters.
+- Sizes: 100 million squares (7 s, 1.7 GB), and the large hall with 60,000 pieces of wall (14 s), an outline of 5,000 corners (5 s), or one identity installed on every radio (2 s).
+
+I checked the map by its shapes and numbers, and didn't see it as a picture, since there's no browser here.
