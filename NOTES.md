@@ -1,7 +1,7 @@
 # Notes
 
 ## Open questions about the spec
-- What should happen when `leave_off` names a radio that a route needs a handover to? The ticket says that named radios are left off, but SPEC.md says that such a handover is never dropped to shorten a list (rule 3). For now the radio stays on the list, and a note says why. That isn't a problem, so the exit code doesn't change. It could be a problem, or a mistake in the input, if you'd rather be stopped.
+None.
 
 ## Rules that must always hold
 1. Neighboring cells never share an identity.
@@ -58,3 +58,4 @@
 - A plan's file is still the plan's once it's been edited. A note that's added to report.txt, or an identity that's changed in a radio's file, is lost with the old plan.
 - A file that's put in the folder while a plan is being saved is lost, from the look for the user's files until the new plan is synced and in place.
 - The gap of up to 0.5 m between two routes isn't driven, so a handover that's needed only there isn't kept. Routes are to be drawn to meet.
+- If `leave_off` names a radio that a route needs a handover to, the radio stays on the list, and a note says why. That isn't a problem, so the exit code doesn't change.
