@@ -716,3 +716,30 @@ test "a radio that's left off but isn't a neighbor gets a note" with scenarios {
     expect_row("A", "B")
   })
 }
+
+// Plans a factory with these fields, and a pool of 1 to 9.
+fn plan_factory(name: Str, fields: Str) -> CommandResult {
+  pool = `"identity_pool": [{"first": 1, "last": 9}]`
+  write_file("f.json", "\{\"name\": \"{name}\", {fields}, {pool}}")
+  run_command("f.json out")
+}
+
+test "a radio on a slanted wall is refused, whichever way its position was rounded" with scenarios {
+  position = each("[41, 13.667]", "[40, 13.333]", "[39, 13]")
+  with_tool(() => {
+    ran = plan_factory(
+      "Slant",
+      """
+        "floor": [[0, 0], [90, 0], [90, 30], [0, 30]],
+        "wall_loss_db": \{"concrete": 30},
+        "walls": [\{"kind": "concrete", "points": [[0, 0], [90, 30]]}],
+        "radios": [\{"name": "A", "at": {position}, "power_dbm": 10}],
+        "routes": [\{"name": "R", "points": [[30, 20], [50, 25]]}]
+        """,
+    )
+    expect ran == CommandResult {
+      exit_code: 2,
+      stderr: "cellplan: f.json: radio A is on a wall, or less than 1 cm from one: move it to the side that it's mounted on\n",
+    }
+  })
+}
