@@ -301,3 +301,20 @@ test "a leg is refused just when it shares more than a point with a wall" (
     }
   }
 }
+
+// With ends that are 5 mm apart each way, many points are exactly 1 cm from the wall.
+test "a radio is refused just when it's less than 1 cm from a wall, at any angle" (
+  ends: [(Few, Few); 2],
+) {
+  [start, end] = ends.map(((x, y)) => Point { x: 5 * x, y: 5 * y }) else panic("there are two")
+  wall = samples.wall(start, end, 10)
+  refused =
+    "radio A is on a wall, or less than 1 cm from one: move it to the side that it's mounted on"
+  for x in -11..=31 {
+    for y in -11..=31 {
+      is_too_near = samples.plain_distance(Point { x, y }, wall.segment) < 9.999_999
+      expect verdict([Point { x, y }, samples.at(9, 0), samples.at(0, 9)], walls: [wall])
+        == if is_too_near { refused } else { "accepted" }
+    }
+  }
+}

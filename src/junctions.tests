@@ -1,4 +1,4 @@
-import ./samples { Few, at, hall, route }
+import ./samples { Few, at, hall, plain_distance, route }
 
 fn sorted(points: Set<Point>) -> List<Point> {
   points.keys().sorted_by(point => (point.x, point.y))
@@ -31,13 +31,6 @@ test "routes that share a stretch meet at its ends" {
 test "a crossing is rounded to the nearest millimeter" {
   expect junctions_of([[at(-9, 0), at(9, 0)], [at(0, -2), at(1, 1)], [at(-5, -1), at(-4, 2)]])
     == [Point { x: -4667, y: 0 }, Point { x: 667, y: 0 }]
-}
-
-fn plain_distance(point: Point, leg: Segment) -> F64 {
-  (east, north) = (F64(leg.end.x - leg.start.x), F64(leg.end.y - leg.start.y))
-  (x, y) = (F64(point.x - leg.start.x), F64(point.y - leg.start.y))
-  along = ((x * east + y * north) / max(east * east + north * north, 1.0)).clamp(0.0, 1.0)
-  ((x - along * east).powi(2) + (y - along * north).powi(2)).sqrt()
 }
 
 // Tries every leg against every leg of each other route.

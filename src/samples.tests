@@ -146,3 +146,11 @@ pub fn plain_crossing(one: Segment, other: Segment) -> (F64, F64)? {
   if not (0.0 < along_one < 1.0 and 0.0 < along_other < 1.0) { return none }
   (F64(one.start.x) + along_one * one_x, F64(one.start.y) + along_one * one_y)
 }
+
+// In millimeters, from a point to the nearest part of a segment.
+pub fn plain_distance(point: Point, segment: Segment) -> F64 {
+  (east, north) = (F64(segment.end.x - segment.start.x), F64(segment.end.y - segment.start.y))
+  (x, y) = (F64(point.x - segment.start.x), F64(point.y - segment.start.y))
+  along = ((x * east + y * north) / max(east * east + north * north, 1.0)).clamp(0.0, 1.0)
+  ((x - along * east).powi(2) + (y - along * north).powi(2)).sqrt()
+}
