@@ -24,7 +24,7 @@ None.
 - A file in the output folder counts as a plan's only if both its name and its contents look like a plan's. Any other file has the folder refused, and is named. A folder with only a plan's files is refused too if it has no report.txt, and the refusal says that.
 - The output folder's parent has to exist, and the folder can't be a link or `.`.
 - An unknown field is refused, so that a misspelled `installed_identity` can't renumber a radio.
-- A radio or a route's point outside the floor is refused, and so is a radio exactly on a wall, since its side is unknown.
+- A radio or a route's point outside the floor is refused, and so is a radio that's less than 1 cm from any part of a wall, by the positions rounded to millimeters.
 - An outline that crosses itself, and a leg that leaves the floor or runs along a wall, are judged by the points as given, rounded to millimeters. Only the first such slip is named.
 - A route may pass through a wall, which is how to draw a door.
 - A route's point that's exactly on a wall is on the side that the route comes from, or for its start, the side that it sets off on. In the tip of a corner of 45 degrees or less, it may count as outside.

@@ -74,7 +74,7 @@ Names are matched exactly, and a repeat counts once. A name that's no radio's, o
 }
 ```
 
-A point is `[east, north]` in meters. `floor` is the outline's corners, and takes nothing from a signal unless you also draw it as a wall. It's refused if two edges cross at a point that's an end of neither. They may touch or lie on each other, so to draw a courtyard, go in to it, round it, and back out along the same line. Draw a wall that two rooms share just once. A route's leg may touch the floor's edge or follow it, and is refused if it leaves the floor. It may touch a wall or cross it, and is refused if it runs along one, since its side is then unknown. `power_dbm` is the radiated power of the signal that the carts measure. Once a radio is in service, plan with `--from`, or a later plan may renumber it. Give it an `installed_identity` if it must never be renumbered, even to make room.
+A point is `[east, north]` in meters. `floor` is the outline's corners, and takes nothing from a signal unless you also draw it as a wall. It's refused if two edges cross at a point that's an end of neither. They may touch or lie on each other, so to draw a courtyard, go in to it, round it, and back out along the same line. Draw a wall that two rooms share just once. A route's leg may touch the floor's edge or follow it, and is refused if it leaves the floor. It may touch a wall or cross it, and is refused only if it's exactly along one, since its side is then unknown. Along a slanted wall, rounding to millimeters can put a leg on either side, so draw it where the carts drive. A radio is refused if it's less than 1 cm from a wall, so put it at least that far out on the side that it's mounted on. `power_dbm` is the radiated power of the signal that the carts measure. Once a radio is in service, plan with `--from`, or a later plan may renumber it. Give it an `installed_identity` if it must never be renumbered, even to make room.
 
 | Optional field | Default | Meaning |
 |-|-|-|
@@ -132,7 +132,7 @@ The proofs go by the estimated signals, at the center of each square, at each ra
 - The geometry that the proofs take as given: which points are on the floor, which side of a wall a route is on, where two legs cross, whether a point is within a given distance of a leg or of another point, the length of a route's leg and the points along it, and the distances that are reported.
 - That there are no neighbors, handovers or problems beyond the real ones, that a handover is listed once, and the order of a list.
 - With `leave_off`: that it changes no other radio's list and no identity, and which neighbor gets a place that's freed, all on generated factories. Also the note on a radio that isn't a neighbor, the notes' order, and the report's `left off:`.
-- Refusing an outline that crosses itself, and a leg that leaves the floor or runs along a wall. Each is compared with a plain model on generated drawings.
+- Refusing an outline that crosses itself, a radio that's less than 1 cm from a wall, and a leg that leaves the floor or runs along a wall. Each is compared with a plain model on generated drawings.
 - That the search finds an assignment, and that a valid factory is accepted. The search is compared with trying everything on small plans.
 - With `--from`: which of two radios keeps an identity that both had, that kept radios move only if the search finds no other way, and how few do, which is compared with trying everything on small plans.
 - Reading the plan in service and refusing it, even while another run replaces it. The order and the words of the changes, which a test follows line by line on generated factories.

@@ -6,6 +6,9 @@ import ./factory {
 }
 import ./geometry { Outline, Point, Segment }
 
+// In millimeters. Any nearer to a slanted wall, and rounding could have picked a radio's side.
+const wall_clearance = 10
+
 // The message says where the mistake is, and what it is.
 pub data Mistake { message: Text }
 
@@ -160,9 +163,9 @@ fn read_radios(entries: [RadioEntry], floor: Outline, walls: [Wall]) -> List<Rad
       fail Mistake { message: "radio {entry.name} is outside the floor" }
     }
 
-    if walls.any(wall => wall.segment.has(at)) {
+    if walls.any(wall => wall.segment.is_nearer_than(wall_clearance, at)) {
       fail Mistake {
-        message: "radio {entry.name} is exactly on a wall: move it to the side that it's mounted on",
+        message: "radio {entry.name} is on a wall, or less than 1 cm from one: move it to the side that it's mounted on",
       }
     }
 

@@ -58,7 +58,7 @@ test "parts that don't fit together are refused" {
   expect refusal(`"kind": "tegel"`, `"kind": "stål"`) == `walls[0]: wall_loss_db has no "stål"`
   expect refusal("Öst", "VÄST") == "two radios are named VÄST"
   expect refusal("[30, 10]", "[41, 10]") == "radio Öst is outside the floor"
-  expect refusal("[30, 10]", "[22, 12]").starts_with("radio Öst is exactly on a wall")
+  expect refusal("[30, 10]", "[22, 12]").starts_with("radio Öst is on a wall")
   expect refusal("[40, 15]", "[40, 25]") == "route Gång: points[1] is outside the floor"
 }
 

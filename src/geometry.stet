@@ -141,6 +141,18 @@ pub fn Segment.is_within(self, millimeters: Distance, point: Point) -> Bool {
   0 < place.part < place.whole and side * side <= i128(millimeters * millimeters) * place.whole
 }
 
+// As `is_within`, but exactly that far doesn't count.
+pub fn Segment.is_nearer_than(self, millimeters: Distance, point: Point) -> Bool {
+  if not @is_within(millimeters, point) { return false }
+  limit = millimeters * millimeters
+  if min(@start.squared_distance(point), @end.squared_distance(point)) < limit { return true }
+  if @start == @end { return false }
+
+  place = @nearest_to(point)
+  side = i128(turn(@start, @end, point))
+  0 < place.part < place.whole and side * side < i128(limit) * place.whole
+}
+
 // The point that's `part` of `parts` equal parts along the segment. It's the same point whichever
 // end it's measured from.
 pub fn Segment.point_at(self, part: Int, parts: Int) -> Point {
