@@ -40,8 +40,18 @@ fn is_left(start: Point, end: Point, point: Point) -> Bool {
   if side != 0 { side > 0 } else if end.y != start.y { end.y < start.y } else { end.x > start.x }
 }
 
-pub fn Segment.west(self) -> Int { min(@start.x, @end.x) }
-pub fn Segment.east(self) -> Int { max(@start.x, @end.x) }
+fn Segment.west(self) -> Int { min(@start.x, @end.x) }
+fn Segment.east(self) -> Int { max(@start.x, @end.x) }
+fn Segment.south(self) -> Int { min(@start.y, @end.y) }
+fn Segment.north(self) -> Int { max(@start.y, @end.y) }
+
+// False if all of this segment is more than that far to one side of the area.
+pub fn Segment.may_be_within(self, millimeters: Distance, area: Bounds) -> Bool {
+  @west() - millimeters <= area.high.x
+    and area.low.x <= @east() + millimeters
+    and @south() - millimeters <= area.high.y
+    and area.low.y <= @north() + millimeters
+}
 
 pub fn Segment.has(self, point: Point) -> Bool {
   turn(@start, @end, point) == 0
@@ -118,6 +128,7 @@ fn Segment.nearest_to(self, point: Point) -> Fraction {
 pub fn Segment.crossing(self, other: Segment) -> Point? {
   claim never panics
   claim if result is not none { other.west() <= @east() and @west() <= other.east() }
+  claim if result is not none { other.south() <= @north() and @south() <= other.north() }
 
   if not @crosses(other) { return none }
   place = @meets_at(other)
@@ -127,11 +138,11 @@ pub fn Segment.crossing(self, other: Segment) -> Point? {
 // Whether some of this segment is that near to a point, or nearer.
 pub fn Segment.is_within(self, millimeters: Distance, point: Point) -> Bool {
   claim never panics
-  claim if result { @west() - millimeters <= point.x <= @east() + millimeters }
+  claim if result {
+    @may_be_within(millimeters, Bounds { low: point, high: point })
+  }
 
-  if point.x < @west() - millimeters or point.x > @east() + millimeters { return false }
-  if point.y < min(@start.y, @end.y) - millimeters { return false }
-  if point.y > max(@start.y, @end.y) + millimeters { return false }
+  if not @may_be_within(millimeters, Bounds { low: point, high: point }) { return false }
   if @start.is_within(millimeters, point) or @end.is_within(millimeters, point) { return true }
   if @start == @end { return false }
 

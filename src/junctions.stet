@@ -8,6 +8,9 @@ const widest_gap = 500
 // A cart may join a route this far from a junction, or a whole step away if that's longer.
 const shortest_reach = 1000
 
+// So few legs are quicker to try one by one than to halve.
+const few_legs = 16
+
 // A route is given by its position in the factory's.
 data Leg { route: Size, segment: Segment }
 
@@ -152,55 +155,49 @@ fn square_of(coordinate: Int, reach: Millimeters) -> Int { coordinate.floor_div(
 fn find_junctions(routes: [Route]) -> Set<Point> {
   claim every point: Point { result.has(point) == is_junction(routes, point) }
 
-  legs = legs_from_west(routes)
+  legs = legs_of(routes)
   var found = Set<Point>()
-  for index, leg in legs {
-    invariant every point in found { is_junction(routes, point) }
-    invariant every a in 0..index, b in a + 1..legs.size { has_all(found, legs[a], legs[b]) }
-
-    add_junctions_of(edit found, leg, legs[index + 1..])
-  }
-
+  add_junctions_of(edit found, legs, legs)
   found
 }
 
-fn legs_from_west(routes: [Route]) -> List<Leg> {
+fn legs_of(routes: [Route]) -> List<Leg> {
   claim every leg: Leg { result.has(leg) == leg.is_of(routes) }
-  claim is_from_west(result)
 
   var legs = List<Leg>()
   for route, each in routes {
     legs += geometry.segments(each.drawn).map(segment => Leg { route, segment })
   }
 
-  legs.sorted_by(leg => leg.segment.west())
+  legs
 }
 
-spec fn is_from_west(legs: [Leg]) -> Bool {
-  every a in 0..legs.size, b in a..legs.size { legs[a].segment.west() <= legs[b].segment.west() }
+spec fn any_meet(legs: [Leg], others: [Leg], point: Point) -> Bool {
+  any leg in legs, other in others { leg.meets(other, point) }
 }
 
-spec fn has_all(found: Set<Point>, leg: Leg, other: Leg) -> Bool {
-  every point: Point {
-    if leg.meets(other, point) or other.meets(leg, point) { found.has(point) }
-  }
-}
-
-// Going from west to east, a leg can't meet those that begin too far past its end.
-fn add_junctions_of(edit found: Set<Point>, leg: Leg, others: [Leg]) {
-  proved require is_from_west(others)
+// Legs can only meet the others that come near their bounds. So they're halved, across the longer
+// side of those, until few are left.
+fn add_junctions_of(edit found: Set<Point>, legs: [Leg], others: [Leg]) {
   claim every point: Point {
-    found.has(point)
-      == ((old found).has(point)
-        or any other in others { leg.meets(other, point) or other.meets(leg, point) })
+    found.has(point) == ((old found).has(point) or any_meet(legs, others, point))
   }
 
-  for other in others {
-    if other.segment.west() > leg.segment.east() + widest_gap { return }
+  if legs.is_empty() { return }
+  area = geometry.bounds(legs.map(leg => leg.segment.start) + legs.map(leg => leg.segment.end))
+  near = others.filter(other => other.segment.may_be_within(widest_gap, area))
+  if legs.size <= few_legs {
+    for leg in legs {
+      for other in near { add_meetings(edit found, leg, other) }
+    }
 
-    add_meetings(edit found, leg, other)
-    add_meetings(edit found, other, leg)
+    return
   }
+
+  is_wide = area.high.x - area.low.x > area.high.y - area.low.y
+  sorted = legs.sorted_by(leg => if is_wide { leg.segment.start.x } else { leg.segment.start.y })
+  add_junctions_of(edit found, sorted[..legs.size / 2], near)
+  add_junctions_of(edit found, sorted[legs.size / 2..], near)
 }
 
 fn add_meetings(edit found: Set<Point>, leg: Leg, other: Leg) {

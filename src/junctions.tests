@@ -1,3 +1,4 @@
+import random
 import ./samples { Few, at, hall, plain_distance, route }
 
 fn sorted(points: Set<Point>) -> List<Point> {
@@ -73,6 +74,19 @@ test "a cart may join just within a meter of a junction, or a step if that's lon
       }
     }
   }
+}
+
+test "routes with many legs meet at the same points as if each pair were tried" (seed: Int) {
+  var rng = random.new(seed)
+  lines = List.filled_by(3, _ => {
+    var point = Point { x: 250 * rng.below(20), y: 250 * rng.below(20) }
+    List.filled_by(60, _ => {
+      point = Point { x: point.x + 250 * (rng.below(7) - 3), y: point.y + 250 * (rng.below(7) - 3) }
+      point
+    })
+  })
+
+  expect junctions_of(lines) == sorted(plain_junctions(lines))
 }
 
 test "the farthest routes and the longest step don't overflow" {
