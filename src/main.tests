@@ -743,3 +743,51 @@ test "a radio on a slanted wall is refused, whichever way its position was round
     }
   })
 }
+
+test "a wall takes its loss from a signal along the floor's north edge" with scenarios {
+  with_tool(() => {
+    ran = plan_factory(
+      "Edge",
+      """
+        "floor": [[0, 0], [80, 0], [80, 20], [0, 20]],
+        "wall_loss_db": \{"concrete": 30},
+        "walls": [\{"kind": "concrete", "points": [[40, 0], [40, 20]]}],
+        "radios": [\{"name": "A", "at": [35, 20], "power_dbm": 10}],
+        "routes": [\{"name": "R", "points": [[50, 20], [75, 20]]}]
+        """,
+    )
+    expect ran == CommandResult {
+      exit_code: 1,
+      stdout: """
+        Cell plan for Edge
+        1 radio, 1 identity in use, 50.0% of the floor covered
+
+        2 problems:
+        - R, forward: no contact from 0.0 m (50.0, 20.0) to 25.0 m (75.0, 20.0).
+        - R, back: no contact from 0.0 m (75.0, 20.0) to 25.0 m (50.0, 20.0).
+
+        """,
+    }
+  })
+}
+
+test "a route that ends on the east edge doesn't hear the radio behind a wall" with scenarios {
+  with_tool(() => {
+    ran = plan_factory(
+      "Dock",
+      """
+        "floor": [[0, 0], [20, 0], [20, 80], [0, 80]],
+        "wall_loss_db": \{"concrete": 30},
+        "walls": [\{"kind": "concrete", "points": [[0, 40], [20, 40]]}],
+        "radios": [
+          \{"name": "A", "at": [20, 30], "power_dbm": 10, "installed_identity": 1},
+          \{"name": "B", "at": [10, 75], "power_dbm": 10, "installed_identity": 1}
+        ],
+        "routes": [\{"name": "R", "points": [[5, 48], [20, 48]]}]
+        """,
+    )
+    expect ran == CommandResult {
+      stdout: "Cell plan for Dock\n2 radios, 1 identity in use, 100.0% of the floor covered\n\nNo problems.\n",
+    }
+  })
+}
