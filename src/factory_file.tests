@@ -138,6 +138,9 @@ fn file_for(described: Factory) -> FactoryFile {
   }
 }
 
+// A factory as the program would have it, once it had read the file.
+pub fn as_read(described: Factory) -> Factory { read_factory(json.encode(file_for(described))) }
+
 test "a factory is accepted, and reads back as it was written" (
   sketch: Sketch,
   grid_step: Millimeters,
@@ -161,7 +164,7 @@ test "a factory is accepted, and reads back as it was written" (
       points: keep_sides(route.points, described.walls),
     })
 
-    expect read_factory(json.encode(file_for(described))) == Factory { ..described, routes }
+    expect as_read(described) == Factory { ..described, routes }
   }
 }
 
@@ -191,7 +194,7 @@ test "a cart that never leaves a room never loses the radio in it" (
     routes: [samples.route("Round", points)],
   }
 
-  loaded = read_factory(json.encode(file_for(described)))
+  loaded = as_read(described)
   for trip in handovers.drive_routes(loaded, Estimator(loaded)) {
     expect trip.events.map(event => event.change) == [:start(0)]
   }
@@ -206,7 +209,7 @@ fn verdict(corners: [Point], routes: [Route] = [], walls: [Wall] = []) -> Text {
     walls,
   }
 
-  _ = read_factory(json.encode(file_for(described))) catch mistake { return mistake.message }
+  _ = as_read(described) catch mistake { return mistake.message }
   "accepted"
 }
 

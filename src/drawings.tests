@@ -1,0 +1,114 @@
+// Walls, radios and routes that line up exactly, in drawings that are turned, slanted and mirrored.
+// What's right is known from the drawing, with no model of the geometry.
+import ./factory { Factory, Loss, Radio, Wall }
+import ./factory_file
+import ./geometry { Outline, Point, Segment }
+import ./handovers { Change, Handover }
+import ./samples { Few }
+import ./signal { Estimator }
+
+type Slope = Int where -2 <= it <= 2
+type Place = (Int, Int)
+
+// Where a step along the drawing leads on the floor, and a step up it, in meters.
+data Lattice { along: (Slope, Slope), up: (Slope, Slope) } where along.0 * up.1 != along.1 * up.0
+
+fn Lattice.at(self, place: Place) -> Point {
+  (along, up) = place
+  samples.at(along * @along.0 + up * @up.0, along * @along.1 + up * @up.1)
+}
+
+fn Lattice.points(self, places: [Place]) -> List<Point> { places.map(place => @at(place)) }
+
+fn Lattice.walls(self, places: [Place], loss_db: Loss) -> List<Wall> {
+  geometry.segments(@points(places)).map(side => samples.wall(side.start, side.end, loss_db))
+}
+
+// With no wall in the way, a radio is usable all over these floors.
+fn Lattice.factory(self, floor: [Place], radios: [Place]) -> Factory {
+  named = List.filled_by(radios.size, cell => Radio {
+    ..samples.radio("R{cell}", 0, 0),
+    at: @at(radios[cell]),
+  })
+
+  Factory {
+    ..samples.hall(1, 1, named),
+    floor: Outline { corners: @points(floor) },
+    route_step: 100,
+  }
+}
+
+// What happens on each trip.
+fn changes(described: Factory) -> List<List<Change>> {
+  loaded = factory_file.as_read(described)
+  handovers.drive_routes(loaded, Estimator(loaded))
+    .map(trip => trip.events.map(event => event.change))
+}
+
+const square: List<Place> = [(0, 0), (4, 0), (4, 4), (0, 4)]
+const notched: List<Place> = [(0, 0), (4, 0), (4, 4), (3, 4), (3, 3), (1, 3), (1, 4), (0, 4)]
+
+// It has a courtyard, and the line that leads there isn't an edge, as there's floor on both sides.
+const with_courtyard: List<Place> = [
+  (0, 0),
+  (6, 0),
+  (6, 4),
+  (0, 4),
+  (0, 2),
+  (4, 2),
+  (5, 3),
+  (5, 1),
+  (4, 2),
+  (0, 2),
+]
+
+test "a wall from edge to edge takes its loss once from each signal across it, and from no other" (
+  lattice: Lattice,
+  radio_up: Few,
+) {
+  drawings: List<(List<Place>, List<Place>)> = [
+    (square, [(2, 0), (2, 4)]),
+    (square, [(2, -1), (2, 0), (2, 4), (2, 5)]),
+    (notched, [(2, 3), (2, 0)]),
+    (with_courtyard, [(2, 0), (2, 2), (2, 4)]),
+  ]
+  for (floor, wall) in drawings {
+    for radio_along in [0, 1, 3, 4] {
+      open = lattice.factory(floor, [(radio_along, radio_up)])
+      walled = factory_file.as_read(Factory { ..open, walls: lattice.walls(wall, 5) })
+      (without_wall, with_wall) = (Estimator(open), Estimator(walled))
+      for along in [0, 1, 3, 4] {
+        for up in 0..=4 {
+          target = lattice.at((along, up))
+          if not open.floor.holds(Segment { start: open.radios[0].at, end: target }) { continue }
+          loss_db: Loss = if (along < 2) == (radio_along < 2) { 0 } else { 5 }
+          expect with_wall.usable_dbm(0, target)
+            == without_wall.usable_dbm(0, target).map(dbm => dbm - loss_db)
+        }
+      }
+    }
+  }
+}
+
+// On a slanted edge, rounding puts some of the steps off the floor.
+test "a cart that follows an edge through a thick wall goes from one side's radio to the other's" (
+  lattice: Lattice,
+  ups: (Few, Few),
+) {
+  for edge in [0, 4] {
+    for (first_up, second_up) in [(edge, edge), ups] {
+      described = Factory {
+        ..lattice.factory(square, [(1, first_up), (3, second_up)]),
+        walls: lattice.walls([(2, 0), (2, 4)], 100),
+        routes: [samples.route("Edge", lattice.points([(0, edge), (4, edge)]))],
+      }
+
+      expect changes(described)
+        == [[:start(0), bare_handover(0, 1)], [:start(1), bare_handover(1, 0)]]
+    }
+  }
+}
+
+fn bare_handover(from: Size, to: Size) -> Change {
+  :handover(Handover { from, to, has_overlap: false })
+}
