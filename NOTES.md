@@ -26,6 +26,7 @@ None.
 - An unknown field is refused, so that a misspelled `installed_identity` can't renumber a radio.
 - A radio or a route's point outside the floor is refused, and so is a radio that's less than 1 cm from any part of a wall, by the positions rounded to millimeters.
 - An outline that crosses itself, and a leg that leaves the floor or runs along a wall, are judged by the points as given, rounded to millimeters. Only the first such slip is named.
+- A wall reaches the floor's edge if it ends less than a millimeter from it. A signal along the edge passes that end on the floor's side, so a wall that only touches the edge from outside takes nothing from it. Any other signal that's exactly through a wall's end is judged as if it went a hair to the east, and then north.
 - A route may pass through a wall, which is how to draw a door.
 - A route's point that's exactly on a wall is on the side that the route comes from, or for its start, the side that it sets off on. In the tip of a corner of 45 degrees or less, it may count as outside.
 - Junctions go by the routes' points as given, before one on a wall is moved, and a crossing is rounded to the nearest millimeter. Two routes that share a stretch meet only at the points of theirs that are on it or beside it.

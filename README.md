@@ -94,7 +94,7 @@ A point is `[east, north]` in meters. `floor` is the outline's corners, and take
 
 ## How it plans
 
-- **Signal** is the radio's power, less the free-space loss of the first meter, less 10 × the exponent × log10(meters), less each wall on the straight path. That leaves out reflections and interference, and the building has one level, so check it against a site survey.
+- **Signal** is the radio's power, less the free-space loss of the first meter, less 10 × the exponent × log10(meters), less each wall on the straight path. A wall that reaches the floor's edge counts for a path along that edge too. The estimate leaves out reflections and interference, and the building has one level, so check it against a site survey.
 - **A cart** stays on its cell until that's unusable, or another is stronger by more than the handover margin. It may start on any cell that it would stay on, and those starts' handovers are listed as "possible", and kept too.
 - **A junction** is a point where legs of two different routes cross, or one of a route's points that's 0.5 m or less from a leg of another. A cart may join any route at each step that's 1 m or less from a junction, or `route_step_m` or less if that's longer. It joins in each direction that the route is driven, on any cell that it would stay on there, and its handovers are "possible" ones too. Carts aren't assumed to join or turn round anywhere else, nor where a route meets only itself, so if yours do, draw that way as a route of its own. The gap between a route's point and another route isn't driven, so draw them to meet, above all at a door.
 - **Two cells are neighbors** if a route hands over between them. They also are if one is the strongest in a square, and the other is usable there, and is either within the neighbor margin or the strongest in the next square. And a radio that's usable where it stands is a neighbor of the strongest cell there, however much stronger that is.

@@ -112,3 +112,19 @@ test "a cart that follows an edge through a thick wall goes from one side's radi
 fn bare_handover(from: Size, to: Size) -> Change {
   :handover(Handover { from, to, has_overlap: false })
 }
+
+test "a wall reaches a slanted edge however its end is rounded, but not from a millimeter short" {
+  (end, is_reached) = each(
+    (Point { x: 10_000, y: 3333 }, true),
+    (Point { x: 11_000, y: 3667 }, true),
+    (Point { x: 11_000, y: 3668 }, false),
+  )
+  described = Factory {
+    ..samples.hall(1, 1, [samples.radio("A", 3, 1)]),
+    floor: Outline { corners: [samples.at(0, 0), samples.at(30, 10), samples.at(0, 10)] },
+    walls: [samples.wall(end, samples.at(10, 10), 100)],
+  }
+
+  loaded = factory_file.as_read(described)
+  expect Estimator(loaded).heard_at(samples.at(27, 9)).is_empty() == is_reached
+}

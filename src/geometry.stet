@@ -5,6 +5,10 @@
 pub type Coordinate = Int where -1_000_000_000 <= it <= 1_000_000_000
 pub type Distance = Coordinate where it >= 0
 
+// In millimeters, how far a step of a route can be from the leg as it's drawn. The leg's ends may
+// be moved off a wall, and the step is rounded.
+pub const rounding_slack = 3
+
 // x grows to the east, and y to the north.
 pub data Point { x: Coordinate, y: Coordinate }
 pub data Segment { start: Point, end: Point }
@@ -53,6 +57,8 @@ pub fn Segment.may_be_within(self, millimeters: Distance, area: Bounds) -> Bool 
     and area.low.y <= @north() + millimeters
 }
 
+pub fn Segment.reversed(self) -> Segment { Segment { start: @end, end: @start } }
+
 pub fn Segment.has(self, point: Point) -> Bool {
   turn(@start, @end, point) == 0
     and min(@start.x, @end.x) <= point.x <= max(@start.x, @end.x)
@@ -60,7 +66,7 @@ pub fn Segment.has(self, point: Point) -> Bool {
 }
 
 // Whether two points are on different sides of this segment's line.
-fn Segment.separates(self, a: Point, b: Point) -> Bool {
+pub fn Segment.separates(self, a: Point, b: Point) -> Bool {
   is_left(@start, @end, a) != is_left(@start, @end, b)
 }
 
@@ -144,12 +150,7 @@ pub fn Segment.is_within(self, millimeters: Distance, point: Point) -> Bool {
 
   if not @may_be_within(millimeters, Bounds { low: point, high: point }) { return false }
   if @start.is_within(millimeters, point) or @end.is_within(millimeters, point) { return true }
-  if @start == @end { return false }
-
-  // `turn` is the distance from the line, times the segment's length.
-  place = @nearest_to(point)
-  side = i128(turn(@start, @end, point))
-  0 < place.part < place.whole and side * side <= i128(millimeters * millimeters) * place.whole
+  @start != @end and @is_beside(point) and @is_in_line(millimeters, point)
 }
 
 // As `is_within`, but exactly that far doesn't count.
@@ -157,11 +158,21 @@ pub fn Segment.is_nearer_than(self, millimeters: Distance, point: Point) -> Bool
   if not @is_within(millimeters, point) { return false }
   limit = millimeters * millimeters
   if min(@start.squared_distance(point), @end.squared_distance(point)) < limit { return true }
-  if @start == @end { return false }
-
-  place = @nearest_to(point)
   side = i128(turn(@start, @end, point))
-  0 < place.part < place.whole and side * side < i128(limit) * place.whole
+  side * side < i128(limit) * @start.squared_distance(@end) and @is_beside(point)
+}
+
+// Whether a point is that near to this segment's line, or nearer.
+pub fn Segment.is_in_line(self, millimeters: Distance, point: Point) -> Bool {
+  // `turn` is the distance from the line, times the segment's length.
+  side = i128(turn(@start, @end, point))
+  side * side <= i128(millimeters * millimeters) * @start.squared_distance(@end)
+}
+
+// Whether a point is past neither end. The segment must have some length.
+pub fn Segment.is_beside(self, point: Point) -> Bool {
+  place = @nearest_to(point)
+  0 <= place.part <= place.whole
 }
 
 // The point that's `part` of `parts` equal parts along the segment. It's the same point whichever
@@ -249,7 +260,7 @@ pub fn bounds(points: [Point]) -> Bounds {
 // A closed shape, whose last corner is joined to its first.
 pub data Outline { corners: List<Point> } where corners.size >= 3
 
-fn Outline.edge(self, index: Size) -> Segment {
+pub fn Outline.edge(self, index: Size) -> Segment {
   Segment { start: @corners[index], end: @corners[(index + 1) % @corners.size] }
 }
 

@@ -50,7 +50,7 @@ spec fn loss_at(walls: [Wall], position: Size, source: Point, target: Point) -> 
   claim result >= 0
 
   wall = walls.get(position) else return 0
-  if wall.segment.blocks(source, target) { wall.loss_db.units } else { 0 }
+  if wall.blocks(source, target) { wall.loss_db.units } else { 0 }
 }
 
 pub spec fn Estimator.is_usable(self, cell: Cell, point: Point) -> Bool {
@@ -100,7 +100,7 @@ pub fn Estimator.usable_dbm(
           + positions[done..].sum(each => loss_at(@factory.walls, each, radio.at, point))
 
     wall = @factory.walls[position]
-    if wall.segment.blocks(radio.at, point) { dbm -= wall.loss_db }
+    if wall.blocks(radio.at, point) { dbm -= wall.loss_db }
     if dbm < weakest { return none }
   }
 

@@ -6,6 +6,10 @@ import ./geometry { Point }
 
 const sector_count = 256
 
+// A wall may also block a path that passes just outside its end on the floor's edge. From this many
+// millimeters away, that's less than a sector wide.
+const joint_range = 64 * geometry.rounding_slack
+
 // For each sector, counterclockwise from the east, the positions of the walls that may be in it.
 pub type WallIndex { source: Point, sectors: List<List<Size>> }
   claim @sectors.size == sector_count
@@ -18,7 +22,12 @@ pub fn WallIndex.new(source: Point, walls: [Wall]) -> WallIndex {
 
     // Angles are rounded, so a wall is also put in the next sector on each side.
     first = sector_of(source, right) - 1
-    span = (sector_of(source, left) + 1 - first).floor_mod(sector_count)
+    span = if wall.edge_joints.any(joint => joint.at.is_within(joint_range, source)) {
+      sector_count - 1
+    } else {
+      (sector_of(source, left) + 1 - first).floor_mod(sector_count)
+    }
+
     for sector in first..=first + span { sectors[sector.floor_mod(sector_count)].push(position) }
   }
 

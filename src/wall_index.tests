@@ -1,3 +1,4 @@
+import ./edge_joints
 import ./geometry { Segment }
 import ./samples { wall }
 
@@ -26,4 +27,16 @@ test "a wall in another direction isn't listed" {
   index = WallIndex(samples.at(0, 0), [wall(samples.at(5, -1), samples.at(5, 1), 1)])
   expect index.toward(samples.at(9, 0)) == [0]
   expect index.toward(samples.at(9, 9)) == [] and index.toward(samples.at(-9, 0)) == []
+}
+
+test "so is one that blocks a path just outside the floor's edge, however near the radio is" {
+  floor = samples.hall(9, 9, []).floor
+  segment = Segment { start: samples.at(5, 0), end: samples.at(5, 9) }
+  walls = [
+    Wall { ..wall(segment.start, segment.end, 1), edge_joints: edge_joints.find(segment, floor) },
+  ]
+  for x in 4500..=4990 by 10 {
+    (source, target) = (Point { x, y: 0 }, Point { x: 5001, y: -3 })
+    expect walls[0].blocks(source, target) and WallIndex(source, walls).toward(target) == [0]
+  }
 }
