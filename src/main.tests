@@ -791,3 +791,27 @@ test "a route that ends on the east edge doesn't hear the radio behind a wall" w
     }
   })
 }
+
+test "a leg that touches a cage's corner keeps contact, at any of the corners" with scenarios {
+  (radio, start, corner, end) = each(
+    ("[10, 10]", "[14, 28]", "[20, 20]", "[26, 12]"),
+    ("[39, 10]", "[36, 28]", "[30, 20]", "[24, 12]"),
+    ("[39, 39]", "[36, 22]", "[30, 30]", "[24, 38]"),
+    ("[10, 27]", "[26, 38]", "[20, 30]", "[14, 22]"),
+  )
+  points = each("{start}, {end}", "{start}, {corner}, {end}")
+  with_tool(() => {
+    ran = plan_factory(
+      "Cage",
+      """
+        "floor": [[0, 0], [40, 0], [40, 40], [0, 40]],
+        "wall_loss_db": \{"metal": 30},
+        "walls": [\{"kind": "metal", "points": [[20, 20], [30, 20], [30, 30], [20, 30], [20, 20]]}],
+        "radios": [\{"name": "A", "at": {radio}, "power_dbm": 10}],
+        "routes": [\{"name": "R", "points": [{points}]}]
+        """,
+    )
+    expect ran.exit_code == 0 and ran.stdout.ends_with("\n\nNo problems.\n")
+    if radio == "[10, 10]" { expect ran.stdout.contains(" 78.1% of the floor covered") }
+  })
+}
