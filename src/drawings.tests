@@ -128,3 +128,77 @@ test "a wall reaches a slanted edge however its end is rounded, but not from a m
   loaded = factory_file.as_read(described)
   expect Estimator(loaded).heard_at(samples.at(27, 9)).is_empty() == is_reached
 }
+
+type Around = Int where -2 <= it <= 2
+type Away = Int where 1 <= it <= 2
+
+const yard: List<Place> = [(-4, -4), (4, -4), (4, 4), (-4, 4)]
+const cage: List<Place> = [(0, 0), (3, 0), (3, 3), (0, 3), (0, 0)]
+
+// Whether the line between two places keeps off the cage's corner and sides.
+fn misses_cage(from: Place, to: Place) -> Bool {
+  every part in 0..=12 {
+    from.0 * (12 - part) + to.0 * part < 0 or from.1 * (12 - part) + to.1 * part < 0
+  }
+}
+
+// The radio is in sight of all of the route, past the whole cage or just one of its sides. Another
+// that's in the cage is never heard.
+fn expect_unbroken_contact(lattice: Lattice, radio: Place, route: [Place], route_step: Int = 500) {
+  for sides in [cage[..], cage[..2], cage[3..]] {
+    radios: List<Place> = if sides == cage { [radio, (1, 1)] } else { [radio] }
+    described = Factory {
+      ..lattice.factory(yard, radios),
+      walls: lattice.walls(sides, 100),
+      routes: [samples.route("T", lattice.points(route))],
+      route_step,
+    }
+
+    expect changes(described) == [[:start(0)], [:start(0)]]
+  }
+}
+
+test "a cart that passes a corner keeps a radio on its own side" (
+  lattice: Lattice,
+  away: (Away, Away),
+  radio: (Around, Around),
+) {
+  start: Place = (-away.0, away.1)
+  end: Place = (away.0, -away.1)
+  if away.1 * radio.0 + away.0 * radio.1 >= 0 { return }
+  expect_unbroken_contact(lattice, radio, [start, end])
+  expect_unbroken_contact(lattice, radio, [start, (0, 0), end])
+}
+
+test "so does one that ends at a corner, or turns back there" (
+  lattice: Lattice,
+  start: (Around, Around),
+  radio: (Around, Around),
+) {
+  if not misses_cage(start, radio) { return }
+  expect_unbroken_contact(lattice, radio, [start, (0, 0)])
+  expect_unbroken_contact(lattice, radio, [(0, 0), start])
+  expect_unbroken_contact(lattice, radio, [start, (0, 0), (0, 0), start])
+}
+
+test "so does one that comes up to a wall in steps that are rounded across it" (lattice: Lattice) {
+  expect_unbroken_contact(lattice, (1, -2), [(0, -1), (2, 0), (3, -1)], route_step: 2)
+}
+
+test "a cart that goes through a crossing of two walls is never in the rooms beside its way" (
+  lattice: Lattice,
+  away: (Away, Away),
+) {
+  whole: List<Place> = [(-4, 0), (4, 0), (4, 4), (0, 4), (0, -4)]
+  jointed: List<Place> = [(-4, 0), (0, 0), (4, 0), (4, 4), (0, 4), (0, 0), (0, -4)]
+  for walls in [whole, jointed] {
+    described = Factory {
+      ..lattice.factory(yard, [(-3, 3), (3, -3), (1, 1), (-1, -1)]),
+      walls: lattice.walls(walls, 100),
+      routes: [samples.route("T", lattice.points([(-away.0, away.1), (away.0, -away.1)]))],
+    }
+
+    expect changes(described)
+      == [[:start(0), bare_handover(0, 1)], [:start(1), bare_handover(1, 0)]]
+  }
+}
