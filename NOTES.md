@@ -18,6 +18,8 @@ None.
 12. A factory that gets settings without `--from` always gets them with it.
 13. One radio's `leave_off` never changes which radios another lists.
 14. In a factory with no `leave_off`, a neighbor is left off a list only for lack of room, so the field changes nothing in its plan.
+15. A route that only touches a wall, or ends at one, stays on its own side.
+16. A wall that reaches the floor's edge takes its loss from a signal along that edge, on every side.
 
 ## Other rules
 - A plan with problems still replaces the earlier plan. A run that ends with a mistake in the input leaves it alone.
@@ -28,7 +30,8 @@ None.
 - An outline that crosses itself, and a leg that leaves the floor or runs along a wall, are judged by the points as given, rounded to millimeters. Only the first such slip is named.
 - A wall reaches the floor's edge if it ends less than a millimeter from it. A signal along the edge passes that end on the floor's side, so a wall that only touches the edge from outside takes nothing from it. Any other signal that's exactly through a wall's end is judged as if it went a hair to the east, and then north.
 - A route may pass through a wall, which is how to draw a door.
-- A route's point that's exactly on a wall is on the side that the route comes from, or for its start, the side that it sets off on. In the tip of a corner of 45 degrees or less, it may count as outside.
+- A route's point that's exactly on a wall is on the side that the route comes from, or for its start, the side that it sets off on.
+- If a step is on a wall's corner or free end, or is rounded across a wall, and that would put it where the cart never goes, its signals are estimated on the leg, up to 1 cm away each way. The place that's reported is still the step's.
 - Junctions go by the routes' points as given, before one on a wall is moved, and a crossing is rounded to the nearest millimeter. Two routes that share a stretch meet only at the points of theirs that are on it or beside it.
 - A radio's name is its file's name: at most 200 bytes, with no slash and no dot first. Names that differ only in case count as the same.
 - Lengths are rounded to millimeters, and positions are within 1,000 km of 0. Decibels have at most two decimals, and are at most 1,000.

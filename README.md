@@ -105,7 +105,7 @@ On four cores, 800 m by 400 m with 200 radios and 3,000 walls takes 2 seconds. N
 
 ## What's proved and what's tested
 
-The proofs go by the estimated signals, at the center of each square, at each radio and at each step along a route. They say nothing of what lies between those points, so a dead spot that's shorter than `route_step_m` can be missed. They cover the runs that finish, and not one that crashes or runs out of memory.
+The proofs go by the estimated signals, at the center of each square, at each radio and at each step along a route, or up to 1 cm each way from a step that's by a wall. They say nothing of what lies between those points, so a dead spot that's shorter than `route_step_m` can be missed. They cover the runs that finish, and not one that crashes or runs out of memory.
 
 **They also take each route by itself, so the turn from one route onto another isn't proved.** A cart is taken to join a route on a cell that it would stay on there, and it may really arrive on another. That happens where two routes meet exactly on a wall, such as a door, or a loop starts and ends on one. The handover through the wall can then be left off a list, and lost contact there isn't reported (see REVIEWS.md). So let the routes meet a little way past the door.
 

@@ -6,6 +6,7 @@ import ./factory {
   Cell, Factory, Identity, Level, Loss, Millimeters, Radio, Route, SignalModel, Wall,
 }
 import ./geometry { Outline, Point, Segment }
+import ./vantage
 
 // In millimeters. Any nearer to a slanted wall, and rounding could have picked a radio's side.
 const wall_clearance = 10
@@ -115,6 +116,7 @@ spec fn has_routes(routes: [Route], entries: [RouteEntry], walls: [Wall]) -> Boo
       and routes[number].is_one_way == entry.one_way
       and routes[number].drawn == entry.points.map(to_point)
       and routes[number].points == keep_sides(entry.points.map(to_point), walls)
+      and routes[number].walls_met == walls_met(entry.points.map(to_point), walls)
   }
 }
 
@@ -241,6 +243,7 @@ fn read_routes(entries: [RouteEntry], floor: Outline, walls: [Wall]) -> List<Rou
       name: entry.name,
       drawn: points,
       points: keep_sides(points, walls),
+      walls_met: walls_met(points, walls),
       is_one_way: entry.one_way,
     }
   })
@@ -257,6 +260,10 @@ fn slip_in(leg: Segment, floor: Outline, walls: [Wall]) -> Text? {
 
 fn keep_sides(points: [Point], walls: [Wall]) -> List<Point> {
   geometry.keep_sides(points, walls.map(wall => wall.segment))
+}
+
+fn walls_met(points: [Point], walls: [Wall]) -> List<Segment> {
+  vantage.walls_met(points, walls.map(wall => wall.segment))
 }
 
 fn read_pool(entries: [PoolEntry]) -> List<Identity> {

@@ -166,6 +166,7 @@ test "a factory is accepted, and reads back as it was written" (
     routes = described.routes.map(route => Route {
       ..route,
       points: keep_sides(route.points, described.walls),
+      walls_met: walls_met(route.points, described.walls),
     })
 
     expect as_read(described) == Factory { ..described, routes }

@@ -44,6 +44,16 @@ fn is_left(start: Point, end: Point, point: Point) -> Bool {
   if side != 0 { side > 0 } else if end.y != start.y { end.y < start.y } else { end.x > start.x }
 }
 
+// Whether a point is in the angle at the corner that goes counterclockwise from first to last.
+pub fn is_between(corner: Point, first: Point, point: Point, last: Point) -> Bool {
+  (is_past_first, is_past_last) = (is_left(corner, first, point), is_left(corner, last, point))
+  if turn(corner, first, last) >= 0 {
+    is_past_first and not is_past_last
+  } else {
+    is_past_first or not is_past_last
+  }
+}
+
 fn Segment.west(self) -> Int { min(@start.x, @end.x) }
 fn Segment.east(self) -> Int { max(@start.x, @end.x) }
 fn Segment.south(self) -> Int { min(@start.y, @end.y) }
@@ -151,6 +161,13 @@ pub fn Segment.is_within(self, millimeters: Distance, point: Point) -> Bool {
   if not @may_be_within(millimeters, Bounds { low: point, high: point }) { return false }
   if @start.is_within(millimeters, point) or @end.is_within(millimeters, point) { return true }
   @start != @end and @is_beside(point) and @is_in_line(millimeters, point)
+}
+
+// Whether some of this segment is that near to some of the other, or nearer.
+pub fn Segment.comes_within(self, millimeters: Distance, other: Segment) -> Bool {
+  @crosses(other)
+    or [other.start, other.end].any(end => @is_within(millimeters, end))
+    or [@start, @end].any(end => other.is_within(millimeters, end))
 }
 
 // As `is_within`, but exactly that far doesn't count.

@@ -199,7 +199,7 @@ spec fn Trip.follows(
   @route == route.name
     and @direction == direction
     and journey.is_along(@steps, corners, factory.route_step)
-    and journey.is_heard(@steps, estimator)
+    and journey.is_heard(@steps, estimator, route.walls_met)
     and journey.is_joined(@steps, factory)
 }
 
@@ -249,11 +249,12 @@ fn drive(
   }
 
   var spot = Spot { distance_m: 0.0, at: points[0] }
-  var cart = Cart(spot, estimator.heard_at(spot.at), factory.signal.handover_margin_db)
+  first = route.vantage(if direction is :forward { 0 } else { points.size - 1 }, spot.at)
+  var cart = Cart(spot, estimator.heard_at(first), factory.signal.handover_margin_db)
   for done, leg in geometry.segments(points) {
     invariant cart.margin_db == factory.signal.handover_margin_db
     invariant identical(spot, cart.steps[cart.steps.size - 1].spot)
-    invariant journey.is_heard(cart.steps, estimator)
+    invariant journey.is_heard(cart.steps, estimator, route.walls_met)
     invariant if joins.are_of(factory) { journey.is_joined(cart.steps, factory) }
     invariant journey.points_of(cart.steps)
       == journey.points_along(points[..done + 1], factory.route_step)
@@ -265,7 +266,7 @@ fn drive(
     for step in 1..steps + 1 {
       invariant cart.margin_db == factory.signal.handover_margin_db
       invariant identical(spot, cart.steps[cart.steps.size - 1].spot)
-      invariant journey.is_heard(cart.steps, estimator)
+      invariant journey.is_heard(cart.steps, estimator, route.walls_met)
       invariant if joins.are_of(factory) { journey.is_joined(cart.steps, factory) }
       invariant journey.points_of(cart.steps) == before + journey.points_on(leg, steps)[..step - 1]
 
@@ -274,7 +275,13 @@ fn drive(
         at: leg.point_at(step, steps),
       }
 
-      cart.move_to(spot, estimator.heard_at(spot.at), joins.is_near(spot.at))
+      // The step is at this point of the route as it's drawn, or on the leg before it.
+      index = match direction {
+        :forward => done + 1
+        :back => points.size - 1 - if step == steps { done + 1 } else { done }
+      }
+
+      cart.move_to(spot, estimator.heard_at(route.vantage(index, spot.at)), joins.is_near(spot.at))
     }
 
     prove leg == geometry.Segment { start: points[done], end: points[done + 1] }

@@ -5,6 +5,7 @@ import ./geometry { Point, Segment }
 import ./handovers { Event, Spot }
 import ./junctions
 import ./signal { Estimator, Heard }
+import ./vantage
 
 // A place where the signals were estimated, the cells that are usable there, and whether a cart may
 // join the route there.
@@ -28,8 +29,17 @@ pub spec fn points_on(leg: Segment, parts: Int) -> [Point] {
   range_list(0, parts).map(part => leg.point_at(part + 1, parts))
 }
 
-pub spec fn is_heard(steps: [Step], estimator: Estimator) -> Bool {
-  every step in steps { identical(step.heard, estimator.heard_at(step.spot.at)) }
+// Each step has the cells that are usable there, or within a centimeter if it's by one of the
+// walls.
+pub spec fn is_heard(steps: [Step], estimator: Estimator, walls: [Segment]) -> Bool {
+  every step in steps { step.is_heard(estimator, walls) }
+}
+
+pub spec fn Step.is_heard(self, estimator: Estimator, walls: [Segment]) -> Bool {
+  opaque
+  any point: Point {
+    vantage.stands_for(point, @spot.at, walls) and identical(@heard, estimator.heard_at(point))
+  }
 }
 
 // A cart may join at the start, and at just those other steps that are near a junction.

@@ -13,7 +13,7 @@ pub fn wall(start: Point, end: Point, loss_db: Loss) -> Wall {
 }
 
 pub fn route(name: Str, points: [Point], is_one_way: Bool = false) -> Route {
-  Route { name, drawn: points, points, is_one_way }
+  Route { name, drawn: points, points, walls_met: [], is_one_way }
 }
 
 // A hall with no walls or routes. A radio of 0 dBm is heard in it at -40 dBm from 1 m, at -60 dBm
