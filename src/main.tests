@@ -815,3 +815,90 @@ test "a leg that touches a cage's corner keeps contact, at any of the corners" w
     if radio == "[10, 10]" { expect ran.stdout.contains(" 78.1% of the floor covered") }
   })
 }
+
+// A door across the hall has A to its west and B to its east. `a_fields` are A's optional ones.
+fn plan_door(loss_db: Int, a_fields: Str, fields: Str) -> CommandResult {
+  plan_factory(
+    "Door",
+    """
+      "floor": [[0, 0], [80, 0], [80, 20], [0, 20]],
+      "wall_loss_db": \{"door": {loss_db}},
+      "walls": [\{"kind": "door", "points": [[40, 0], [40, 20]]}],
+      "radios": [
+        \{"name": "A", "at": [20, 10], "power_dbm": 10{a_fields}},
+        \{"name": "B", "at": [60, 10], "power_dbm": 10}
+      ],
+      {fields}
+      """,
+  )
+}
+
+const door_title =
+  "Cell plan for Door\n2 radios, 2 identities in use, 100.0% of the floor covered\n\n"
+
+const west_and_east = `"routes": [{"name": "West", "points": [[5, 10], [40, 10]]}, {"name": "East", "points": [[40, 10], [75, 10]]}]`
+
+const loop_from_door = `"routes": [{"name": "Loop", "points": [[40, 5], [70, 5], [70, 15], [10, 15], [10, 5], [40, 5]], "one_way": true}]`
+
+fn sheet_rows() -> List<Text> {
+  sheet = read_file("out/handovers.csv") else panic("the plan has a spreadsheet")
+  sheet.lines()[1..].map(row => "{row}")
+}
+
+test "a cart that goes on through a door keeps its handover, on another route or its next lap"
+    with scenarios {
+  (routes, row) = each(
+    (west_and_east, "East,forward,0.0,40.0,10.0,possible handover,A,B"),
+    (loop_from_door, "Loop,forward,0.0,40.0,5.0,possible handover,A,B"),
+  )
+  with_tool(() => {
+    expect plan_door(10, `, "leave_off": ["B"]`, routes) == CommandResult {
+      stdout: "{door_title}No problems.\n\nNotes:\n- A can't leave off B, since a route needs that handover.\n",
+    }
+
+    expect listed_by("A") == "B" and sheet_rows().has(row)
+  })
+}
+
+test "a list that has no room keeps it too" with scenarios {
+  with_tool(() => {
+    too_long = "lists 1 neighbor, all needed by routes, but the limit is 0."
+    expect plan_door(4, "", "{west_and_east}, \"max_neighbors\": 0") == CommandResult {
+      exit_code: 1,
+      stdout: "{door_title}2 problems:\n- A {too_long}\n- B {too_long}\n",
+    }
+  })
+}
+
+test "contact breaks where routes meet at a door that no signal passes" with scenarios {
+  with_tool(() => {
+    expect plan_door(26, "", west_and_east) == CommandResult {
+      exit_code: 1,
+      stdout: """
+        {door_title}2 problems:
+        - West, back: contact breaks at 0.0 m (40.0, 10.0), where B and A don't overlap.
+        - East, forward: contact breaks at 0.0 m (40.0, 10.0), where A and B don't overlap.
+
+        """,
+    }
+
+    expect sheet_rows() == [
+      "West,forward,0.0,5.0,10.0,start,,A",
+      "West,back,0.0,40.0,10.0,start,,A",
+      "West,back,0.0,40.0,10.0,possible handover without overlap,B,A",
+      "East,forward,0.0,40.0,10.0,start,,B",
+      "East,forward,0.0,40.0,10.0,possible handover without overlap,A,B",
+      "East,back,0.0,75.0,10.0,start,,B",
+    ]
+    expect read_file("out/coverage.svg") is some(image)
+      and image.contains("East, forward, 0.0 m (40.0, 10.0): no overlap")
+  })
+}
+
+test "routes that meet at a wall and stay on one side don't pass through it" with scenarios {
+  routes = `"routes": [{"name": "In", "points": [[5, 5], [40, 10]]}, {"name": "Out", "points": [[40, 10], [5, 15]]}]`
+  with_tool(() => {
+    expect plan_door(26, "", "{routes}, \"max_neighbors\": 0")
+      == CommandResult { stdout: "{door_title}No problems.\n" }
+  })
+}
