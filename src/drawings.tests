@@ -1,9 +1,11 @@
 // Walls, radios and routes that line up exactly, in drawings that are turned, slanted and mirrored.
 // What's right is known from the drawing, with no model of the geometry.
-import ./factory { Factory, Loss, Radio, Wall }
+import ./factory { Factory, Loss, Radio, Route, Wall }
 import ./factory_file
 import ./geometry { Outline, Point, Segment }
 import ./handovers { Change, Handover }
+import ./plan
+import ./problems
 import ./samples { Few }
 import ./signal { Estimator }
 
@@ -201,4 +203,129 @@ test "a cart that goes through a crossing of two walls is never in the rooms bes
     expect changes(described)
       == [[:start(0), bare_handover(0, 1)], [:start(1), bare_handover(1, 0)]]
   }
+}
+
+// Places on and beside a wall that's at 2 along, with so few that routes often meet on it.
+type Near = Int where 1 <= it <= 3
+type Stops = List<(Near, Near)> where 2 <= it.size <= 5
+
+fn Lattice.route(self, name: Str, stops: [(Near, Near)], is_one_way: Bool) -> Route {
+  samples.route(name, stops.map(stop => @at(stop)), is_one_way)
+}
+
+// Such a route is refused.
+fn follows_wall(stops: [(Near, Near)]) -> Bool {
+  any at in 1..stops.size {
+    stops[at - 1].0 == 2 and stops[at].0 == 2 and stops[at - 1] != stops[at]
+  }
+}
+
+// The handovers that are on lists with no room, and whether a break in contact is reported.
+fn outcome(described: Factory) -> (Set<(Size, Size)>, Bool) {
+  loaded = factory_file.as_read(Factory { ..described, max_neighbors: 0 })
+  made = plan.make_plan(loaded)
+  var listed = Set<(Size, Size)>()
+  for cell, list in made.lists { listed.extend(list.map(other => (cell, other))) }
+  found = problems.find_problems(loaded, made)
+  (listed, found.any(problem => problem is :gap(_, _, _) | :no_overlap(_, _, _)))
+}
+
+// The ways that a cart can drive: along one route, twice round a loop, or from one route onto the
+// other at a stop that they share.
+fn ways(routes: [(Stops, Bool)]) -> List<List<(Near, Near)>> {
+  var trips = List<(Size, List<(Near, Near)>)>()
+  for number, (stops, is_one_way) in routes {
+    var distinct: List<(Near, Near)> = copy stops
+    distinct.dedup()
+    trips.push((number, distinct))
+    if not is_one_way { trips.push((number, distinct.reversed())) }
+  }
+
+  var found = trips.map(((_, stops)) => stops)
+  for (number, stops) in trips {
+    if stops.size > 1 and stops.first() == stops.last() { found.push(stops + stops[1..]) }
+    for (other_number, onward) in trips {
+      for at, stop in stops {
+        for from, joined in onward {
+          if number != other_number and stop == joined { found.push(stops[..at] + onward[from..]) }
+        }
+      }
+    }
+  }
+
+  found
+}
+
+test "a handover through a wall is kept, and its break reported, just if a cart can go through" (
+  lattice: Lattice,
+  routes: [(Stops, Bool); 2],
+) {
+  if routes.any(((stops, _)) => follows_wall(stops)) { return }
+  var expected = Set<(Size, Size)>()
+  for way in ways(routes) {
+    cells: List<Size> = way.filter(stop => stop.0 != 2).map(stop => if stop.0 < 2 { 0 } else { 1 })
+    for at in 1..cells.size {
+      if cells[at - 1] != cells[at] { expected.add((cells[at - 1], cells[at])) }
+    }
+  }
+
+  for wall in [[(2, 0), (2, 4)][..], [(2, 0), (2, 2), (2, 4)][..]] {
+    described = Factory {
+      ..lattice.factory(square, [(0, 2), (4, 2)]),
+      walls: lattice.walls(wall, 100),
+      routes: List.filled_by(2, at => lattice.route("T{at}", routes[at].0, routes[at].1)),
+    }
+
+    expect outcome(described) == (expected, not expected.is_empty())
+  }
+}
+
+// Each of the other drawings keeps the handovers of the first, and reports a break if that does.
+// The wall is whole, has a free end or turns a corner, and is thick or thin.
+fn expect_nothing_hidden(lattice: Lattice, first: [Route], others: [List<Route>]) {
+  for wall in [[(2, 0), (2, 4)][..], [(2, 0), (2, 2)][..], [(2, 0), (2, 2), (4, 4)][..]] {
+    if first.any(route => runs_along(route, lattice.walls(wall, 0))) { continue }
+    for loss_db in [Loss(15), 100] {
+      described = Factory {
+        ..lattice.factory(square, [(0, 1), (4, 1)]),
+        walls: lattice.walls(wall, loss_db),
+      }
+
+      (handovers, has_break) = outcome(Factory { ..described, routes: first })
+      for routes in others {
+        (kept, is_told) = outcome(Factory { ..described, routes })
+        expect kept.has_all(handovers) and (is_told or not has_break)
+      }
+    }
+  }
+}
+
+fn runs_along(route: Route, walls: [Wall]) -> Bool {
+  geometry.segments(route.drawn).any(leg => walls.any(wall => leg.runs_along(wall.segment)))
+}
+
+test "cutting a route in two hides no handover and no lost contact" (
+  lattice: Lattice,
+  stops: [(Near, Near); 4],
+  is_one_way: Bool,
+) {
+  cuts = [1, 2].map(at => {
+    [
+      lattice.route("A", stops[..at + 1], is_one_way),
+      lattice.route("B", stops[at..], is_one_way),
+    ].map(each => each)
+  })
+
+  expect_nothing_hidden(lattice, [lattice.route("Whole", stops, is_one_way)], cuts)
+}
+
+test "nor does starting a loop at another of its points" (
+  lattice: Lattice,
+  stops: [(Near, Near); 4],
+  is_one_way: Bool,
+) {
+  laps = stops[..] + stops[..] + stops[..1]
+  loops =
+    List.filled_by(4, at => List.filled(1, lattice.route("Loop", laps[at..at + 5], is_one_way)))
+  expect_nothing_hidden(lattice, [lattice.route("Two laps", laps, is_one_way)], loops)
 }
