@@ -20,6 +20,7 @@ None.
 14. In a factory with no `leave_off`, a neighbor is left off a list only for lack of room, so the field changes nothing in its plan.
 15. A route that only touches a wall, or ends at one, stays on its own side.
 16. A wall that reaches the floor's edge takes its loss from a signal along that edge, on every side.
+17. Cutting a route in two at one of its points, or starting a loop at another, never hides a handover that a cart needs, or lost contact, as far as the steps show them.
 
 ## Other rules
 - A plan with problems still replaces the earlier plan. A run that ends with a mistake in the input leaves it alone.
@@ -32,6 +33,7 @@ None.
 - A route may pass through a wall, which is how to draw a door.
 - A route's point that's exactly on a wall is on the side that the route comes from, or for its start, the side that it sets off on.
 - If a step is on a wall's corner or free end, or is rounded across a wall, and that would put it where the cart never goes, its signals are estimated on the leg, up to 1 cm away each way. The place that's reported is still the step's.
+- Where routes meet exactly on a wall, a cart may go on from each leg that comes there onto each leg of another route that leaves. So may one from a loop's end to its start. Its handover is a possible one, at that point of the trip that it goes onto, unless either trip has it within two steps already. A break there follows that trip's other problems.
 - Junctions go by the routes' points as given, before one on a wall is moved, and a crossing is rounded to the nearest millimeter. Two routes that share a stretch meet only at the points of theirs that are on it or beside it.
 - A radio's name is its file's name: at most 200 bytes, with no slash and no dot first. Names that differ only in case count as the same.
 - Lengths are rounded to millimeters, and positions are within 1,000 km of 0. Decibels have at most two decimals, and are at most 1,000.

@@ -96,7 +96,8 @@ A point is `[east, north]` in meters. `floor` is the outline's corners, and take
 
 - **Signal** is the radio's power, less the free-space loss of the first meter, less 10 × the exponent × log10(meters), less each wall on the straight path. A wall that reaches the floor's edge counts for a path along that edge too. The estimate leaves out reflections and interference, and the building has one level, so check it against a site survey.
 - **A cart** stays on its cell until that's unusable, or another is stronger by more than the handover margin. It may start on any cell that it would stay on, and those starts' handovers are listed as "possible", and kept too.
-- **A junction** is a point where legs of two different routes cross, or one of a route's points that's 0.5 m or less from a leg of another. A cart may join any route at each step that's 1 m or less from a junction, or `route_step_m` or less if that's longer. It joins in each direction that the route is driven, on any cell that it would stay on there, and its handovers are "possible" ones too. Carts aren't assumed to join or turn round anywhere else, nor where a route meets only itself, so if yours do, draw that way as a route of its own. The gap between a route's point and another route isn't driven, so draw them to meet, above all at a door.
+- **A junction** is a point where legs of two different routes cross, or one of a route's points that's 0.5 m or less from a leg of another. A cart may join any route at each step that's 1 m or less from a junction, or `route_step_m` or less if that's longer. It joins in each direction that the route is driven, on any cell that it would stay on there, and its handovers are "possible" ones too. Apart from a loop's next lap, carts aren't assumed to join or turn round anywhere else, nor where a route meets only itself, so if yours do, draw that way as a route of its own. The gap between a route's point and another route isn't driven, so draw them to meet, above all at a door.
+- **A door** is a route's point that's exactly on a wall. A route that only touches the wall there, or ends there, stays on its own side. But a cart may go on through it, onto another route that has that point on a leg, or into the next lap of a loop that starts there. It may arrive on any cell that it would stay on, and its handover is a "possible" one of the trip that it goes onto, unless either trip has it there already.
 - **Two cells are neighbors** if a route hands over between them. They also are if one is the strongest in a square, and the other is usable there, and is either within the neighbor margin or the strongest in the next square. And a radio that's usable where it stands is a neighbor of the strongest cell there, however much stronger that is.
 - **A list** has the neighbors that the routes need, and then those with the largest overlap that aren't in the radio's `leave_off`, while there's room.
 - **Identities** go by all the neighbors, listed or not, and are reused far apart. The search can miss an assignment that exists when the pool is very tight. The report then says that it found no way, and not that there is none.
@@ -107,7 +108,7 @@ On four cores, 800 m by 400 m with 200 radios and 3,000 walls takes 2 seconds. N
 
 The proofs go by the estimated signals, at the center of each square, at each radio and at each step along a route, or up to 1 cm each way from a step that's by a wall. They say nothing of what lies between those points, so a dead spot that's shorter than `route_step_m` can be missed. They cover the runs that finish, and not one that crashes or runs out of memory.
 
-**They also take each route by itself, so the turn from one route onto another isn't proved.** A cart is taken to join a route on a cell that it would stay on there, and it may really arrive on another. That happens where two routes meet exactly on a wall, such as a door, or a loop starts and ends on one. The handover through the wall can then be left off a list, and lost contact there isn't reported (see REVIEWS.md). So let the routes meet a little way past the door.
+**They also take each route by itself, so the turn from one route onto another isn't proved.** A cart is taken to join a route on a cell that it would stay on there. That cutting a route in two, or starting a loop at another point, hides no handover and no lost contact is only tested.
 
 **Proved:**
 - **Neighbors.** Two cells are neighbors if they overlap in even one square, if one's radio stands in the other, or if a route hands over between them, all as in "How it plans". The squares span the floor, and each goes to its strongest usable cell.

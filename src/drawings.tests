@@ -280,22 +280,26 @@ test "a handover through a wall is kept, and its break reported, just if a cart 
   }
 }
 
-// Each of the other drawings keeps the handovers of the first, and reports a break if that does.
-// The wall is whole, has a free end or turns a corner, and is thick or thin.
-fn expect_nothing_hidden(lattice: Lattice, first: [Route], others: [List<Route>]) {
+// The routes keep the handovers of the whole way, and report a break if that does. The wall goes
+// from edge to edge, has a free end or turns a corner, and is thin or thick.
+fn expect_nothing_hidden(lattice: Lattice, whole: Route, routes: [Route]) {
   for wall in [[(2, 0), (2, 4)][..], [(2, 0), (2, 2)][..], [(2, 0), (2, 2), (4, 4)][..]] {
-    if first.any(route => runs_along(route, lattice.walls(wall, 0))) { continue }
+    if runs_along(whole, lattice.walls(wall, 0)) { continue }
     for loss_db in [Loss(15), 100] {
-      described = Factory {
+      var described = Factory {
         ..lattice.factory(square, [(0, 1), (4, 1)]),
         walls: lattice.walls(wall, loss_db),
       }
 
-      (handovers, has_break) = outcome(Factory { ..described, routes: first })
-      for routes in others {
-        (kept, is_told) = outcome(Factory { ..described, routes })
-        expect kept.has_all(handovers) and (is_told or not has_break)
-      }
+      (kept, is_told) = outcome(Factory { ..described, routes })
+      described.routes = [whole]
+      (needed, has_break) = outcome(described)
+      expect is_told or not has_break
+
+      // Signals are only estimated at steps, and those of two drawings can be a millimeter apart.
+      // That may decide a handover that's made by just a hundredth of a decibel.
+      described.signal.handover_margin_db = 3.02
+      expect kept.has_all(needed.intersection(outcome(described).0))
     }
   }
 }
@@ -309,23 +313,24 @@ test "cutting a route in two hides no handover and no lost contact" (
   stops: [(Near, Near); 4],
   is_one_way: Bool,
 ) {
-  cuts = [1, 2].map(at => {
-    [
+  for at in [1, 2] {
+    halves = [
       lattice.route("A", stops[..at + 1], is_one_way),
       lattice.route("B", stops[at..], is_one_way),
-    ].map(each => each)
-  })
-
-  expect_nothing_hidden(lattice, [lattice.route("Whole", stops, is_one_way)], cuts)
+    ]
+    expect_nothing_hidden(lattice, lattice.route("Whole", stops, is_one_way), halves)
+  }
 }
 
+// Two laps pass every point of the loop, the start included.
 test "nor does starting a loop at another of its points" (
   lattice: Lattice,
   stops: [(Near, Near); 4],
   is_one_way: Bool,
 ) {
-  laps = stops[..] + stops[..] + stops[..1]
-  loops =
-    List.filled_by(4, at => List.filled(1, lattice.route("Loop", laps[at..at + 5], is_one_way)))
-  expect_nothing_hidden(lattice, [lattice.route("Two laps", laps, is_one_way)], loops)
+  laps = stops[..] + stops[..] + stops[..]
+  for at in 0..4 {
+    once = lattice.route("Loop", laps[at..at + 5], is_one_way)
+    expect_nothing_hidden(lattice, lattice.route("Twice", laps[at..at + 9], is_one_way), [once])
+  }
 }

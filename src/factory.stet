@@ -42,6 +42,9 @@ pub data Route {
   is_one_way: Bool,
 } where points.size >= 2
 
+// For a point that's on the route, whether it's exactly on a wall too.
+pub fn Route.is_on_wall(self, point: Point) -> Bool { @walls_met.any(wall => wall.has(point)) }
+
 // Where the signals are estimated for a step at one of the route's points, or on the leg before it.
 // That's the same whichever way it's driven.
 pub fn Route.vantage(self, index: Size, step: Point) -> Point {

@@ -243,7 +243,7 @@ spec fn stands_for(moved: Point, point: Point, walls: [Segment]) -> Bool {
 }
 
 // A point in the tip of a corner of 45 degrees or less may have nowhere to go, and then it stays.
-fn on_side_of(from: Point, point: Point, walls: [Segment]) -> Point {
+pub fn on_side_of(from: Point, point: Point, walls: [Segment]) -> Point {
   claim stands_for(result, point, walls)
 
   touched = walls.filter(wall => wall.has(point))

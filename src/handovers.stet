@@ -1,5 +1,6 @@
 // Drives a cart along each route, and records where it changes cell or loses contact.
 import parallel
+import ./doors { Arm }
 import ./factory { Cell, Factory, Loss, Millimeters, Route }
 import ./geometry { Point }
 import ./journey { Step }
@@ -33,6 +34,14 @@ pub data Trip {
   events: List<Event>,
   end: Spot,
   steps: ProofOnly<List<Step>>,
+  arrivals: List<Arm>,
+  departures: List<Arm>,
+  entries: List<Event>,  // the possible handovers of carts that come onto it at a door
+}
+
+// Its own events and its entries, in the order that they're passed.
+pub fn Trip.all_events(self) -> List<Event> {
+  (@events + @entries).sorted_by(event => event.spot.distance_m)
 }
 
 pub fn Change.handover_made(self) -> Handover? {
@@ -44,7 +53,7 @@ pub fn Change.handover_made(self) -> Handover? {
 
 // The cell that a cart is on next, given the usable cells that it hears. It stays on its own until
 // that's unusable, or another is stronger by more than the margin.
-fn next_cell(serving: Cell?, heard: [Heard], margin_db: Loss) -> Cell? {
+pub fn next_cell(serving: Cell?, heard: [Heard], margin_db: Loss) -> Cell? {
   claim result == journey.cell_after(serving, heard, margin_db)
 
   // A cart has a cell whenever it hears one, and only one that it hears.
@@ -59,7 +68,7 @@ fn next_cell(serving: Cell?, heard: [Heard], margin_db: Loss) -> Cell? {
 }
 
 // The cells that a cart could be on as it starts on a route, or joins it.
-fn starting_cells(heard: [Heard], margin_db: Loss) -> List<Cell> {
+pub fn starting_cells(heard: [Heard], margin_db: Loss) -> List<Cell> {
   claim every cell: Cell {
     result.has(cell) == (journey.cell_after(cell, heard, margin_db) == cell)
   }
@@ -171,7 +180,7 @@ fn Cart.move_to(edit self, spot: Spot, take heard: List<Heard>, can_join: Bool) 
   @last_heard = heard
 }
 
-fn handover_between(from: Cell, to: Cell, last_heard: [Heard], heard: [Heard]) -> Handover {
+pub fn handover_between(from: Cell, to: Cell, last_heard: [Heard], heard: [Heard]) -> Handover {
   has_overlap = heard.any(each => each.cell == from) or last_heard.any(each => each.cell == to)
   Handover { from, to, has_overlap }
 }
@@ -230,13 +239,19 @@ pub fn drive_routes(factory: Factory, estimator: Estimator) -> List<Trip> {
   }
 
   joins = Junctions(factory)
-  parallel.map(drives, ((route, direction)) => drive(factory, estimator, joins, route, direction))
+  all_doors = doors.find(factory.routes)
+  trips = parallel.map(
+    drives,
+    ((route, direction)) => drive(factory, estimator, joins, all_doors, route, direction),
+  )
+  parallel.map(trips, trip => Trip { ..trip, entries: doors.entries(trip, trips, factory) })
 }
 
 fn drive(
   factory: Factory,
   estimator: Estimator,
   joins: Junctions,
+  all_doors: Set<Point>,
   route: Route,
   direction: Direction,
 ) -> Trip {
@@ -290,7 +305,17 @@ fn drive(
       == before + journey.points_on(leg, steps)
   }
 
-  Trip { route: route.name, direction, events: cart.events, end: spot, steps: cart.steps }
+  path = if direction is :forward { route.drawn } else { route.drawn.reversed() }
+  Trip {
+    route: route.name,
+    direction,
+    events: cart.events,
+    end: spot,
+    steps: cart.steps,
+    arrivals: doors.arms(path.reversed(), route, all_doors, estimator),
+    departures: doors.arms(path, route, all_doors, estimator),
+    entries: [],
+  }
 }
 
 pub fn step_count(length_m: F64, longest_step: Millimeters) -> Int {

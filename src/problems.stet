@@ -135,6 +135,12 @@ fn lost_contact(trips: [Trip]) -> List<Problem> {
         found.push(:no_overlap(number, event.spot, handover))
       }
     }
+
+    for entry in trip.entries {
+      if entry.change.handover_made() is some(handover) and not handover.has_overlap {
+        found.push(:no_overlap(number, entry.spot, handover))
+      }
+    }
   }
 
   found
