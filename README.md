@@ -102,19 +102,20 @@ A point is `[east, north]` in meters. `floor` is the outline's corners, and take
 - **A list** has the neighbors that the routes need, and then those with the largest overlap that aren't in the radio's `leave_off`, while there's room.
 - **Identities** go by all the neighbors, listed or not, and are reused far apart. The search can miss an assignment that exists when the pool is very tight. The report then says that it found no way, and not that there is none.
 
-On four cores, 800 m by 400 m with 200 radios and 3,000 walls takes 2 seconds. Nine times as much of each takes 90 seconds and 1.8 GB.
+On four cores, 800 m by 400 m with 200 radios and 3,000 walls takes 2 seconds. Nine times as much of each takes 90 seconds and 1.8 GB. 80 routes in a 400 m aisle, with a point every 0.1 m, take 3 seconds whichever way it runs.
 
 ## What's proved and what's tested
 
 The proofs go by the estimated signals, at the center of each square, at each radio and at each step along a route, or up to 1 cm each way from a step that's by a wall. They say nothing of what lies between those points, so a dead spot that's shorter than `route_step_m` can be missed. They cover the runs that finish, and not one that crashes or runs out of memory.
 
-**They also take each route by itself, so the turn from one route onto another isn't proved.** A cart is taken to join a route on a cell that it would stay on there. That cutting a route in two, or starting a loop at another point, hides no handover and no lost contact is only tested.
+**They don't follow one cart all the way through a turn.** A cart is taken to join a route, or to come up to a door, on a cell that it would stay on there. That cutting a route in two, or starting a loop at another point, hides no handover and no lost contact is only tested. It can move the steps, and so change what's missed between them.
 
 **Proved:**
 - **Neighbors.** Two cells are neighbors if they overlap in even one square, if one's radio stands in the other, or if a route hands over between them, all as in "How it plans". The squares span the floor, and each goes to its strongest usable cell.
 - **Identities.** In a plan's settings, neighbors never share an identity, and neither do two neighbors of the same cell. Nor do two radios in the same place, if both are usable there. An installed identity stays fixed, and every other is from the pool.
 - **Handovers.** Every route is driven from end to end, and back unless it's one-way. A cart may begin at the route's start or near a junction, on any cell that it would stay on there. Each handover that it then makes along that route is found. In the settings, the radio that it leaves lists the next one, with the right identity.
-- **Junctions.** Every junction is found, and no other point is taken for one. Carts join a route at its start and at each step near a junction, and nowhere else.
+- **Junctions.** Every junction is found, and no other point is taken for one. Apart from doors, carts join a route at its start and at each step near a junction, and nowhere else.
+- **Doors.** For the ways up to a door and on from it that were found, each handover of a cart that goes on, along another route or its next lap, is in the settings. If it has no overlap, it's among the problems, within two steps of the door. Finding the doors, those ways and the cells that are usable on them is only tested.
 - **Lists.** In the settings, a list has only the radio's neighbors, each with the right identity, and never has an identity twice or the radio's own. It's over its limit only if routes need all of it, and that's then among the problems. While there's room, only the radios in its `leave_off` are left off.
 - **Leaving off.** A radio in `leave_off` stays on the list if a route needs the handover to it, and the summary then has a note on it. Otherwise it's left off.
 - **Lost contact.** Each stretch of a route with no usable cell is among the problems, with its two ends, and so is each handover without overlap, even one that's only possible. In a plan with no problems, each step of a route has a usable cell in common with the one before.
@@ -129,8 +130,8 @@ The proofs go by the estimated signals, at the center of each square, at each ra
 **Checked on every call,** and relied on by the proofs: that the search offers a radio only an identity from the pool, and never one that's installed on a neighbor or a neighbor's neighbor.
 
 **Only tested:**
-- The signal estimate itself: the loss by distance, and finding the walls on a path. It's compared with a plain model on generated factories, and never with measurements.
-- The geometry that the proofs take as given: which points are on the floor, which side of a wall a route is on, where two legs cross, whether a point is within a given distance of a leg or of another point, the length of a route's leg and the points along it, and the distances that are reported.
+- The signal estimate itself: the loss by distance, and finding the walls on a path, even one along the floor's edge. It's compared with a plain model and with generated drawings, and never with measurements.
+- The geometry that the proofs take as given: which points are on the floor, which side of a wall a route is on, where the estimate is made for a step that's by a wall, where two legs cross, whether a point is within a given distance of a leg or of another point, the length of a route's leg and the points along it, and the distances that are reported.
 - That there are no neighbors, handovers or problems beyond the real ones, that a handover is listed once, and the order of a list.
 - With `leave_off`: that it changes no other radio's list and no identity, and which neighbor gets a place that's freed, all on generated factories. Also the note on a radio that isn't a neighbor, the notes' order, and the report's `left off:`.
 - Refusing an outline that crosses itself, a radio that's less than 1 cm from a wall, and a leg that leaves the floor or runs along a wall. Each is compared with a plain model on generated drawings.

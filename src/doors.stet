@@ -1,8 +1,10 @@
 // Follows a cart from one route onto another, or into its next lap, where they meet on a wall. Each
 // route keeps to its own side there, so a cart can arrive on a cell that it wouldn't stay on.
+import parallel
 import ./factory { Factory, Loss, Millimeters, Route }
 import ./geometry { Point, Segment }
 import ./handovers { Event, Handover, Spot, Trip }
+import ./journey
 import ./signal { Estimator, Heard }
 import ./vantage
 
@@ -38,52 +40,172 @@ pub fn arms(path: [Point], route: Route, doors: Set<Point>, estimator: Estimator
 }
 
 // A cart may go on along another route at the same door, or from a loop's end to its start.
-pub fn can_go_on(from: Trip, arrival: Arm, onto: Trip, departure: Arm) -> Bool {
+fn can_go_on(from: Trip, arrival: Arm, onto: Trip, departure: Arm) -> Bool {
   arrival.spot.at == departure.spot.at
     and (from.route != onto.route or (arrival.is_trip_end and departure.is_trip_end))
 }
 
-// The handovers of carts that come onto this trip at a door. One that either trip makes there
-// already, as it passes through by itself, isn't repeated.
-pub fn entries(onto: Trip, trips: [Trip], factory: Factory) -> List<Event> {
-  var found = List<Event>()
-  for departure in onto.departures {
-    for from in trips {
-      for arrival in from.arrivals {
-        if not can_go_on(from, arrival, onto, departure) { continue }
-        for made in handovers_between(arrival, departure, factory.signal.handover_margin_db) {
-          (door, step) = (departure.spot.at, factory.route_step)
-          if shows(found, made, door, step)
-              or shows(onto.events, made, door, step)
-              or shows(from.events, made, door, step) {
-            continue
-          }
+// A cart that arrives on a cell that it would stay on makes this handover as it departs.
+spec fn calls_for(arrival: Arm, departure: Arm, made: Handover, margin_db: Loss) -> Bool {
+  opaque
+  journey.cell_after(made.from, arrival.heard, margin_db) == made.from
+    and journey.cell_after(made.from, departure.heard, margin_db) == made.to
+    and made.has_overlap
+      == ((any each in departure.heard { each.cell == made.from })
+        or any each in arrival.heard { each.cell == made.to })
+}
 
-          found.push(Event { spot: departure.spot, change: :possible_handover(made) })
-        }
+// A cart that goes on from one trip onto the other at this door may make this handover.
+pub spec fn is_made_at(
+  door: Point,
+  made: Handover,
+  from: Trip,
+  onto: Trip,
+  margin_db: Loss,
+) -> Bool {
+  opaque
+  any departure in onto.departures, arrival in from.arrivals {
+    departure.spot.at == door
+      and arrival.spot.at == door
+      and (from.route != onto.route or (arrival.is_trip_end and departure.is_trip_end))
+      and calls_for(arrival, departure, made, margin_db)
+  }
+}
+
+// Each handover at a door is shown there, by one of the two trips.
+pub spec fn are_followed(trips: [Trip], factory: Factory) -> Bool {
+  opaque
+  every from in trips, onto in trips, door: Point, made: Handover {
+    if is_made_at(door, made, from, onto, factory.signal.handover_margin_db) {
+      is_shown(made, door, onto.entries, from, onto, factory.route_step)
+    }
+  }
+}
+
+// The trips, each with the handovers of the carts that come onto it at a door.
+pub fn with_entries(trips: [Trip], factory: Factory) -> List<Trip> {
+  claim result.size == trips.size and every at, trip in trips {
+    identical(result[at], Trip { ..trip, entries: result[at].entries })
+  }
+
+  claim are_followed(result, factory)
+
+  parallel.map(trips, trip => Trip { ..trip, entries: entries(trip, trips, factory) })
+}
+
+fn entries(onto: Trip, trips: [Trip], factory: Factory) -> List<Event> {
+  claim every from in trips, door: Point, made: Handover {
+    if is_made_at(door, made, from, onto, factory.signal.handover_margin_db) {
+      is_shown(made, door, result, from, onto, factory.route_step)
+    }
+  }
+
+  var found = List<Event>()
+  for done, from in trips {
+    invariant every earlier in trips[..done], door: Point, made: Handover {
+      if is_made_at(door, made, earlier, onto, factory.signal.handover_margin_db) {
+        is_shown(made, door, found, earlier, onto, factory.route_step)
       }
     }
+
+    add_entries(edit found, from, onto, factory)
   }
 
   found
 }
 
-// A cart may arrive on any cell that it would stay on there.
-fn handovers_between(arrival: Arm, departure: Arm, margin_db: Loss) -> List<Handover> {
-  var found = List<Handover>()
-  for from in handovers.starting_cells(arrival.heard, margin_db) {
-    to = handovers.next_cell(from, departure.heard, margin_db) else continue
-    if to != from {
-      found.push(handovers.handover_between(from, to, arrival.heard, departure.heard))
+fn add_entries(edit found: List<Event>, from: Trip, onto: Trip, factory: Factory) {
+  claim every door: Point, made: Handover {
+    if shows(old found, made, door, factory.route_step) {
+      shows(found, made, door, factory.route_step)
     }
   }
 
+  claim every door: Point, made: Handover {
+    if is_made_at(door, made, from, onto, factory.signal.handover_margin_db) {
+      is_shown(made, door, found, from, onto, factory.route_step)
+    }
+  }
+
+  needed = handovers_between(from, onto, factory.signal.handover_margin_db)
+  for done, (spot, made) in needed {
+    invariant every door: Point, each: Handover {
+      if shows(old found, each, door, factory.route_step) {
+        shows(found, each, door, factory.route_step)
+      }
+    }
+
+    invariant every each in needed[..done] {
+      is_shown(each.1, each.0.at, found, from, onto, factory.route_step)
+    }
+
+    if not is_shown(made, spot.at, found, from, onto, factory.route_step) {
+      found.push(Event { spot, change: :possible_handover(made) })
+    }
+  }
+}
+
+// The handovers of carts that go on from one trip onto the other, each with its place on that one.
+fn handovers_between(from: Trip, onto: Trip, margin_db: Loss) -> List<(Spot, Handover)> {
+  claim every door: Point, made: Handover {
+    if is_made_at(door, made, from, onto, margin_db) {
+      any each in result { each.0.at == door and each.1 == made }
+    }
+  }
+
+  var found = List<(Spot, Handover)>()
+  for done, departure in onto.departures {
+    invariant every earlier in onto.departures[..done], arrival in from.arrivals, made: Handover {
+      if can_go_on(from, arrival, onto, earlier) and calls_for(arrival, earlier, made, margin_db) {
+        any each in found { each.0.at == earlier.spot.at and each.1 == made }
+      }
+    }
+
+    arrivals = from.arrivals.filter(arrival => can_go_on(from, arrival, onto, departure))
+    found += handovers_onto(departure, arrivals, margin_db).map(made => (departure.spot, made))
+  }
+
   found
 }
 
-// Whether the events have this handover within two steps of the door.
-fn shows(events: [Event], made: Handover, door: Point, step: Millimeters) -> Bool {
-  events.any(event => {
-    event.change.handover_made() == made and event.spot.at.squared_distance(door) <= 4 * step * step
+fn handovers_onto(departure: Arm, arrivals: [Arm], margin_db: Loss) -> List<Handover> {
+  claim every arrival in arrivals, made: Handover {
+    if calls_for(arrival, departure, made, margin_db) { result.has(made) }
+  }
+
+  arrivals.flat_map(arrival => handovers_at(arrival, departure, margin_db))
+}
+
+fn handovers_at(arrival: Arm, departure: Arm, margin_db: Loss) -> List<Handover> {
+  claim every made: Handover {
+    if calls_for(arrival, departure, made, margin_db) { result.has(made) }
+  }
+
+  handovers.starting_cells(arrival.heard, margin_db).filter_map(from => {
+    to = try handovers.next_cell(from, departure.heard, margin_db)
+    if to == from { return none }
+    handovers.handover_between(from, to, arrival.heard, departure.heard)
   })
+}
+
+// A trip that passes through a door by itself has the handover already, within two steps of it.
+fn is_shown(
+  made: Handover,
+  door: Point,
+  entered: [Event],
+  from: Trip,
+  onto: Trip,
+  step: Millimeters,
+) -> Bool {
+  shows(entered, made, door, step)
+    or shows(onto.events, made, door, step)
+    or shows(from.events, made, door, step)
+}
+
+fn shows(events: [Event], made: Handover, door: Point, step: Millimeters) -> Bool {
+  events.any(event => event.change.handover_made() == made and is_by(event.spot, door, step))
+}
+
+pub fn is_by(spot: Spot, door: Point, step: Millimeters) -> Bool {
+  spot.at.squared_distance(door) <= 4 * step * step
 }

@@ -224,6 +224,7 @@ pub spec fn Trip.misses_nothing(self, margin_db: Loss) -> Bool {
 // Each route forward, and then back unless it's one-way.
 pub fn drive_routes(factory: Factory, estimator: Estimator) -> List<Trip> {
   claim cover_routes(result, factory, estimator)
+  claim doors.are_followed(result, factory)
   claim every trip in result { trip.misses_nothing(factory.signal.handover_margin_db) }
 
   var drives = List<(Route, Direction)>()
@@ -244,7 +245,7 @@ pub fn drive_routes(factory: Factory, estimator: Estimator) -> List<Trip> {
     drives,
     ((route, direction)) => drive(factory, estimator, joins, all_doors, route, direction),
   )
-  parallel.map(trips, trip => Trip { ..trip, entries: doors.entries(trip, trips, factory) })
+  doors.with_entries(trips, factory)
 }
 
 fn drive(

@@ -3,8 +3,10 @@ import json { Json }
 import ./assignment { Assignment, Constraints }
 import ./cell_graph { CellGraph }
 import ./coverage { Coverage, Grid }
+import ./doors
 import ./factory { Cell, Factory, Identity, Level, Loss }
-import ./handovers { Trip }
+import ./geometry { Point }
+import ./handovers { Handover, Trip }
 import ./journey
 import ./neighbors { is_needed }
 import ./search
@@ -99,6 +101,12 @@ pub fn make_plan(factory: Factory, in_service: List<Settings>? = none) -> Plan {
     every trip in result.trips {
       no_cart_is_stranded(settings, trip, factory.signal.handover_margin_db)
     }
+  }
+
+  // Nor is one stranded that goes on through a door, onto another route or into its next lap.
+  claim if succeeds { doors.are_followed(result.trips, factory) }
+  claim if succeeds and result.settings is some(settings) {
+    doors_are_served(settings, result.trips, factory.signal.handover_margin_db)
   }
 
   // A radio's settings list just the cells that were chosen: its own neighbors, once each.
@@ -197,6 +205,10 @@ pub fn make_plan(factory: Factory, in_service: List<Settings>? = none) -> Plan {
   settings = all_settings(factory, assigned, lists)
   prove if settings is some(all) {
     every cell in 0..factory.radios.size { assigned.identities[cell] == all[cell].identity }
+  }
+
+  if settings is some(all) {
+    proof serving_routes_strands_nobody(all, trips, factory)
   }
 
   Plan {
@@ -302,6 +314,7 @@ spec fn routes_are_served(settings: [Settings], trips: [Trip]) -> Bool {
 // The same from the cart's side: wherever it starts or joins, and on whichever cell, it never needs
 // one that isn't listed.
 spec fn no_cart_is_stranded(settings: [Settings], trip: Trip, margin_db: Loss) -> Bool {
+  opaque
   every at in 1..trip.steps.size, first in 0..at, from in 0..settings.size, to in 0..settings.size, cells: List<Cell?> {
     if journey.is_drive(cells, first, trip.steps, margin_db)
         and cells[at - 1] == from
@@ -310,6 +323,27 @@ spec fn no_cart_is_stranded(settings: [Settings], trip: Trip, margin_db: Loss) -
       lists_as_neighbor(settings[from], settings[to])
     }
   }
+}
+
+spec fn doors_are_served(settings: [Settings], trips: [Trip], margin_db: Loss) -> Bool {
+  opaque
+  every from in trips, onto in trips, door: Point, made: Handover {
+    if doors.is_made_at(door, made, from, onto, margin_db)
+        and made.from < settings.size
+        and made.to < settings.size {
+      lists_as_neighbor(settings[made.from], settings[made.to])
+    }
+  }
+}
+
+proof fn serving_routes_strands_nobody(settings: [Settings], trips: [Trip], factory: Factory) {
+  require routes_are_served(settings, trips), doors.are_followed(trips, factory)
+  require every trip in trips { trip.misses_nothing(factory.signal.handover_margin_db) }
+  claim every trip in trips {
+    no_cart_is_stranded(settings, trip, factory.signal.handover_margin_db)
+  }
+
+  claim doors_are_served(settings, trips, factory.signal.handover_margin_db)
 }
 
 spec fn lists_as_neighbor(own: Settings, other: Settings) -> Bool {

@@ -1,7 +1,9 @@
 // Finds all that an engineer has to mend before a plan can be used.
 import ./assignment { Assignment }
+import ./doors
 import ./factory { Cell, Factory, Loss }
-import ./handovers { Handover, Spot, Trip }
+import ./geometry { Point }
+import ./handovers { Event, Handover, Spot, Trip }
 import ./journey { Step }
 import ./plan { Plan }
 
@@ -39,6 +41,9 @@ pub fn find_problems(factory: Factory, made: Plan) -> List<Problem> {
       tells_where(result, number, trip, factory.signal.handover_margin_db)
     }
   }
+
+  // So is each handover without overlap at a door, at that door.
+  claim if doors.are_followed(made.trips, factory) { has_bare_doors(result, made.trips, factory) }
 
   // Whatever the rule by which carts change cell, a plan with no problems has no hole on a route.
   claim every trip in made.trips {
@@ -86,6 +91,19 @@ spec fn has_bare_handovers(found: [Problem], number: Size, steps: [Step], margin
   }
 }
 
+spec fn has_bare_doors(found: [Problem], trips: [Trip], factory: Factory) -> Bool {
+  every from in trips, onto in trips, door: Point, made: Handover {
+    if doors.is_made_at(door, made, from, onto, factory.signal.handover_margin_db)
+        and not made.has_overlap {
+      any problem in found {
+        problem is :no_overlap(_, spot, told)
+          and told == made
+          and doors.is_by(spot, door, factory.route_step)
+      }
+    }
+  }
+}
+
 // If the event is a break in contact, it's among the problems.
 spec fn reports_event(found: [Problem], number: Size, trip: Trip, index: Size) -> Bool {
   event = trip.events.get(index) else return true
@@ -124,6 +142,14 @@ fn lost_contact(trips: [Trip]) -> List<Problem> {
     every index in 0..trip.events.size { reports_event(result, number, trip, index) }
   }
 
+  claim every number, trip in trips {
+    every entry in trip.entries {
+      if entry.change.handover_made() is some(made) and not made.has_overlap {
+        has_problem(result, :no_overlap(number, entry.spot, made))
+      }
+    }
+  }
+
   var found = List<Problem>()
   for number, trip in trips {
     for index, event in trip.events {
@@ -131,19 +157,20 @@ fn lost_contact(trips: [Trip]) -> List<Problem> {
         // Nothing else can happen to a cart until it regains contact.
         end = trip.events.get(index + 1)?.spot else trip.end
         found.push(:gap(number, event.spot, end))
-      } else if event.change.handover_made() is some(handover) and not handover.has_overlap {
-        found.push(:no_overlap(number, event.spot, handover))
+      } else if bare_handover(number, event) is some(problem) {
+        found.push(problem)
       }
     }
 
-    for entry in trip.entries {
-      if entry.change.handover_made() is some(handover) and not handover.has_overlap {
-        found.push(:no_overlap(number, entry.spot, handover))
-      }
-    }
+    found += trip.entries.filter_map(entry => bare_handover(number, entry))
   }
 
   found
+}
+
+fn bare_handover(trip: Size, event: Event) -> Problem? {
+  handover = try event.change.handover_made()
+  if handover.has_overlap { none } else { :no_overlap(trip, event.spot, handover) }
 }
 
 // Why a cell was left without an identity.
