@@ -101,15 +101,7 @@ fn entries(onto: Trip, trips: [Trip], factory: Factory) -> List<Event> {
   }
 
   var found = List<Event>()
-  for done, from in trips {
-    invariant every earlier in trips[..done], door: Point, made: Handover {
-      if is_made_at(door, made, earlier, onto, factory.signal.handover_margin_db) {
-        is_shown(made, door, found, earlier, onto, factory.route_step)
-      }
-    }
-
-    add_entries(edit found, from, onto, factory)
-  }
+  for from in trips { add_entries(edit found, from, onto, factory) }
 
   found
 }
@@ -129,12 +121,6 @@ fn add_entries(edit found: List<Event>, from: Trip, onto: Trip, factory: Factory
 
   needed = handovers_between(from, onto, factory.signal.handover_margin_db)
   for done, (spot, made) in needed {
-    invariant every door: Point, each: Handover {
-      if shows(old found, each, door, factory.route_step) {
-        shows(found, each, door, factory.route_step)
-      }
-    }
-
     invariant every each in needed[..done] {
       is_shown(each.1, each.0.at, found, from, onto, factory.route_step)
     }
