@@ -334,3 +334,25 @@ test "nor does starting a loop at another of its points" (
     expect_nothing_hidden(lattice, lattice.route("Twice", laps[at..at + 9], is_one_way), [once])
   }
 }
+
+test "a cart may come out through a corner onto a route that only touches it" (lattice: Lattice) {
+  passing = samples.route("Past", lattice.points([(-1, 1), (1, -1)]))
+  leaving = samples.route("Out", lattice.points([(2, 1), (0, 0)]), is_one_way: true)
+  described = Factory {
+    ..lattice.factory(yard, [(-2, -2), (1, 1)]),
+    walls: lattice.walls(cage, 100),
+    routes: [passing, leaving],
+  }
+
+  expect outcome(described) == (Set.of<(Size, Size)>([(1, 0)]), true)
+}
+
+test "a route that ends in the tip of a sharp corner stays inside" {
+  described = Factory {
+    ..samples.hall(40, 40, [samples.radio("A", 10, 15)]),
+    walls: Lattice { along: (1, 0), up: (0, 1) }.walls([(5, 10), (30, 20), (5, 17), (5, 10)], 30),
+    routes: [samples.route("T", [samples.at(8, 13), samples.at(30, 20)])],
+  }
+
+  expect changes(described) == [[:start(0)], [:start(0)]]
+}

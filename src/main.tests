@@ -902,3 +902,15 @@ test "routes that meet at a wall and stay on one side don't pass through it" wit
       == CommandResult { stdout: "{door_title}No problems.\n" }
   })
 }
+
+test "a break that a route through the door has already isn't repeated for one that starts there"
+    with scenarios {
+  points = each("[5, 10], [75, 10]", "[5, 10], [40, 10], [75, 10]")
+  through = "\{\"name\": \"Through\", \"points\": [{points}]}"
+  spur = `{"name": "Spur", "points": [[40, 10], [70, 15]]}`
+  with_tool(() => {
+    alone = plan_door(26, "", "\"routes\": [{through}]")
+    expect alone.stdout.count("contact breaks") == 2
+    expect plan_door(26, "", "\"routes\": [{through}, {spur}]") == alone
+  })
+}
