@@ -1,12 +1,12 @@
 # Notes
 
 ## Open questions about the spec
-None.
+- Should a signal that exactly grazes a corner, away from the floor's edge, always pass it? It's judged as if it went a hair to the east, and then north. So if a radio is exactly in line with a leg that touches a corner, the rest of that leg may be in shadow, where its mirror image isn't. Changing that would change the coverage of other plans, so it stays for now.
 
 ## Rules that must always hold
 1. Neighboring cells never share an identity.
 2. Two neighbors of the same cell never share an identity, even if one was left off its list.
-3. A handover that a cart route needs is never dropped to shorten a neighbor list, and nor is one that a cart needs after turning at a junction. That holds even if `leave_off` names the radio.
+3. A handover that a cart route needs is never dropped to shorten a neighbor list, and nor is one that a cart needs after turning at a junction, or going on through a door. That holds even if `leave_off` names the radio.
 4. An identity that's marked as installed stays fixed, and every other comes from the pool.
 5. Any assignment that fails is reported, and no settings come out of a plan that has one.
 6. If a cart would lose contact on its route, I'm told where.
@@ -29,7 +29,7 @@ None.
 - An unknown field is refused, so that a misspelled `installed_identity` can't renumber a radio.
 - A radio or a route's point outside the floor is refused, and so is a radio that's less than 1 cm from any part of a wall, by the positions rounded to millimeters.
 - An outline that crosses itself, and a leg that leaves the floor or runs along a wall, are judged by the points as given, rounded to millimeters. Only the first such slip is named.
-- A wall reaches the floor's edge if it ends less than a millimeter from it. A signal along the edge passes that end on the floor's side, so a wall that only touches the edge from outside takes nothing from it. Any other signal that's exactly through a wall's end is judged as if it went a hair to the east, and then north.
+- A wall reaches the floor's edge if it ends less than a millimeter from it. A signal along the edge passes that end on the floor's side, so a wall that only touches the edge from outside takes nothing from it.
 - A route may pass through a wall, which is how to draw a door.
 - A route's point that's exactly on a wall is on the side that the route comes from, or for its start, the side that it sets off on.
 - If a step is on a wall's corner or free end, or is rounded across a wall, and that would put it where the cart never goes, its signals are estimated on the leg, up to 1 cm away each way. The place that's reported is still the step's.

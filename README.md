@@ -131,7 +131,7 @@ The proofs go by the estimated signals, at the center of each square, at each ra
 
 **Only tested:**
 - The signal estimate itself: the loss by distance, and finding the walls on a path, even one along the floor's edge. It's compared with a plain model and with generated drawings, and never with measurements.
-- The geometry that the proofs take as given: which points are on the floor, which side of a wall a route is on, where the estimate is made for a step that's by a wall, where two legs cross, whether a point is within a given distance of a leg or of another point, the length of a route's leg and the points along it, and the distances that are reported.
+- The geometry that the proofs take as given: which points are on the floor, which walls a route meets, which side of a wall a route is on, where the estimate is made for a step that's by a wall, where two legs cross, whether a point is within a given distance of a leg or of another point, the length of a route's leg and the points along it, and the distances that are reported.
 - That there are no neighbors, handovers or problems beyond the real ones, that a handover is listed once, and the order of a list.
 - With `leave_off`: that it changes no other radio's list and no identity, and which neighbor gets a place that's freed, all on generated factories. Also the note on a radio that isn't a neighbor, the notes' order, and the report's `left off:`.
 - Refusing an outline that crosses itself, a radio that's less than 1 cm from a wall, and a leg that leaves the floor or runs along a wall. Each is compared with a plain model on generated drawings.
