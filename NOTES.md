@@ -1,26 +1,18 @@
 # Notes
 
-## Open questions about the spec
-- Should a signal that exactly grazes a corner, away from the floor's edge, always pass it? It's judged as if it went a hair to the east, and then north. So if a radio is exactly in line with a leg that touches a corner, the rest of that leg may be in shadow, where its mirror image isn't. Changing that would change the coverage of other plans, so it stays for now.
-
 ## Rules that must always hold
-1. Neighboring cells never share an identity.
-2. Two neighbors of the same cell never share an identity, even if one was left off its list.
-3. A handover that a cart route needs is never dropped to shorten a neighbor list, and nor is one that a cart needs after turning at a junction, or going on through a door. That holds even if `leave_off` names the radio.
-4. An identity that's marked as installed stays fixed, and every other comes from the pool.
-5. Any assignment that fails is reported, and no settings come out of a plan that has one.
+1. Neighboring cells never share an identity, and neither do two neighbors of the same cell, even if one was left off its list.
+2. An identity that's marked as installed stays fixed, and every other comes from the pool.
+3. Any assignment that fails is reported, and no settings come out of a plan that has one.
+4. A handover that a cart needs is never dropped from a neighbor list, whether it's needed along a route, after a turn at a junction or through a door. That holds even if the list is full, or `leave_off` names the radio.
+5. Any other neighbor is left off a radio's list only for lack of room, or because that radio's own `leave_off` names it. One radio's `leave_off` never changes which radios another lists.
 6. If a cart would lose contact on its route, I'm told where.
-7. The output folder holds one whole plan, never parts of two, and writing it destroys none of my own files.
-8. In a factory with no junction, carts start only at their routes' starts, so the rule on junctions changes nothing in its plan.
-9. With `--from`, no radio is renumbered needlessly. Unless it's installed, its old identity is either outside the pool, or now held by a radio that it can't share with.
-10. Making just the listed changes to the old settings gives the new ones, apart from a list's order and repeats.
-11. The plan in service is never changed.
-12. A factory that gets settings without `--from` always gets them with it.
-13. One radio's `leave_off` never changes which radios another lists.
-14. In a factory with no `leave_off`, a neighbor is left off a list only for lack of room, so the field changes nothing in its plan.
-15. A route that only touches a wall, or ends at one, stays on its own side.
-16. A wall that reaches the floor's edge takes its loss from a signal along that edge, on every side.
-17. Cutting a route in two at one of its points, or starting a loop at another, never hides a handover that a cart needs, or lost contact, as far as the steps show them.
+7. Cutting a route in two at one of its points, or starting a loop at another, never hides a handover that a cart needs, or lost contact, as far as the steps show them.
+8. A route that only touches a wall, or ends at one, stays on its own side.
+9. A wall that reaches the floor's edge takes its loss from a signal along that edge, on every side.
+10. The output folder holds one whole plan, never parts of two. Writing it destroys none of my own files, and never changes the plan in service.
+11. A factory that gets settings without `--from` always gets them with it, and no radio is renumbered needlessly. Unless a renumbered radio is installed, its old identity is either outside the pool, or now held by a radio that it can't share with.
+12. Making just the listed changes to the old settings gives the new ones, apart from a list's order and repeats.
 
 ## Other rules
 - A plan with problems still replaces the earlier plan. A run that ends with a mistake in the input leaves it alone.
@@ -65,3 +57,4 @@
 - A file that's put in the folder while a plan is being saved is lost, from the look for the user's files until the new plan is synced and in place.
 - The gap of up to 0.5 m between two routes isn't driven, so a handover that's needed only there isn't kept. Routes are to be drawn to meet.
 - If `leave_off` names a radio that a route needs a handover to, the radio stays on the list, and a note says why. That isn't a problem, so the exit code doesn't change.
+- A signal that exactly grazes a corner, away from the floor's edge, is judged as if it went a hair to the east, and then north. So a drawing and its mirror image can differ there.
