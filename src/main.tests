@@ -1,6 +1,9 @@
 // These tests run the real main on a simulated machine.
 import json
 import ./factory { Identity }
+import ./scenes/factory_text {
+  FactoryText, WallText, aisle_to, installed, leaving_off, line_of, radio, rectangle, route,
+}
 import server/scenarios {
   CommandResult, check_all_or_nothing, check_concurrent, main_host, read_file, run_command,
   write_file,
@@ -20,8 +23,16 @@ fn with_tool(scene: fn()) {
   })
 }
 
-fn settings_of(radio: Str) -> Text? {
-  read_file("out/radios/{radio}.json").map(text => text.replace(" ", "").replace("\n", ""))
+// The same, with the workshop already planned into "out".
+fn with_plan(scene: fn()) {
+  with_tool(() => {
+    expect run_command("in out").exit_code == 0
+    scene()
+  })
+}
+
+fn settings_of(name: Str) -> Text? {
+  read_file("out/radios/{name}.json").map(text => text.replace(" ", "").replace("\n", ""))
 }
 
 test "a sound plan is written, and ends with 0" with scenarios {
@@ -37,19 +48,18 @@ test "a sound plan is written, and ends with 0" with scenarios {
     expect read_file("out/report.txt") is some(text)
       and text.contains("Aisle, back, 110.0 m: Öst > Mitt > Väst")
     expect read_file("out/coverage.svg") is some(image) and image.contains(">Väst: 101<")
-    expect read_file("out/handovers.csv") is some(sheet) and sheet.count(",handover,") == 4
+    expect sheet_rows().count(row => row.contains(",handover,")) == 4
   })
 }
 
 test "no settings are left over from an earlier plan" with scenarios {
-  with_tool(() => {
-    expect run_command("in out").exit_code == 0
+  with_plan(() => {
     expect run_command("renamed out").exit_code == 0
     expect settings_of("Mitt") is none and settings_of("Center") is not none
 
     failed = run_command("tight out")
     expect failed.exit_code == 1 and failed.stdout.contains("has no identity")
-    expect ["Väst", "Center", "Mitt", "Öst"].all(radio => settings_of(radio) is none)
+    expect ["Väst", "Center", "Mitt", "Öst"].all(name => settings_of(name) is none)
     expect read_file("out/report.txt") is some(text) and text.starts_with(failed.stdout)
     expect run_command("in out").exit_code == 0
   })
@@ -74,35 +84,32 @@ test "each kind of problem ends with 1, and only a failed assignment takes the s
       true,
     ),
   )
-  with_tool(() => {
-    expect run_command("in out").exit_code == 0
+  with_plan(() => {
     write_file("changed", workshop_bytes.utf8_lossy().replace(from, to))
     ran = run_command("changed out")
     expect ran.exit_code == 1 and ran.stdout.contains(message)
     expect read_file("out/report.txt") is some(text) and text.starts_with(ran.stdout)
-    expect ["Väst", "Mitt", "Öst"].all(radio => (settings_of(radio) is not none) == has_settings)
+    expect ["Väst", "Mitt", "Öst"].all(name => (settings_of(name) is not none) == has_settings)
   })
+}
+
+// It has steel walls all round, and a radio in the middle.
+fn shed(dock_route: Str) -> FactoryText {
+  FactoryText {
+    name: "Shed",
+    floor: rectangle(60, 30),
+    wall: WallText { loss_db: 40, points: "{rectangle(60, 30)}, [0, 0]" },
+    radios: [radio("A", "[30, 15]")],
+    routes: [route("Dock", dock_route)],
+    last_identity: 1,
+  }
 }
 
 test "a cart that drives up to a wall isn't taken to be behind it" with scenarios {
   dock = each("[0, 15]", "[60, 15]", "[30, 0]", "[30, 30]")
   points = each("[25, 10], {dock}", "{dock}, [25, 10]", "[25, 10], {dock}, [35, 20]")
   with_tool(() => {
-    write_file(
-      "shed",
-      """
-        \{
-          "name": "Shed",
-          "floor": [[0, 0], [60, 0], [60, 30], [0, 30]],
-          "wall_loss_db": \{"steel": 40},
-          "walls": [\{"kind": "steel", "points": [[0, 0], [60, 0], [60, 30], [0, 30], [0, 0]]}],
-          "radios": [\{"name": "A", "at": [30, 15], "power_dbm": 10}],
-          "routes": [\{"name": "Dock", "points": [{points}]}],
-          "identity_pool": [\{"first": 1, "last": 1}]
-        }
-        """,
-    )
-    expect run_command("shed out") == CommandResult {
+    expect shed(points).plan() == CommandResult {
       stdout: "Cell plan for Shed\n1 radio, 1 identity in use, 100.0% of the floor covered\n\nNo problems.\n",
     }
   })
@@ -110,27 +117,21 @@ test "a cart that drives up to a wall isn't taken to be behind it" with scenario
 
 // Spur comes south on cell C, and ends near Main, which runs between A and B. Lists hold one cell.
 fn plan_junction(main_is_one_way: Bool, spur_end: Str) -> CommandResult {
-  write_file(
-    "junction",
-    """
-      \{
-        "name": "Junction",
-        "floor": [[0, 0], [100, 0], [100, 60], [0, 60]],
-        "radios": [
-          \{"name": "A", "at": [20, 20], "power_dbm": 15},
-          \{"name": "B", "at": [80, 20], "power_dbm": 15},
-          \{"name": "C", "at": [50, 50], "power_dbm": 15}
-        ],
-        "routes": [
-          \{"name": "Main", "points": [[5, 20], [95, 20]], "one_way": {main_is_one_way}},
-          \{"name": "Spur", "points": [[50, 55], [50, {spur_end}]], "one_way": true}
-        ],
-        "identity_pool": [\{"first": 1, "last": 3}],
-        "max_neighbors": 1
-      }
-      """,
-  )
-  run_command("junction out")
+  FactoryText {
+    name: "Junction",
+    floor: rectangle(100, 60),
+    radios: [
+      radio("A", "[20, 20]", "15"),
+      radio("B", "[80, 20]", "15"),
+      radio("C", "[50, 50]", "15"),
+    ],
+    routes: [
+      route("Main", "[5, 20], [95, 20]", main_is_one_way),
+      route("Spur", "[50, 55], [50, {spur_end}]", is_one_way: true),
+    ],
+    last_identity: 3,
+    other_field: `"max_neighbors": 1`,
+  }.plan()
 }
 
 const junction_title =
@@ -141,13 +142,12 @@ test "a cart that turns onto a route partway keeps its handover" with scenarios 
     expect plan_junction(true, "20") == CommandResult { stdout: "{junction_title}No problems.\n" }
     expect settings_of("C")
       == `{"radio":"C","identity":3,"power_dbm":15.00,"neighbors":[{"radio":"B","identity":2}]}`
-    expect read_file("out/handovers.csv") is some(sheet)
-      and sheet.lines()[1..] == [
-        "Main,forward,0.0,5.0,20.0,start,,A",
-        "Main,forward,49.1,54.1,20.0,handover,A,B",
-        "Main,forward,51.7,56.7,20.0,possible handover,C,B",
-        "Spur,forward,0.0,50.0,55.0,start,,C",
-      ]
+    expect sheet_rows() == [
+      "Main,forward,0.0,5.0,20.0,start,,A",
+      "Main,forward,49.1,54.1,20.0,handover,A,B",
+      "Main,forward,51.7,56.7,20.0,possible handover,C,B",
+      "Spur,forward,0.0,50.0,55.0,start,,C",
+    ]
     expect read_file("out/report.txt") is some(text)
       and text.ends_with("- Main, forward, 90.0 m: A > B\n- Spur, forward, 35.0 m: C\n")
   })
@@ -168,22 +168,20 @@ test "no cart turns from a route that stops over half a meter short" with scenar
   with_tool(() => {
     expect plan_junction(false, spur_end)
       == CommandResult { stdout: "{junction_title}No problems.\n" }
-    expect read_file("out/handovers.csv") is some(sheet)
-      and sheet.lines()[1..] == [
-        "Main,forward,0.0,5.0,20.0,start,,A",
-        "Main,forward,49.1,54.1,20.0,handover,A,B",
-        "Main,back,0.0,95.0,20.0,start,,B",
-        "Main,back,49.1,45.9,20.0,handover,B,A",
-        "Spur,forward,0.0,50.0,55.0,start,,C",
-      ]
+    expect sheet_rows() == [
+      "Main,forward,0.0,5.0,20.0,start,,A",
+      "Main,forward,49.1,54.1,20.0,handover,A,B",
+      "Main,back,0.0,95.0,20.0,start,,B",
+      "Main,back,49.1,45.9,20.0,handover,B,A",
+      "Spur,forward,0.0,50.0,55.0,start,,C",
+    ]
   })
 }
 
 test "a mistake in the input leaves the earlier plan alone" with scenarios {
   (from, to) =
     each(("installed_identity", "installed"), (`"floor"`, `"grid_step_m": 0.001, "floor"`))
-  with_tool(() => {
-    expect run_command("in out").exit_code == 0
+  with_plan(() => {
     earlier = (read_file("out/report.txt"), settings_of("Mitt"))
     write_file("changed", workshop_bytes.utf8_lossy().replace("Mitt", "Center").replace(from, to))
     expect run_command("changed out").exit_code == 2
@@ -191,52 +189,42 @@ test "a mistake in the input leaves the earlier plan alone" with scenarios {
   })
 }
 
-// A shed with this drawing is refused, and the earlier plan stays.
-fn expect_slip(drawing: Str, message: Str) {
-  with_tool(() => {
-    expect run_command("in out").exit_code == 0
-    earlier = (read_file("out/report.txt"), settings_of("Mitt"))
-    write_file(
-      "shed",
-      """
-        \{
-          "name": "Shed",
-          {drawing},
-          "radios": [\{"name": "A", "at": [10, 15], "power_dbm": 15}],
-          "identity_pool": [\{"first": 1, "last": 3}]
-        }
-        """,
-    )
-    expect run_command("shed out")
-      == CommandResult { exit_code: 2, stderr: "cellplan: shed: {message}\n" }
-    expect (read_file("out/report.txt"), settings_of("Mitt")) == earlier
+test "a floor with two corners swapped is refused" with scenarios {
+  with_plan(() => {
+    FactoryText {
+      ..line_of(["10"]),
+      floor: "[0, 0], [60, 30], [60, 0], [0, 30]",
+      routes: [],
+    }.write("f.json")
+
+    expect_refusal("f.json out", "f.json: floor: the outline crosses itself")
   })
 }
 
-test "a floor with two corners swapped is refused" with scenarios {
-  expect_slip(`"floor": [[0, 0], [60, 30], [60, 0], [0, 30]]`, "floor: the outline crosses itself")
-}
-
 test "a leg that cuts across the outside of the floor is refused" with scenarios {
-  floor = `"floor": [[0, 0], [60, 0], [60, 15], [30, 15], [30, 30], [0, 30]]`
-  routes = `"routes": [{"name": "Short cut", "points": [[55, 10], [25, 28]]}]`
-  expect_slip(
-    "{floor}, {routes}",
-    "route Short cut: the leg from points[0] to points[1] leaves the floor",
-  )
+  with_plan(() => {
+    FactoryText {
+      ..line_of(["10"]),
+      floor: "[0, 0], [60, 0], [60, 15], [30, 15], [30, 30], [0, 30]",
+      routes: [route("Short cut", "[55, 10], [25, 28]")],
+    }.write("f.json")
+
+    expect_refusal(
+      "f.json out",
+      "f.json: route Short cut: the leg from points[0] to points[1] leaves the floor",
+    )
+  })
 }
 
 test "a route along a wall is refused, whichever way the wall faces" with scenarios {
   points = each("[60, 5], [60, 25]", "[0, 5], [0, 25]", "[5, 30], [55, 30]", "[55, 0], [5, 0]")
-  expect_slip(
-    """
-      "floor": [[0, 0], [60, 0], [60, 30], [0, 30]],
-      "wall_loss_db": \{"steel": 40},
-      "walls": [\{"kind": "steel", "points": [[0, 0], [60, 0], [60, 30], [0, 30], [0, 0]]}],
-      "routes": [\{"name": "Dock", "points": [{points}]}]
-      """,
-    "route Dock: the leg from points[0] to points[1] runs along a wall: move it to the side that the carts drive on",
-  )
+  with_plan(() => {
+    shed(points).write("f.json")
+    expect_refusal(
+      "f.json out",
+      "f.json: route Dock: the leg from points[0] to points[1] runs along a wall: move it to the side that the carts drive on",
+    )
+  })
 }
 
 test "a folder with a file of the user's isn't replaced" with scenarios {
@@ -281,8 +269,7 @@ test "nor is one whose file only begins as a plan's would" with scenarios {
     ("coverage.svg", `<svg xmlns="http://www.w3.org/2000/svg" width="9" height="9"></svg>`),
     ("handovers.csv", "\u{feff}route,direction,measured\r\n"),
   )
-  with_tool(() => {
-    expect run_command("in out").exit_code == 0
+  with_plan(() => {
     write_file("out/{name}", contents)
     expect run_command("in out").exit_code == 2
     expect read_file("out/{name}") == contents
@@ -291,8 +278,7 @@ test "nor is one whose file only begins as a plan's would" with scenarios {
 
 test "nor is one where I've kept a copy of a radio's settings" with scenarios {
   name = each("radios/Mitt before.json", "radios/old/Mitt.json", "old/Mitt.json")
-  with_tool(() => {
-    expect run_command("in out").exit_code == 0
+  with_plan(() => {
     kept = read_file("out/radios/Mitt.json") else panic("the plan has settings")
     write_file("out/{name}", kept)
     expect run_command("in out").exit_code == 2
@@ -358,44 +344,11 @@ test "a file that's missing or wrong ends with 2, and a folder that can't be mad
   })
 }
 
-// A line of radios 40 m apart, named A, B and so on, with a pool from 1 to `last`. Each gets its
-// power and any other fields from `radios`. An aisle passes them all.
-fn write_line(radios: [Text], last: Int) {
-  write_line_with(radios, last, aisle_to(40 * radios.size - 5))
-}
-
-fn aisle_to(end: Int) -> Text {
-  "\"routes\": [\{\"name\": \"Aisle\", \"points\": [[5, 15], [{end}, 15]]}]"
-}
-
-const no_routes = `"routes": []`
-
-// The same, with these fields of the factory in place of the aisle.
-fn write_line_with(radios: [Text], last: Int, fields: Str) {
-  entries = List.filled_by(radios.size, cell => {
-    "\{\"name\": \"{Char(u8(65 + cell))}\", \"at\": [{20 + 40 * cell}, 10], \"power_dbm\": {radios[cell]}}"
-  })
-
-  length = 40 * radios.size
+fn write_old(name: Str, identity: Int, neighbors: [(Text, Int)]) {
+  listed = neighbors.map(((other, number)) => "\{\"radio\": \"{other}\", \"identity\": {number}}")
   write_file(
-    "line",
-    """
-      \{
-        "name": "Line",
-        "floor": [[0, 0], [{length}, 0], [{length}, 20], [0, 20]],
-        "radios": [{entries.join(", ")}],
-        {fields},
-        "identity_pool": [\{"first": 1, "last": {last}}]
-      }
-      """,
-  )
-}
-
-fn write_old(radio: Str, identity: Int, neighbors: [(Text, Int)]) {
-  listed = neighbors.map(((name, number)) => "\{\"radio\": \"{name}\", \"identity\": {number}}")
-  write_file(
-    "old/radios/{radio}.json",
-    "\{\"radio\": \"{radio}\", \"identity\": {identity}, \"power_dbm\": 10, \"neighbors\": [{listed.join(", ")}]}",
+    "old/radios/{name}.json",
+    "\{\"radio\": \"{name}\", \"identity\": {identity}, \"power_dbm\": 10, \"neighbors\": [{listed.join(", ")}]}",
   )
 }
 
@@ -405,7 +358,7 @@ fn with_three_in_service(scene: fn()) {
     write_old("A", 3, [("B", 1)])
     write_old("B", 1, [("C", 2), ("A", 3)])
     write_old("C", 2, [("B", 1)])
-    write_line(["10", "10", "10", "10"], 3)
+    line_of(["10", "10", "10", "10"]).write("line")
     scene()
   })
 }
@@ -449,7 +402,7 @@ fn expect_changes(radio_count: Size, lines: [Text]) {
 
 test "the same factory has no changes, and still gets every radio's file" with scenarios {
   with_three_in_service(() => {
-    write_line(["10", "10", "10"], 6)
+    FactoryText { ..line_of(["10", "10", "10"]), last_identity: 6 }.write("line")
     expect_changes(3, ["No changes."])
     expect identities_of("ABC") == [3, 1, 2]
   })
@@ -463,7 +416,7 @@ test "a new radio changes only its neighbor's list" with scenarios {
 
 test "a neighbor that's renumbered is both added and dropped" with scenarios {
   with_three_in_service(() => {
-    write_line(["10", "10", `10.5, "installed_identity": 3`], 3)
+    line_of(["10", "10", `10.5, "installed_identity": 3`]).write("line")
     expect_changes(3, [
       "3 radios to change:",
       "- A: identity 3 to 2",
@@ -480,7 +433,7 @@ test "radios that can't keep their identities are renumbered, and one that's gon
     write_old("C", 1, [("D", 9)])
     write_old("D", 9, [("C", 1), ("E", 2)])
     write_old("E", 2, [("D", 9)])
-    write_line(["10", `10, "installed_identity": 2`, "10", "10"], 3)
+    line_of(["10", installed(2), "10", "10"]).write("line")
     expect_changes(4, [
       "5 radios to change:",
       "- A: add B (2)",
@@ -498,7 +451,7 @@ test "a kept radio is renumbered if nothing else makes room" with scenarios {
     write_old("B", 2, [("A", 1)])
     write_old("D", 1, [("E", 3)])
     write_old("E", 3, [("D", 1)])
-    write_line(["10", `10, "installed_identity": 2`, "10", "10", "10"], 3)
+    line_of(["10", installed(2), "10", "10", "10"]).write("line")
     expect_changes(5, [
       "4 radios to change:",
       "- B: add C (3)",
@@ -512,7 +465,7 @@ test "a kept radio is renumbered if nothing else makes room" with scenarios {
 
 test "no changes are listed if an assignment fails" with scenarios {
   with_three_in_service(() => {
-    write_line([`10, "installed_identity": 3`, "10", `10, "installed_identity": 3`], 3)
+    line_of([installed(3), "10", installed(3)]).write("line")
     expect run_command("line out --from old") == CommandResult {
       exit_code: 1,
       stdout: """
@@ -586,45 +539,36 @@ test "a plan in service that another run replaces is read whole, or not at all" 
 }
 
 test "whatever fails, the folder has the old plan or the new one" with scenarios {
-  with_tool(() => {
-    expect run_command("in out").exit_code == 0
-    check_all_or_nothing("renamed out")
-  })
+  with_plan(() => { check_all_or_nothing("renamed out") })
 }
 
 test "two runs at once act as if one ran after the other" with scenarios {
   with_tool(() => check_concurrent("in out", "renamed out", busy: ["busy"]))
 }
 
-// A radio for `write_line`, with these one-letter names in its leave_off.
-fn leaving_off(names: Str) -> Text {
-  quoted = names.char_list().map(name => "\"{name}\"")
-  "10, \"leave_off\": [{quoted.join(", ")}]"
-}
-
 test "the first name in a leave_off that isn't another radio's is refused" with scenarios {
   with_tool(() => {
-    write_line([leaving_off("CbX"), "10", leaving_off("C")], 3)
+    line_of([leaving_off("CbX"), "10", leaving_off("C")]).write("line")
     expect_refusal("line out", `line: radio A: leave_off has "b", which isn't another radio`)
-    write_line(["10", "10", leaving_off("C")], 3)
+    line_of(["10", "10", leaving_off("C")]).write("line")
     expect_refusal("line out", `line: radio C: leave_off has "C", which isn't another radio`)
   })
 }
 
 // The names on the list in a radio's file, one after another.
-fn listed_by(radio: Str) -> Text {
-  contents = read_file("out/radios/{radio}.json") else panic("the plan has settings")
+fn listed_by(name: Str) -> Text {
+  contents = read_file("out/radios/{name}.json") else panic("the plan has settings")
   json.decode<Settings>(contents).neighbors.map(listed => listed.radio).join("")
 }
 
-fn expect_row(radio: Str, end: Str) {
+fn expect_row(name: Str, end: Str) {
   text = read_file("out/report.txt") else panic("the plan has a report")
-  expect text.lines().any(line => line.starts_with("{radio}  ") and line.ends_with("  {end}"))
+  expect text.lines().any(line => line.starts_with("{name}  ") and line.ends_with("  {end}"))
 }
 
 test "a neighbor is left off even when there's room, and only one way" with scenarios {
   with_three_in_service(() => {
-    write_line_with(["10", leaving_off("C"), "10"], 3, no_routes)
+    line_of(["10", leaving_off("C"), "10"], routes: []).write("line")
     expect_changes(3, ["1 radio to change:", "- B: drop C (2)"])
     expect listed_by("B") == "A" and listed_by("C") == "B"
     expect_row("B", "A (left off: C)")
@@ -634,14 +578,24 @@ test "a neighbor is left off even when there's room, and only one way" with scen
 test "a place that's freed goes to the next neighbor" with scenarios {
   with_three_in_service(() => {
     write_old("B", 1, [("A", 3)])
-    write_line_with(["10", leaving_off("AA"), "10"], 3, `"max_neighbors": 1`)
+    FactoryText {
+      ..line_of(["10", leaving_off("AA"), "10"]),
+      routes: [],
+      other_field: `"max_neighbors": 1`,
+    }.write("line")
+
     expect_changes(3, ["1 radio to change:", "- B: add C (2), drop A (3)"])
   })
 }
 
 test "the report shows those that were left off along with those that didn't fit" with scenarios {
   with_tool(() => {
-    write_line_with(["10", leaving_off("C"), "10"], 3, `"max_neighbors": 0`)
+    FactoryText {
+      ..line_of(["10", leaving_off("C"), "10"]),
+      routes: [],
+      other_field: `"max_neighbors": 0`,
+    }.write("line")
+
     expect run_command("line out").exit_code == 0
     expect_row("B", "none (left off: A, C)")
   })
@@ -650,14 +604,14 @@ test "the report shows those that were left off along with those that didn't fit
 test "an empty leave_off leaves nothing off, and a list may end up empty" with scenarios {
   with_three_in_service(() => {
     write_old("B", 1, [("A", 3)])
-    write_line_with(["10", leaving_off(""), leaving_off("B")], 3, no_routes)
+    line_of(["10", leaving_off(""), leaving_off("B")], routes: []).write("line")
     expect_changes(3, ["2 radios to change:", "- B: add C (2)", "- C: drop B (1)"])
   })
 }
 
 test "a new radio that's left off, where no route goes, changes no list" with scenarios {
   with_three_in_service(() => {
-    write_line_with(["10", "10", leaving_off("D"), "10"], 3, aisle_to(65))
+    line_of(["10", "10", leaving_off("D"), "10"], routes: [aisle_to(65)]).write("line")
     expect_changes(4, ["1 radio to change:", "- D: new, with identity 3"])
   })
 }
@@ -665,7 +619,12 @@ test "a new radio that's left off, where no route goes, changes no list" with sc
 test "a neighbor that's left off still can't share an identity with the radio's others"
     with scenarios {
   with_tool(() => {
-    write_line_with([leaving_off("B"), leaving_off("AC"), leaving_off("B")], 2, no_routes)
+    FactoryText {
+      ..line_of([leaving_off("B"), leaving_off("AC"), leaving_off("B")]),
+      last_identity: 2,
+      routes: [],
+    }.write("line")
+
     ran = run_command("line out")
     expect ran.exit_code == 1 and ran.stdout.contains("has no identity")
   })
@@ -673,7 +632,7 @@ test "a neighbor that's left off still can't share an identity with the radio's 
 
 test "a neighbor that a route needs stays on the list, and a note says so" with scenarios {
   with_tool(() => {
-    write_line_with(["10", leaving_off("AC"), "10"], 3, aisle_to(65))
+    line_of(["10", leaving_off("AC"), "10"], routes: [aisle_to(65)]).write("line")
     expect run_command("line out") == CommandResult {
       stdout: """
         Cell plan for Line
@@ -695,7 +654,7 @@ test "a neighbor that a route needs stays on the list, and a note says so" with 
 test "a radio that's left off but isn't a neighbor gets a note" with scenarios {
   with_tool(() => {
     first = "{leaving_off("DCD")}, \"installed_identity\": 9"
-    write_line_with([first, `10, "installed_identity": 8`, "10", leaving_off("A")], 3, no_routes)
+    line_of([first, installed(8), "10", leaving_off("A")], routes: []).write("line")
     expect run_command("line out") == CommandResult {
       stdout: """
         Cell plan for Line
@@ -717,45 +676,34 @@ test "a radio that's left off but isn't a neighbor gets a note" with scenarios {
   })
 }
 
-// Plans a factory with these fields, and a pool of 1 to 9.
-fn plan_factory(name: Str, fields: Str) -> CommandResult {
-  pool = `"identity_pool": [{"first": 1, "last": 9}]`
-  write_file("f.json", "\{\"name\": \"{name}\", {fields}, {pool}}")
-  run_command("f.json out")
-}
-
 test "a radio on a slanted wall is refused, whichever way its position was rounded" with scenarios {
   position = each("[41, 13.667]", "[40, 13.333]", "[39, 13]")
   with_tool(() => {
-    ran = plan_factory(
-      "Slant",
-      """
-        "floor": [[0, 0], [90, 0], [90, 30], [0, 30]],
-        "wall_loss_db": \{"concrete": 30},
-        "walls": [\{"kind": "concrete", "points": [[0, 0], [90, 30]]}],
-        "radios": [\{"name": "A", "at": {position}, "power_dbm": 10}],
-        "routes": [\{"name": "R", "points": [[30, 20], [50, 25]]}]
-        """,
+    FactoryText {
+      name: "Slant",
+      floor: rectangle(90, 30),
+      wall: WallText { loss_db: 30, points: "[0, 0], [90, 30]" },
+      radios: [radio("A", position)],
+      routes: [route("R", "[30, 20], [50, 25]")],
+    }.write("f.json")
+
+    expect_refusal(
+      "f.json out",
+      "f.json: radio A is on a wall, or less than 1 cm from one: move it to the side that it's mounted on",
     )
-    expect ran == CommandResult {
-      exit_code: 2,
-      stderr: "cellplan: f.json: radio A is on a wall, or less than 1 cm from one: move it to the side that it's mounted on\n",
-    }
   })
 }
 
 test "a wall takes its loss from a signal along the floor's north edge" with scenarios {
   with_tool(() => {
-    ran = plan_factory(
-      "Edge",
-      """
-        "floor": [[0, 0], [80, 0], [80, 20], [0, 20]],
-        "wall_loss_db": \{"concrete": 30},
-        "walls": [\{"kind": "concrete", "points": [[40, 0], [40, 20]]}],
-        "radios": [\{"name": "A", "at": [35, 20], "power_dbm": 10}],
-        "routes": [\{"name": "R", "points": [[50, 20], [75, 20]]}]
-        """,
-    )
+    ran = FactoryText {
+      name: "Edge",
+      floor: rectangle(80, 20),
+      wall: WallText { loss_db: 30, points: "[40, 0], [40, 20]" },
+      radios: [radio("A", "[35, 20]")],
+      routes: [route("R", "[50, 20], [75, 20]")],
+    }.plan()
+
     expect ran == CommandResult {
       exit_code: 1,
       stdout: """
@@ -773,19 +721,14 @@ test "a wall takes its loss from a signal along the floor's north edge" with sce
 
 test "a route that ends on the east edge doesn't hear the radio behind a wall" with scenarios {
   with_tool(() => {
-    ran = plan_factory(
-      "Dock",
-      """
-        "floor": [[0, 0], [20, 0], [20, 80], [0, 80]],
-        "wall_loss_db": \{"concrete": 30},
-        "walls": [\{"kind": "concrete", "points": [[0, 40], [20, 40]]}],
-        "radios": [
-          \{"name": "A", "at": [20, 30], "power_dbm": 10, "installed_identity": 1},
-          \{"name": "B", "at": [10, 75], "power_dbm": 10, "installed_identity": 1}
-        ],
-        "routes": [\{"name": "R", "points": [[5, 48], [20, 48]]}]
-        """,
-    )
+    ran = FactoryText {
+      name: "Dock",
+      floor: rectangle(20, 80),
+      wall: WallText { loss_db: 30, points: "[0, 40], [20, 40]" },
+      radios: [radio("A", "[20, 30]", installed(1)), radio("B", "[10, 75]", installed(1))],
+      routes: [route("R", "[5, 48], [20, 48]")],
+    }.plan()
+
     expect ran == CommandResult {
       stdout: "Cell plan for Dock\n2 radios, 1 identity in use, 100.0% of the floor covered\n\nNo problems.\n",
     }
@@ -793,7 +736,7 @@ test "a route that ends on the east edge doesn't hear the radio behind a wall" w
 }
 
 test "a leg that touches a cage's corner keeps contact, at any of the corners" with scenarios {
-  (radio, start, corner, end) = each(
+  (position, start, corner, end) = each(
     ("[10, 10]", "[14, 28]", "[20, 20]", "[26, 12]"),
     ("[39, 10]", "[36, 28]", "[30, 20]", "[24, 12]"),
     ("[39, 39]", "[36, 22]", "[30, 30]", "[24, 38]"),
@@ -801,44 +744,41 @@ test "a leg that touches a cage's corner keeps contact, at any of the corners" w
   )
   points = each("{start}, {end}", "{start}, {corner}, {end}")
   with_tool(() => {
-    ran = plan_factory(
-      "Cage",
-      """
-        "floor": [[0, 0], [40, 0], [40, 40], [0, 40]],
-        "wall_loss_db": \{"metal": 30},
-        "walls": [\{"kind": "metal", "points": [[20, 20], [30, 20], [30, 30], [20, 30], [20, 20]]}],
-        "radios": [\{"name": "A", "at": {radio}, "power_dbm": 10}],
-        "routes": [\{"name": "R", "points": [{points}]}]
-        """,
-    )
+    ran = FactoryText {
+      name: "Cage",
+      floor: rectangle(40, 40),
+      wall: WallText { loss_db: 30, points: "[20, 20], [30, 20], [30, 30], [20, 30], [20, 20]" },
+      radios: [radio("A", position)],
+      routes: [route("R", points)],
+    }.plan()
+
     expect ran.exit_code == 0 and ran.stdout.ends_with("\n\nNo problems.\n")
-    if radio == "[10, 10]" { expect ran.stdout.contains(" 78.1% of the floor covered") }
+    if position == "[10, 10]" { expect ran.stdout.contains(" 78.1% of the floor covered") }
   })
 }
 
-// A door across the hall has A to its west and B to its east. `a_fields` are A's optional ones.
-fn plan_door(loss_db: Int, a_fields: Str, fields: Str) -> CommandResult {
-  plan_factory(
-    "Door",
-    """
-      "floor": [[0, 0], [80, 0], [80, 20], [0, 20]],
-      "wall_loss_db": \{"door": {loss_db}},
-      "walls": [\{"kind": "door", "points": [[40, 0], [40, 20]]}],
-      "radios": [
-        \{"name": "A", "at": [20, 10], "power_dbm": 10{a_fields}},
-        \{"name": "B", "at": [60, 10], "power_dbm": 10}
-      ],
-      {fields}
-      """,
-  )
+// A door across the hall has A to its west and B to its east.
+fn door_hall(loss_db: Int, routes: [Text]) -> FactoryText {
+  FactoryText {
+    name: "Door",
+    floor: rectangle(80, 20),
+    wall: WallText { loss_db, points: "[40, 0], [40, 20]" },
+    radios: [radio("A", "[20, 10]"), radio("B", "[60, 10]")],
+    routes,
+  }
 }
 
 const door_title =
   "Cell plan for Door\n2 radios, 2 identities in use, 100.0% of the floor covered\n\n"
 
-const west_and_east = `"routes": [{"name": "West", "points": [[5, 10], [40, 10]]}, {"name": "East", "points": [[40, 10], [75, 10]]}]`
+const west_and_east: List<Text> = [
+  route("West", "[5, 10], [40, 10]"),
+  route("East", "[40, 10], [75, 10]"),
+]
 
-const loop_from_door = `"routes": [{"name": "Loop", "points": [[40, 5], [70, 5], [70, 15], [10, 15], [10, 5], [40, 5]], "one_way": true}]`
+const loop_from_door: List<Text> = [
+  route("Loop", "[40, 5], [70, 5], [70, 15], [10, 15], [10, 5], [40, 5]", is_one_way: true),
+]
 
 fn sheet_rows() -> List<Text> {
   sheet = read_file("out/handovers.csv") else panic("the plan has a spreadsheet")
@@ -852,7 +792,9 @@ test "a cart that goes on through a door keeps its handover, on another route or
     (loop_from_door, "Loop,forward,0.0,40.0,5.0,possible handover,A,B"),
   )
   with_tool(() => {
-    expect plan_door(10, `, "leave_off": ["B"]`, routes) == CommandResult {
+    var hall = door_hall(10, routes)
+    hall.radios[0] = radio("A", "[20, 10]", leaving_off("B"))
+    expect hall.plan() == CommandResult {
       stdout: "{door_title}No problems.\n\nNotes:\n- A can't leave off B, since a route needs that handover.\n",
     }
 
@@ -863,16 +805,17 @@ test "a cart that goes on through a door keeps its handover, on another route or
 test "a list that has no room keeps it too" with scenarios {
   with_tool(() => {
     too_long = "lists 1 neighbor, all needed by routes, but the limit is 0."
-    expect plan_door(4, "", "{west_and_east}, \"max_neighbors\": 0") == CommandResult {
-      exit_code: 1,
-      stdout: "{door_title}2 problems:\n- A {too_long}\n- B {too_long}\n",
-    }
+    expect FactoryText { ..door_hall(4, west_and_east), other_field: `"max_neighbors": 0` }.plan()
+      == CommandResult {
+        exit_code: 1,
+        stdout: "{door_title}2 problems:\n- A {too_long}\n- B {too_long}\n",
+      }
   })
 }
 
 test "contact breaks where routes meet at a door that no signal passes" with scenarios {
   with_tool(() => {
-    expect plan_door(26, "", west_and_east) == CommandResult {
+    expect door_hall(26, west_and_east).plan() == CommandResult {
       exit_code: 1,
       stdout: """
         {door_title}2 problems:
@@ -896,9 +839,9 @@ test "contact breaks where routes meet at a door that no signal passes" with sce
 }
 
 test "routes that meet at a wall and stay on one side don't pass through it" with scenarios {
-  routes = `"routes": [{"name": "In", "points": [[5, 5], [40, 10]]}, {"name": "Out", "points": [[40, 10], [5, 15]]}]`
+  routes = [route("In", "[5, 5], [40, 10]"), route("Out", "[40, 10], [5, 15]")]
   with_tool(() => {
-    expect plan_door(26, "", "{routes}, \"max_neighbors\": 0")
+    expect FactoryText { ..door_hall(26, routes), other_field: `"max_neighbors": 0` }.plan()
       == CommandResult { stdout: "{door_title}No problems.\n" }
   })
 }
@@ -906,11 +849,10 @@ test "routes that meet at a wall and stay on one side don't pass through it" wit
 test "a break that a route through the door has already isn't repeated for one that starts there"
     with scenarios {
   points = each("[5, 10], [75, 10]", "[5, 10], [40, 10], [75, 10]")
-  through = "\{\"name\": \"Through\", \"points\": [{points}]}"
-  spur = `{"name": "Spur", "points": [[40, 10], [70, 15]]}`
+  (through, spur) = (route("Through", points), route("Spur", "[40, 10], [70, 15]"))
   with_tool(() => {
-    alone = plan_door(26, "", "\"routes\": [{through}]")
+    alone = door_hall(26, [through]).plan()
     expect alone.stdout.count("contact breaks") == 2
-    expect plan_door(26, "", "\"routes\": [{through}, {spur}]") == alone
+    expect door_hall(26, [through, spur]).plan() == alone
   })
 }
