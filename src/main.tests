@@ -1,6 +1,7 @@
 // These tests run the real main on a simulated machine, and check what it prints and how it ends.
 // Those in scenes/ do the same for one subject each.
 import server/scenarios { CommandResult, read_file, run_command, write_file }
+import ./scenes/factory_text { FactoryText, installed, radio, rectangle, route }
 import ./scenes/results { settings_of, sheet_rows }
 
 pub const workshop_bytes: [u8] = embed "../examples/workshop.json"
@@ -67,6 +68,61 @@ test "each kind of problem ends with 1, and only a failed assignment takes the s
     expect ran.exit_code == 1 and ran.stdout.contains(message)
     expect read_file("out/report.txt") is some(text) and text.starts_with(ran.stdout)
     expect ["Väst", "Mitt", "Öst"].all(name => (settings_of(name) is not none) == has_settings)
+  })
+}
+
+test "a gap in coverage is a problem, and the cells on either side may share an identity"
+    with scenarios {
+  with_tool(() => {
+    ran = FactoryText {
+      name: "Gap",
+      floor: rectangle(400, 10),
+      radios: [radio("A", "[20, 5]"), radio("B", "[380, 5]")],
+      routes: [route("Aisle", "[20, 5], [380, 5]", is_one_way: true)],
+      last_identity: 1,
+      other_field: `"route_step_m": 1`,
+    }.plan()
+
+    expect ran == CommandResult {
+      exit_code: 1,
+      stdout: """
+        Cell plan for Gap
+        2 radios, 1 identity in use, 39.5% of the floor covered
+
+        1 problem:
+        - Aisle, forward: no contact from 59.0 m (79.0, 5.0) to 302.0 m (322.0, 5.0).
+
+        """,
+    }
+  })
+}
+
+test "two radios on one mast clash, even if one of them covers nothing" with scenarios {
+  with_tool(() => {
+    ran = FactoryText {
+      name: "Mast",
+      floor: rectangle(60, 30),
+      radios: [
+        radio("Strong", "[30, 15]", installed(7)),
+        radio("Weak", "[30, 15]", `-10, "installed_identity": 7`),
+      ],
+    }.plan()
+
+    expect ran == CommandResult {
+      exit_code: 1,
+      stdout: """
+        Cell plan for Mast
+        2 radios, 1 identity in use, 100.0% of the floor covered
+
+        1 problem:
+        - Strong and Weak are both installed with identity 7, but they're neighbors.
+        There are no settings, since an assignment failed.
+
+        Notes:
+        - Weak covers no square of the floor.
+
+        """,
+    }
   })
 }
 

@@ -98,3 +98,17 @@ test "a break that a route through the door has already isn't repeated for one t
     expect door_hall(26, [through, spur]).plan() == alone
   })
 }
+
+test "one-way routes break contact at a door only in the direction that they're driven"
+    with scenarios {
+  routes = [
+    route("West", "[5, 10], [40, 10]", is_one_way: true),
+    route("East", "[40, 10], [75, 10]", is_one_way: true),
+  ]
+  with_tool(() => {
+    expect door_hall(26, routes).plan() == CommandResult {
+      exit_code: 1,
+      stdout: "{door_title}1 problem:\n- East, forward: contact breaks at 0.0 m (40.0, 10.0), where A and B don't overlap.\n",
+    }
+  })
+}

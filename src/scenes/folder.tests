@@ -3,7 +3,12 @@ import server/scenarios {
   CommandResult, check_all_or_nothing, check_concurrent, read_file, run_command, write_file,
 }
 import ../main { with_plan, with_tool, workshop_bytes }
-import ./results { settings_of }
+import ./factory_text { FactoryText, installed, line_of }
+import ./results { expect_refusal, settings_of }
+
+fn pair(last_identity: Int) -> FactoryText {
+  FactoryText { ..line_of([installed(1), "10"]), name: "Pair", routes: none, last_identity }
+}
 
 test "no settings are left over from an earlier plan" with scenarios {
   with_plan(() => {
@@ -15,6 +20,31 @@ test "no settings are left over from an earlier plan" with scenarios {
     expect ["Väst", "Center", "Mitt", "Öst"].all(name => settings_of(name) is none)
     expect read_file("out/report.txt") is some(text) and text.starts_with(failed.stdout)
     expect run_command("in out").exit_code == 0
+  })
+}
+
+test "a failed assignment removes the folder's settings, so it can't be planned from"
+    with scenarios {
+  with_tool(() => {
+    expect pair(last_identity: 2).plan() == CommandResult {
+      stdout: "Cell plan for Pair\n2 radios, 2 identities in use, 100.0% of the floor covered\n\nNo problems.\n",
+    }
+
+    pair(last_identity: 1).write("tight.json")
+    expect run_command("tight.json out") == CommandResult {
+      exit_code: 1,
+      stdout: """
+        Cell plan for Pair
+        2 radios, 1 identity in use, 100.0% of the floor covered
+
+        1 problem:
+        - B has no identity: installed radios near it have every identity in the pool.
+        There are no settings, since an assignment failed.
+
+        """,
+    }
+
+    expect_refusal("f.json next --from out", "out has no settings")
   })
 }
 
@@ -46,6 +76,17 @@ test "a folder with a file of the user's isn't replaced" with scenarios {
     }
 
     expect read_file("out/{name}") == "mine"
+  })
+}
+
+test "nor is one that has only my notes, and nothing is written" with scenarios {
+  with_tool(() => {
+    pair(last_identity: 2).write("f.json")
+    write_file("plan/notes.txt", "mine\n")
+    expect_refusal(
+      "f.json plan",
+      "plan wasn't replaced, since notes.txt in it isn't part of a plan",
+    )
   })
 }
 

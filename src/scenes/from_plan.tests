@@ -59,6 +59,15 @@ test "a new radio changes only its neighbor's list" with scenarios {
   })
 }
 
+test "a radio whose file is missing counts as new, though others list it" with scenarios {
+  with_tool(() => {
+    write_old("A", 3, [("B", 1)])
+    write_old("C", 2, [("B", 1)])
+    line_of(["10", "10", "10"]).write("line")
+    expect_changes(3, ["1 radio to change:", "- B: new, with identity 1"])
+  })
+}
+
 test "a neighbor that's renumbered is both added and dropped" with scenarios {
   with_three_in_service(() => {
     line_of(["10", "10", `10.5, "installed_identity": 3`]).write("line")

@@ -144,3 +144,19 @@ test "a radio on a slanted wall is refused, whichever way its position was round
     )
   })
 }
+
+test "a radio that's 1 cm from a wall is accepted, and covers its own side" with scenarios {
+  with_tool(() => {
+    ran = FactoryText {
+      name: "Mount",
+      floor: rectangle(80, 20),
+      wall: WallText { loss_db: 60, points: "[40, 0], [40, 20]" },
+      radios: [radio("A", "[39.99, 10]")],
+      routes: [route("R", "[10, 10], [30, 10]")],
+    }.plan()
+
+    expect ran == CommandResult {
+      stdout: "Cell plan for Mount\n1 radio, 1 identity in use, 50.0% of the floor covered\n\nNo problems.\n",
+    }
+  })
+}
