@@ -1,5 +1,4 @@
 // What the engineer has described, once it has been read and checked.
-import ./edge_joints { EdgeJoint }
 import ./geometry { Outline, Point, Segment }
 import ./vantage
 
@@ -14,16 +13,7 @@ pub type Identity = u16
 
 pub type Millimeters = Int where 1 <= it <= 1_000_000_000
 
-pub data Wall { segment: Segment, kind: Text, loss_db: Loss, edge_joints: List<EdgeJoint> }
-
-// Whether the wall takes its loss from a signal. The source must not be on the wall.
-pub fn Wall.blocks(self, source: Point, target: Point) -> Bool {
-  if not @segment.separates(source, target) { return false }
-  match @edge_joints.first_where(joint => joint.is_on_path(source, target)) {
-    some(joint) => joint.is_inside
-    none => @segment.blocks(source, target)
-  }
-}
+pub data Wall { segment: Segment, kind: Text, loss_db: Loss }
 
 pub data Radio {
   name: Text,

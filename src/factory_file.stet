@@ -1,7 +1,6 @@
 // Reads the engineer's JSON file, and refuses one that can't be what they meant.
 import json { Json }
 import unicode
-import ./edge_joints
 import ./factory {
   Cell, Factory, Identity, Level, Loss, Millimeters, Radio, Route, SignalModel, Wall,
 }
@@ -73,7 +72,7 @@ pub fn read_factory(source: [u8]) -> Factory {
     fail Mistake { message: "floor: the outline crosses itself" }
   }
 
-  walls = read_walls(file, floor)
+  walls = read_walls(file)
   Factory {
     name: file.name,
     radios: read_radios(file.radios, floor, walls),
@@ -137,7 +136,7 @@ fn explain(error: json.Error, source: [u8]) -> Mistake {
   Mistake { message: if message.contains(line) { message } else { "{line}: {message}" } }
 }
 
-fn read_walls(file: FactoryFile, floor: Outline) -> List<Wall> {
+fn read_walls(file: FactoryFile) -> List<Wall> {
   if not file.wall_loss_db.all((kind, _) => is_printable(kind)) {
     fail Mistake { message: "wall_loss_db: a kind can't be blank, or have control characters" }
   }
@@ -147,12 +146,7 @@ fn read_walls(file: FactoryFile, floor: Outline) -> List<Wall> {
     loss_db = file.wall_loss_db.get(entry.kind)
       else fail Mistake { message: "walls[{index}]: wall_loss_db has no \"{entry.kind}\"" }
     for segment in geometry.segments(entry.points.map(to_point)) {
-      walls.push(Wall {
-        segment,
-        kind: entry.kind,
-        loss_db,
-        edge_joints: edge_joints.find(segment, floor),
-      })
+      walls.push(Wall { segment, kind: entry.kind, loss_db })
     }
   }
 

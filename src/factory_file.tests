@@ -158,10 +158,7 @@ test "a factory is accepted, and reads back as it was written" (
   valid.walls.retain(wall => not legs.any(leg => share_two_places(leg, wall.segment)))
   for offset in [Point { x: -6001, y: -77 }, Point { x: 999_000_123, y: -999_000_456 }] {
     var described = samples.moved(valid, offset)
-    for edit wall in described.walls {
-      wall.kind = "{wall.loss_db} dB"
-      wall.edge_joints = edge_joints.find(wall.segment, described.floor)
-    }
+    for edit wall in described.walls { wall.kind = "{wall.loss_db} dB" }
 
     routes = described.routes.map(route => Route {
       ..route,

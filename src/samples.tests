@@ -9,7 +9,7 @@ pub fn radio(name: Str, x: Int, y: Int, power_dbm: Level = 0) -> Radio {
 }
 
 pub fn wall(start: Point, end: Point, loss_db: Loss) -> Wall {
-  Wall { segment: Segment { start, end }, kind: "brick", loss_db, edge_joints: [] }
+  Wall { segment: Segment { start, end }, kind: "brick", loss_db }
 }
 
 pub fn route(name: Str, points: [Point], is_one_way: Bool = false) -> Route {

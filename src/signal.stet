@@ -1,8 +1,9 @@
 // Estimates each radio's signal at a point: its power, less the loss over the straight path, less
 // the loss of every wall on that path.
 import parallel
-import ./factory { Cell, Decibels, Factory, Radio, Wall }
+import ./factory { Cell, Decibels, Factory, Radio }
 import ./geometry { Point }
+import ./obstacle { Obstacle }
 import ./wall_index { WallIndex }
 
 pub data Heard { cell: Cell, dbm: Decibels }
@@ -10,21 +11,28 @@ pub data Heard { cell: Cell, dbm: Decibels }
 pub type Estimator {
   factory: read Factory,
   first_meter_loss_db: F64,
+  walls: List<Obstacle>,
   walls_by_cell: List<WallIndex>,
 }
   claim @walls_by_cell.size == @factory.radios.size
 
 pub fn Estimator.new(factory: Factory) -> Estimator {
   claim identical(result.factory, factory)
-  claim every cell, radio in factory.radios {
-    identical(result.walls_by_cell[cell], WallIndex(radio.at, factory.walls))
+  claim result.walls.size == factory.walls.size and every position, wall in factory.walls {
+    identical(result.walls[position], Obstacle(wall, factory.floor))
   }
 
+  claim every cell, radio in factory.radios {
+    identical(result.walls_by_cell[cell], WallIndex(radio.at, result.walls))
+  }
+
+  walls = factory.walls.map(wall => Obstacle(wall, factory.floor))
   Estimator {
     factory,
     // The first meter loses what it would in free space.
     first_meter_loss_db: 20.0 * factory.signal.frequency_mhz.log10() - 27.55,
-    walls_by_cell: parallel.map(factory.radios, radio => WallIndex(radio.at, factory.walls)),
+    walls_by_cell: parallel.map(factory.radios, radio => WallIndex(radio.at, walls)),
+    walls,
   }
 }
 
@@ -43,10 +51,10 @@ pub spec fn Estimator.level(self, cell: Cell, point: Point) -> Int {
   radio = @factory.radios.get(cell) else return 0
   index = @walls_by_cell.get(cell) else return 0
   @open_air_dbm(radio, point).units
-    - index.toward(point).sum(position => loss_at(@factory.walls, position, radio.at, point))
+    - index.toward(point).sum(position => loss_at(@walls, position, radio.at, point))
 }
 
-spec fn loss_at(walls: [Wall], position: Size, source: Point, target: Point) -> Int {
+spec fn loss_at(walls: [Obstacle], position: Size, source: Point, target: Point) -> Int {
   claim result >= 0
 
   wall = walls.get(position) else return 0
@@ -97,9 +105,9 @@ pub fn Estimator.usable_dbm(
     invariant dbm >= weakest
       and dbm.units
         == @level(cell, point)
-          + positions[done..].sum(each => loss_at(@factory.walls, each, radio.at, point))
+          + positions[done..].sum(each => loss_at(@walls, each, radio.at, point))
 
-    wall = @factory.walls[position]
+    wall = @walls[position]
     if wall.blocks(radio.at, point) { dbm -= wall.loss_db }
     if dbm < weakest { return none }
   }

@@ -1,5 +1,6 @@
 import random
 import ./factory { SignalModel }
+import ./geometry { Segment }
 import ./samples { Sketch, at, hall, radio, wall }
 
 test "a signal fades with distance, until it can't be used" {
@@ -31,14 +32,28 @@ test "each wall on the path takes its loss, and no other does" {
   expect Estimator(factory).usable_dbm(0, at(10, 5)) == -69.5
 }
 
+// No signal slips round a wall at the edge of a hall, so it's as if the wall went on outside.
+fn carried_on(segment: Segment, far_corner: Point) -> Segment {
+  [start, end] = [segment, segment.reversed()].map(each => {
+    (tip, other) = (each.start, each.end)
+    leaves_edge = (tip.x != other.x and [0, far_corner.x].has(tip.x))
+      or (tip.y != other.y and [0, far_corner.y].has(tip.y))
+    if leaves_edge { Point { x: 2 * tip.x - other.x, y: 2 * tip.y - other.y } } else { tip }
+  }) else panic("a wall has two ends")
+
+  Segment { start, end }
+}
+
 // Tries every wall, and takes no shortcut.
 fn plain_heard(factory: Factory, point: Point) -> List<Heard> {
+  walls =
+    factory.walls.map(each => (carried_on(each.segment, factory.floor.corners[2]), each.loss_db))
   var heard = List<Heard>()
   for cell, each in factory.radios {
     path_loss = 40.0 + 20.0 * max(each.at.distance_m(point), 1.0).log10()
     var dbm = each.power_dbm - (Decibels.from_float(path_loss, :half_up) else panic("it's finite"))
-    for crossed in factory.walls {
-      if crossed.segment.blocks(each.at, point) { dbm -= crossed.loss_db }
+    for (segment, loss_db) in walls {
+      if segment.blocks(each.at, point) { dbm -= loss_db }
     }
 
     if dbm >= -80 { heard.push(Heard { cell, dbm }) }

@@ -1,8 +1,8 @@
 // Sorts the walls by their direction from one radio, so that an estimate only has to test the few
 // that lie its way.
 import math { tau }
-import ./factory { Wall }
 import ./geometry { Point }
+import ./obstacle { Obstacle }
 
 const sector_count = 256
 
@@ -14,7 +14,7 @@ const joint_range = 64 * geometry.rounding_slack
 pub type WallIndex { source: Point, sectors: List<List<Size>> }
   claim @sectors.size == sector_count
 
-pub fn WallIndex.new(source: Point, walls: [Wall]) -> WallIndex {
+pub fn WallIndex.new(source: Point, walls: [Obstacle]) -> WallIndex {
   var sectors = List.filled(sector_count, List<Size>())
   for position, wall in walls {
     (start, end) = (wall.segment.start, wall.segment.end)
@@ -22,7 +22,7 @@ pub fn WallIndex.new(source: Point, walls: [Wall]) -> WallIndex {
 
     // Angles are rounded, so a wall is also put in the next sector on each side.
     first = sector_of(source, right) - 1
-    span = if wall.edge_joints.any(joint => joint.at.is_within(joint_range, source)) {
+    span = if wall.meets_edge_within(joint_range, source) {
       sector_count - 1
     } else {
       (sector_of(source, left) + 1 - first).floor_mod(sector_count)

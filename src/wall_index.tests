@@ -1,12 +1,17 @@
-import ./edge_joints
 import ./geometry { Segment }
-import ./samples { wall }
+import ./samples { at }
+
+// A wall in a hall that's 9 m square.
+fn wall(start: Point, end: Point) -> Obstacle {
+  Obstacle(samples.wall(start, end, 1), samples.hall(9, 9, []).floor)
+}
 
 fn check(source: Point, segment: Segment, target: Point) {
   if segment.has(source) { return }
-  listed = WallIndex(source, [wall(segment.start, segment.end, 1)]).toward(target).size
+  walls = [wall(segment.start, segment.end)]
+  listed = WallIndex(source, walls).toward(target).size
   expect listed <= 1
-  if segment.blocks(source, target) { expect listed == 1 }
+  if segment.blocks(source, target) or walls[0].blocks(source, target) { expect listed == 1 }
 }
 
 test "a wall that blocks a path is listed once" (source: Point, segment: Segment, target: Point) {
@@ -24,17 +29,13 @@ test "so is a long one that all but touches the radio" {
 }
 
 test "a wall in another direction isn't listed" {
-  index = WallIndex(samples.at(0, 0), [wall(samples.at(5, -1), samples.at(5, 1), 1)])
-  expect index.toward(samples.at(9, 0)) == [0]
-  expect index.toward(samples.at(9, 9)) == [] and index.toward(samples.at(-9, 0)) == []
+  index = WallIndex(at(0, 0), [wall(at(5, -1), at(5, 1))])
+  expect index.toward(at(9, 0)) == [0]
+  expect index.toward(at(9, 9)) == [] and index.toward(at(-9, 0)) == []
 }
 
 test "so is one that blocks a path just outside the floor's edge, however near the radio is" {
-  floor = samples.hall(9, 9, []).floor
-  segment = Segment { start: samples.at(5, 0), end: samples.at(5, 9) }
-  walls = [
-    Wall { ..wall(segment.start, segment.end, 1), edge_joints: edge_joints.find(segment, floor) },
-  ]
+  walls = [wall(at(5, 0), at(5, 9))]
   for x in 4500..=4990 by 10 {
     (source, target) = (Point { x, y: 0 }, Point { x: 5001, y: -3 })
     expect walls[0].blocks(source, target) and WallIndex(source, walls).toward(target) == [0]

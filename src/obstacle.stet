@@ -1,11 +1,43 @@
-// Finds where a wall ends on the floor's edge. A signal along the edge passes right by that end,
-// and is taken to pass it on the floor's side, so that it can't slip round the wall.
-import ./geometry { Coordinate, Outline, Point, Segment, rounding_slack }
+// A wall as a signal meets it. Where a wall ends on the floor's edge, a signal along the edge
+// passes right by that end. It's taken to pass on the floor's side, so that it can't slip round the
+// wall.
+import ./factory { Loss, Wall }
+import ./geometry { Coordinate, Distance, Outline, Point, Segment, rounding_slack }
+
+pub type Obstacle {
+  pub readonly segment: Segment,
+  pub readonly loss_db: Loss,
+  edge_joints: List<EdgeJoint>,
+}
+
+pub fn Obstacle.new(wall: Wall, floor: Outline) -> Obstacle {
+  claim result.segment == wall.segment and result.loss_db == wall.loss_db
+
+  Obstacle {
+    segment: wall.segment,
+    loss_db: wall.loss_db,
+    edge_joints: find_joints(wall.segment, floor),
+  }
+}
+
+// Whether the wall takes its loss from a signal. The source must not be on the wall.
+pub fn Obstacle.blocks(self, source: Point, target: Point) -> Bool {
+  if not @segment.separates(source, target) { return false }
+  match @edge_joints.first_where(joint => joint.is_on_path(source, target)) {
+    some(joint) => joint.is_inside
+    none => @segment.blocks(source, target)
+  }
+}
+
+// Whether the wall ends on the floor's edge that near to a point, or nearer.
+pub fn Obstacle.meets_edge_within(self, millimeters: Distance, point: Point) -> Bool {
+  @edge_joints.any(joint => joint.at.is_within(millimeters, point))
+}
 
 // The edge runs with the floor on its left. The wall leaves it on that side, or else the other.
-pub data EdgeJoint { at: Point, edge: Segment, is_inside: Bool }
+data EdgeJoint { at: Point, edge: Segment, is_inside: Bool }
 
-pub fn find(wall: Segment, floor: Outline) -> List<EdgeJoint> {
+fn find_joints(wall: Segment, floor: Outline) -> List<EdgeJoint> {
   var joints = List<EdgeJoint>()
   for index in 0..floor.corners.size {
     drawn = floor.edge(index)
@@ -41,7 +73,7 @@ fn has_floor_on_left(edge: Segment, point: Point, floor: Outline) -> Bool {
 }
 
 // Whether a path passes this joint along the edge, or on its way from the floor to the edge.
-pub fn EdgeJoint.is_on_path(self, source: Point, target: Point) -> Bool {
+fn EdgeJoint.is_on_path(self, source: Point, target: Point) -> Bool {
   Segment { start: source, end: target }.is_within(rounding_slack, @at)
     and @edge.is_in_line(rounding_slack, target)
     and (@edge.is_in_line(rounding_slack, source)
