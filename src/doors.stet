@@ -6,7 +6,7 @@ import ./geometry { Point, Segment }
 import ./handovers { Event, Handover, Spot, Trip }
 import ./journey
 import ./signal { Estimator, Heard }
-import ./vantage
+import ./course
 
 // A trip's way up to a door or on from it, and the cells that are usable on that way by the door.
 pub data Arm { spot: Spot, is_trip_end: Bool, heard: List<Heard> }
@@ -24,8 +24,9 @@ pub fn arms(path: [Point], route: Route, doors: Set<Point>, estimator: Estimator
     for door in candidates {
       if door == leg.end or not leg.has(door) { continue }
       distance_m = start_m + leg.start.distance_m(door)
-      step = geometry.on_side_of(leg.end, door, route.walls_met)
-      point = vantage.of_step(step, Segment { start: leg.end, end: door }, leg.end, route.walls_met)
+      step = course.sidestep(leg.end, door, route.walls_met)
+      point =
+        course.find_vantage(step, Segment { start: leg.end, end: door }, leg.end, route.walls_met)
       found.push(Arm {
         spot: Spot { distance_m, at: door },
         is_trip_end: distance_m == 0.0,

@@ -1,6 +1,6 @@
 // What the engineer has described, once it has been read and checked.
 import ./geometry { Outline, Point, Segment }
-import ./vantage
+import ./course
 
 // Signal levels are exact hundredths, so a sum of losses doesn't depend on the walls' order.
 pub type Decibels = Decimal(2)
@@ -38,13 +38,13 @@ pub fn Route.is_on_wall(self, point: Point) -> Bool { @walls_met.any(wall => wal
 // Where the signals are estimated for a step at one of the route's points, or on the leg before it.
 // That's the same whichever way it's driven.
 pub fn Route.vantage(self, index: Size, step: Point) -> Point {
-  claim vantage.stands_for(result, step, @walls_met)
+  claim course.is_vantage_of(result, step, @walls_met)
 
   end = @drawn[index]
   before = @drawn[..index].last_where(point => point != end)
   after = @drawn[index..].first_where(point => point != end)
   start = before else after else end
-  vantage.of_step(step, Segment { start, end }, after else start, @walls_met)
+  course.find_vantage(step, Segment { start, end }, after else start, @walls_met)
 }
 
 pub type Frequency = F64 where 1.0 <= it <= 1_000_000.0, "must be 1 to 1,000,000 MHz"

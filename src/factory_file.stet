@@ -5,7 +5,7 @@ import ./factory {
   Cell, Factory, Identity, Level, Loss, Millimeters, Radio, Route, SignalModel, Wall,
 }
 import ./geometry { Outline, Point, Segment }
-import ./vantage
+import ./course
 
 // In millimeters. Any nearer to a slanted wall, and rounding could have picked a radio's side.
 const wall_clearance = 10
@@ -253,11 +253,11 @@ fn slip_in(leg: Segment, floor: Outline, walls: [Wall]) -> Text? {
 }
 
 fn keep_sides(points: [Point], walls: [Wall]) -> List<Point> {
-  geometry.keep_sides(points, walls.map(wall => wall.segment))
+  course.keep_sides(points, walls.map(wall => wall.segment))
 }
 
 fn walls_met(points: [Point], walls: [Wall]) -> List<Segment> {
-  vantage.walls_met(points, walls.map(wall => wall.segment))
+  course.walls_met(points, walls.map(wall => wall.segment))
 }
 
 fn read_pool(entries: [PoolEntry]) -> List<Identity> {

@@ -44,10 +44,12 @@ fn is_left(start: Point, end: Point, point: Point) -> Bool {
   if side != 0 { side > 0 } else if end.y != start.y { end.y < start.y } else { end.x > start.x }
 }
 
-// Whether a point is in the angle at the corner that goes counterclockwise from first to last.
-pub fn is_between(corner: Point, first: Point, point: Point, last: Point) -> Bool {
-  (is_past_first, is_past_last) = (is_left(corner, first, point), is_left(corner, last, point))
-  if turn(corner, first, last) >= 0 {
+// The space around a corner, counterclockwise from the way to `first` until the way to `last`.
+pub data Angle { corner: Point, first: Point, last: Point }
+
+pub fn Angle.has(self, point: Point) -> Bool {
+  (is_past_first, is_past_last) = (is_left(@corner, @first, point), is_left(@corner, @last, point))
+  if turn(@corner, @first, @last) >= 0 {
     is_past_first and not is_past_last
   } else {
     is_past_first or not is_past_last
@@ -214,49 +216,6 @@ pub fn segments(points: [Point]) -> List<Segment> {
   }
 
   joined
-}
-
-// A path that touches a wall hasn't passed through it. So a point that's exactly on a wall is moved
-// to the side that the path comes from, or at its start, to the side that it sets off on.
-pub fn keep_sides(path: [Point], walls: [Segment]) -> List<Point> {
-  require not path.is_empty()
-  claim result.size == path.size
-  claim every at, point in path { stands_for(result[at], point, walls) }
-
-  var kept = List<Point>()
-  var from = path.first_where(point => point != path[0]) else path[0]
-  for point in path {
-    from = on_side_of(from, point, walls)
-    kept.push(from)
-  }
-
-  kept
-}
-
-// A point is moved only if it's on a wall, and then by no more than a millimeter each way.
-spec fn stands_for(moved: Point, point: Point, walls: [Segment]) -> Bool {
-  opaque
-  moved == point
-    or (walls.any(wall => wall.has(point))
-      and -1 <= moved.x - point.x <= 1
-      and -1 <= moved.y - point.y <= 1)
-}
-
-// A point in the tip of a corner of 45 degrees or less may have nowhere to go, and then it stays.
-pub fn on_side_of(from: Point, point: Point, walls: [Segment]) -> Point {
-  claim stands_for(result, point, walls)
-
-  touched = walls.filter(wall => wall.has(point))
-  if touched.is_empty() { return point }
-  for east in [0, -1, 1] {
-    for north in [0, -1, 1] {
-      x = Coordinate.of(point.x + east) else continue
-      y = Coordinate.of(point.y + north) else continue
-      if not touched.any(wall => wall.separates(from, Point { x, y })) { return Point { x, y } }
-    }
-  }
-
-  point
 }
 
 pub fn bounds(points: [Point]) -> Bounds {

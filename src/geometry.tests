@@ -72,16 +72,4 @@ test "a point along a segment is the same from either end" (start: Spot, end: Sp
   expect there.point_at(2, 7) == back.point_at(5, 7)
 }
 
-test "a path that runs along a wall stays on the side that it came from" {
-  walls: List<Segment> = [Segment { start: at(0, 10), end: at(90, 10) }]
-  expect keep_sides([at(20, 0), at(20, 10), at(50, 10), at(50, 20)], walls)
-    == [at(20, 0), at(20, 9), at(50, 9), at(50, 20)]
-}
-
-test "a wall at the limit of the coordinates doesn't move a point past it" {
-  far = 1_000_000_000
-  walls: List<Segment> = [Segment { start: at(far, -far), end: at(-far, -far + 1) }]
-  expect keep_sides([at(0, -far), at(far, -far)], walls) == [at(0, -far), at(far - 1, -far)]
-}
-
 expect bounds([at(1, 5), at(-2, 7), at(3, 6)]) == Bounds { low: at(-2, 5), high: at(3, 7) }

@@ -5,7 +5,7 @@ import ./geometry { Point, Segment }
 import ./handovers { Event, Spot }
 import ./junctions
 import ./signal { Estimator, Heard }
-import ./vantage
+import ./course
 
 // A place where the signals were estimated, the cells that are usable there, and whether a cart may
 // join the route there.
@@ -38,7 +38,7 @@ pub spec fn is_heard(steps: [Step], estimator: Estimator, walls: [Segment]) -> B
 pub spec fn Step.is_heard(self, estimator: Estimator, walls: [Segment]) -> Bool {
   opaque
   any point: Point {
-    vantage.stands_for(point, @spot.at, walls) and identical(@heard, estimator.heard_at(point))
+    course.is_vantage_of(point, @spot.at, walls) and identical(@heard, estimator.heard_at(point))
   }
 }
 
