@@ -12,13 +12,54 @@
 // fall on a corner or be rounded across a slanted wall, and a millimeter from a corner may still be
 // in its shadow. A vantage alone would leave the steps laid out from the wall itself, with no side
 // to fall back on where walls are too close together to have a clear point between them.
+import ./factory { Route, Wall }
 import ./geometry { Angle, Coordinate, Point, Segment, rounding_slack }
 
 // In millimeters, how far each way the estimate may be from the step.
 const widest_shift = 10
 
+// A route as it's driven among the walls.
+pub type Course {
+  pub readonly drawn: List<Point>,
+  pub readonly points: List<Point>,   // each drawn point after its sidestep
+  pub readonly walls: List<Segment>,  // those that it crosses, touches or all but touches
+}
+  claim @points.size == @drawn.size and @drawn.size >= 2
+  claim every at, point in @drawn { is_sidestep_of(@points[at], point, @walls) }
+
+pub fn Course.new(route: Route, all_walls: [Wall]) -> Course {
+  claim result.drawn == route.points
+  claim every met in result.walls {
+    any wall in all_walls { wall.segment == met }
+  }
+
+  walls = walls_met(route.points, all_walls.map(wall => wall.segment))
+  Course { drawn: route.points, points: keep_sides(route.points, walls), walls }
+}
+
+// For a point that's on the route, whether it's exactly on a wall too.
+pub fn Course.is_on_wall(self, point: Point) -> Bool { @walls.any(wall => wall.has(point)) }
+
+// Where the signals are estimated for a step at one of the route's points, or on the leg before it.
+// That's the same whichever way it's driven.
+pub fn Course.vantage(self, index: Size, step: Point) -> Point {
+  claim is_vantage_of(result, step, @walls)
+
+  end = @drawn[index]
+  before = @drawn[..index].last_where(point => point != end)
+  after = @drawn[index..].first_where(point => point != end)
+  start = before else after else end
+  find_vantage(step, Segment { start, end }, after else start, @walls)
+}
+
+// Where they're estimated for the way between a door and a point that the route has next to it. The
+// way counts as a route that comes from that point and ends at the door, so it gets both moves.
+pub fn Course.vantage_by_door(self, door: Point, from: Point) -> Point {
+  find_vantage(sidestep(from, door, @walls), Segment { start: from, end: door }, from, @walls)
+}
+
 // The walls that could be by a step of this path.
-pub fn walls_met(path: [Point], walls: [Segment]) -> List<Segment> {
+fn walls_met(path: [Point], walls: [Segment]) -> List<Segment> {
   (area, legs) = (geometry.bounds(path), geometry.segments(path))
   walls.filter(wall => {
     wall.may_be_within(rounding_slack, area)
@@ -28,7 +69,7 @@ pub fn walls_met(path: [Point], walls: [Segment]) -> List<Segment> {
 
 // A path that touches a wall hasn't passed through it. So a point that's exactly on a wall is moved
 // to the side that the path comes from, or at its start, to the side that it sets off on.
-pub fn keep_sides(path: [Point], walls: [Segment]) -> List<Point> {
+fn keep_sides(path: [Point], walls: [Segment]) -> List<Point> {
   require not path.is_empty()
   claim result.size == path.size
   claim every at, point in path { is_sidestep_of(result[at], point, walls) }
@@ -53,7 +94,7 @@ spec fn is_sidestep_of(moved: Point, point: Point, walls: [Segment]) -> Bool {
 }
 
 // A point in the tip of a corner of 45 degrees or less may have nowhere to go, and then it stays.
-pub fn sidestep(from: Point, point: Point, walls: [Segment]) -> Point {
+fn sidestep(from: Point, point: Point, walls: [Segment]) -> Point {
   claim is_sidestep_of(result, point, walls)
 
   touched = walls.filter(wall => wall.has(point))
@@ -79,7 +120,7 @@ pub spec fn is_vantage_of(vantage: Point, step: Point, walls: [Segment]) -> Bool
 }
 
 // The step is on `leg`, as it's drawn, and the route goes `onward` from that leg's end.
-pub fn find_vantage(step: Point, leg: Segment, onward: Point, walls: [Segment]) -> Point {
+fn find_vantage(step: Point, leg: Segment, onward: Point, walls: [Segment]) -> Point {
   claim is_vantage_of(result, step, walls)
 
   near = walls.filter(wall => wall.is_within(rounding_slack, step))

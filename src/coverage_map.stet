@@ -161,9 +161,10 @@ fn draw_walls(view: View, factory: Factory) -> Html {
 
 fn draw_routes(view: View, factory: Factory, made: Plan) -> Html {
   var shapes = List<Html>()
-  for route in factory.routes {
+  for trip in made.trips {
+    if trip.direction is :back { continue }
     shapes.push(
-      "<polyline points='{view.points(route.points)}' fill='none' stroke='{route_color}' stroke-width='1.5' stroke-dasharray='6 3'><title>{route.name}</title></polyline>\n"
+      "<polyline points='{view.points(trip.points)}' fill='none' stroke='{route_color}' stroke-width='1.5' stroke-dasharray='6 3'><title>{trip.route}</title></polyline>\n"
     )
   }
 

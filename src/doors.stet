@@ -1,36 +1,33 @@
 // Follows a cart from one route onto another, or into its next lap, where they meet on a wall. Each
 // route keeps to its own side there, so a cart can arrive on a cell that it wouldn't stay on.
 import parallel
-import ./factory { Factory, Loss, Millimeters, Route }
-import ./geometry { Point, Segment }
+import ./course { Course }
+import ./factory { Factory, Loss, Millimeters }
+import ./geometry { Point }
 import ./handovers { Event, Handover, Spot, Trip }
 import ./journey
 import ./signal { Estimator, Heard }
-import ./course
 
 // A trip's way up to a door or on from it, and the cells that are usable on that way by the door.
 pub data Arm { spot: Spot, is_trip_end: Bool, heard: List<Heard> }
 
 // A door is any point of a route that's exactly on a wall.
-pub fn find(routes: [Route]) -> Set<Point> {
-  Set.of(routes.flat_map(route => route.drawn.filter(point => route.is_on_wall(point))))
+pub fn find(courses: [Course]) -> Set<Point> {
+  Set.of(courses.flat_map(course => course.drawn.filter(point => course.is_on_wall(point))))
 }
 
 // The ways on from each door along a path, which is the route as it's drawn or reversed.
-pub fn arms(path: [Point], route: Route, doors: Set<Point>, estimator: Estimator) -> List<Arm> {
-  candidates = doors.keys().filter(door => route.is_on_wall(door))
+pub fn arms(path: [Point], course: Course, doors: Set<Point>, estimator: Estimator) -> List<Arm> {
+  candidates = doors.keys().filter(door => course.is_on_wall(door))
   var found = List<Arm>(), start_m = 0.0
   for leg in geometry.segments(path) {
     for door in candidates {
       if door == leg.end or not leg.has(door) { continue }
       distance_m = start_m + leg.start.distance_m(door)
-      step = course.sidestep(leg.end, door, route.walls_met)
-      point =
-        course.find_vantage(step, Segment { start: leg.end, end: door }, leg.end, route.walls_met)
       found.push(Arm {
         spot: Spot { distance_m, at: door },
         is_trip_end: distance_m == 0.0,
-        heard: estimator.heard_at(point),
+        heard: estimator.heard_at(course.vantage_by_door(door, leg.end)),
       })
     }
 

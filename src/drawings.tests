@@ -1,7 +1,7 @@
 // Walls, radios and routes that line up exactly, in drawings that are turned, slanted and mirrored.
 // What's right is known from the drawing, with no model of the geometry.
 import ./factory { Factory, Loss, Radio, Route, Wall }
-import ./factory_file
+import ./factory_file { expect_accepted }
 import ./geometry { Outline, Point, Segment }
 import ./handovers { Change, Handover }
 import ./plan
@@ -42,8 +42,8 @@ fn Lattice.factory(self, floor: [Place], radios: [Place]) -> Factory {
 
 // What happens on each trip.
 fn changes(described: Factory) -> List<List<Change>> {
-  loaded = factory_file.as_read(described)
-  handovers.drive_routes(loaded, Estimator(loaded))
+  expect_accepted(described)
+  handovers.drive_routes(described, Estimator(described))
     .map(trip => trip.events.map(event => event.change))
 }
 
@@ -77,7 +77,8 @@ test "a wall from edge to edge takes its loss once from each signal across it, a
   for (floor, wall) in drawings {
     for radio_along in [0, 1, 3, 4] {
       open = lattice.factory(floor, [(radio_along, radio_up)])
-      walled = factory_file.as_read(Factory { ..open, walls: lattice.walls(wall, 5) })
+      walled = Factory { ..open, walls: lattice.walls(wall, 5) }
+      expect_accepted(walled)
       (without_wall, with_wall) = (Estimator(open), Estimator(walled))
       for along in [0, 1, 3, 4] {
         for up in 0..=4 {
@@ -127,8 +128,8 @@ test "a wall reaches a slanted edge however its end is rounded, but not from a m
     walls: [samples.wall(end, samples.at(10, 10), 100)],
   }
 
-  loaded = factory_file.as_read(described)
-  expect Estimator(loaded).heard_at(samples.at(27, 9)).is_empty() == is_reached
+  expect_accepted(described)
+  expect Estimator(described).heard_at(samples.at(27, 9)).is_empty() == is_reached
 }
 
 type Around = Int where -2 <= it <= 2
@@ -222,11 +223,12 @@ fn follows_wall(stops: [(Near, Near)]) -> Bool {
 
 // The handovers that are on lists with no room, and whether a break in contact is reported.
 fn outcome(described: Factory) -> (Set<(Size, Size)>, Bool) {
-  loaded = factory_file.as_read(Factory { ..described, max_neighbors: 0 })
-  made = plan.make_plan(loaded)
+  no_room = Factory { ..described, max_neighbors: 0 }
+  expect_accepted(no_room)
+  made = plan.make_plan(no_room)
   var listed = Set<(Size, Size)>()
   for cell, list in made.lists { listed.extend(list.map(other => (cell, other))) }
-  found = problems.find_problems(loaded, made)
+  found = problems.find_problems(no_room, made)
   (listed, found.any(problem => problem is :gap(_, _, _) | :no_overlap(_, _, _)))
 }
 
@@ -305,7 +307,7 @@ fn expect_nothing_hidden(lattice: Lattice, whole: Route, routes: [Route]) {
 }
 
 fn runs_along(route: Route, walls: [Wall]) -> Bool {
-  geometry.segments(route.drawn).any(leg => walls.any(wall => leg.runs_along(wall.segment)))
+  geometry.segments(route.points).any(leg => walls.any(wall => leg.runs_along(wall.segment)))
 }
 
 test "cutting a route in two hides no handover and no lost contact" (

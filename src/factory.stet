@@ -1,6 +1,5 @@
 // What the engineer has described, once it has been read and checked.
 import ./geometry { Outline, Point, Segment }
-import ./course
 
 // Signal levels are exact hundredths, so a sum of losses doesn't depend on the walls' order.
 pub type Decibels = Decimal(2)
@@ -24,28 +23,7 @@ pub data Radio {
   leave_off: Set<Cell>,  // other radios, which its list should do without
 }
 
-pub data Route {
-  name: Text,
-  drawn: List<Point>,  // as given, which is what junctions go by
-  points: List<Point>,  // as driven, with each that's on a wall moved to the route's side of it
-  walls_met: List<Segment>,  // those that it crosses, touches or all but touches
-  is_one_way: Bool,
-} where points.size >= 2
-
-// For a point that's on the route, whether it's exactly on a wall too.
-pub fn Route.is_on_wall(self, point: Point) -> Bool { @walls_met.any(wall => wall.has(point)) }
-
-// Where the signals are estimated for a step at one of the route's points, or on the leg before it.
-// That's the same whichever way it's driven.
-pub fn Route.vantage(self, index: Size, step: Point) -> Point {
-  claim course.is_vantage_of(result, step, @walls_met)
-
-  end = @drawn[index]
-  before = @drawn[..index].last_where(point => point != end)
-  after = @drawn[index..].first_where(point => point != end)
-  start = before else after else end
-  course.find_vantage(step, Segment { start, end }, after else start, @walls_met)
-}
+pub data Route { name: Text, points: List<Point>, is_one_way: Bool } where points.size >= 2
 
 pub type Frequency = F64 where 1.0 <= it <= 1_000_000.0, "must be 1 to 1,000,000 MHz"
 pub type Exponent = F64 where 1.0 <= it <= 10.0, "must be 1 to 10"

@@ -5,7 +5,6 @@ import ./factory {
   Cell, Factory, Identity, Level, Loss, Millimeters, Radio, Route, SignalModel, Wall,
 }
 import ./geometry { Outline, Point, Segment }
-import ./course
 
 // In millimeters. Any nearer to a slanted wall, and rounding could have picked a radio's side.
 const wall_clearance = 10
@@ -59,7 +58,7 @@ FactoryFile is Json
 pub fn read_factory(source: [u8]) -> Factory {
   claim if succeeds and json.decode_strict<FactoryFile>(source) returns file {
     has_radios(result.radios, file.radios)
-      and has_routes(result.routes, file.routes, result.walls)
+      and has_routes(result.routes, file.routes)
       and has_pool(result.pool, file.identity_pool)
       and result.max_neighbors == file.max_neighbors
       and identical(result.signal, file.signal)
@@ -109,13 +108,11 @@ spec fn has_leave_off(cells: Set<Cell>, entry: RadioEntry, entries: [RadioEntry]
     }
 }
 
-spec fn has_routes(routes: [Route], entries: [RouteEntry], walls: [Wall]) -> Bool {
+spec fn has_routes(routes: [Route], entries: [RouteEntry]) -> Bool {
   routes.size == entries.size and every number, entry in entries {
     routes[number].name == entry.name
       and routes[number].is_one_way == entry.one_way
-      and routes[number].drawn == entry.points.map(to_point)
-      and routes[number].points == keep_sides(entry.points.map(to_point), walls)
-      and routes[number].walls_met == walls_met(entry.points.map(to_point), walls)
+      and routes[number].points == entry.points.map(to_point)
   }
 }
 
@@ -216,7 +213,7 @@ fn read_leave_off(
 }
 
 fn read_routes(entries: [RouteEntry], floor: Outline, walls: [Wall]) -> List<Route> {
-  claim if succeeds { has_routes(result, entries, walls) }
+  claim if succeeds { has_routes(result, entries) }
 
   refuse_repeats("routes", entries.map(entry => entry.name))
   entries.map(entry => {
@@ -233,13 +230,7 @@ fn read_routes(entries: [RouteEntry], floor: Outline, walls: [Wall]) -> List<Rou
       }
     }
 
-    Route {
-      name: entry.name,
-      drawn: points,
-      points: keep_sides(points, walls),
-      walls_met: walls_met(points, walls),
-      is_one_way: entry.one_way,
-    }
+    Route { name: entry.name, points, is_one_way: entry.one_way }
   })
 }
 
@@ -250,14 +241,6 @@ fn slip_in(leg: Segment, floor: Outline, walls: [Wall]) -> Text? {
   }
 
   none
-}
-
-fn keep_sides(points: [Point], walls: [Wall]) -> List<Point> {
-  course.keep_sides(points, walls.map(wall => wall.segment))
-}
-
-fn walls_met(points: [Point], walls: [Wall]) -> List<Segment> {
-  course.walls_met(points, walls.map(wall => wall.segment))
 }
 
 fn read_pool(entries: [PoolEntry]) -> List<Identity> {

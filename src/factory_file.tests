@@ -1,3 +1,4 @@
+import ./course { Course }
 import ./handovers
 import ./junctions { Junctions }
 import ./samples { Few, Sketch }
@@ -101,7 +102,7 @@ test "two routes can't share a name, or the report couldn't tell them apart" {
 test "a junction goes by a point as it's given, though one on a wall is moved for driving" {
   spur = `"routes": [{"name": "Spur", "points": [[22, 5], [22, 12]]}, `
   hall = read_factory(sample.replace(`"routes": [`, spur).replace("15]", "12.5]"))
-  expect hall.routes[0].points[1] == Point { x: 22_000, y: 11_999 }
+  expect Course(hall.routes[0], hall.walls).points[1] == Point { x: 22_000, y: 11_999 }
   expect Junctions(hall).is_near(samples.at(22, 12))
 }
 
@@ -138,8 +139,10 @@ fn file_for(described: Factory) -> FactoryFile {
   }
 }
 
-// A factory as the program would have it, once it had read the file.
-pub fn as_read(described: Factory) -> Factory { read_factory(json.encode(file_for(described))) }
+fn read_back(described: Factory) -> Factory { read_factory(json.encode(file_for(described))) }
+
+// The factory is one that an engineer could give the program.
+pub fn expect_accepted(described: Factory) { expect read_back(described) == described }
 
 test "a factory is accepted, and reads back as it was written" (
   sketch: Sketch,
@@ -147,26 +150,9 @@ test "a factory is accepted, and reads back as it was written" (
   route_step: Millimeters,
   leave_offs: samples.LeaveOffs,
 ) {
-  // A factory's file can't have a leg along a wall.
-  var valid = Factory {
-    ..samples.with_leave_offs(sketch.factory(), leave_offs),
-    grid_step,
-    route_step,
-  }
-
-  legs = valid.routes.flat_map(route => geometry.segments(route.points))
-  valid.walls.retain(wall => not legs.any(leg => share_two_places(leg, wall.segment)))
+  valid = Factory { ..samples.with_leave_offs(sketch.factory(), leave_offs), grid_step, route_step }
   for offset in [Point { x: -6001, y: -77 }, Point { x: 999_000_123, y: -999_000_456 }] {
-    var described = samples.moved(valid, offset)
-    for edit wall in described.walls { wall.kind = "{wall.loss_db} dB" }
-
-    routes = described.routes.map(route => Route {
-      ..route,
-      points: keep_sides(route.points, described.walls),
-      walls_met: walls_met(route.points, described.walls),
-    })
-
-    expect as_read(described) == Factory { ..described, routes }
+    expect_accepted(samples.moved(valid, offset))
   }
 }
 
@@ -196,8 +182,8 @@ test "a cart that never leaves a room never loses the radio in it" (
     routes: [samples.route("Round", points)],
   }
 
-  loaded = as_read(described)
-  for trip in handovers.drive_routes(loaded, Estimator(loaded)) {
+  expect_accepted(described)
+  for trip in handovers.drive_routes(described, Estimator(described)) {
     expect trip.events.map(event => event.change) == [:start(0)]
   }
 }
@@ -211,7 +197,7 @@ fn verdict(corners: [Point], routes: [Route] = [], walls: [Wall] = []) -> Text {
     walls,
   }
 
-  _ = as_read(described) catch mistake { return mistake.message }
+  _ = read_back(described) catch mistake { return mistake.message }
   "accepted"
 }
 
@@ -275,18 +261,6 @@ test "a leg may cross the line that leads to a courtyard, but not the courtyard"
   expect_legs_held_to(outside + courtyard, (Few(each(0..=4)), Few(each(0..=4))))
 }
 
-// Segments that end on whole meters share more than a point only if they share two such places.
-fn share_two_places(one: Segment, other: Segment) -> Bool {
-  var shared = 0
-  for x in 0..=12 {
-    for y in 0..=12 {
-      if one.has(samples.at(x, y)) and other.has(samples.at(x, y)) { shared += 1 }
-    }
-  }
-
-  shared >= 2
-}
-
 test "a leg is refused just when it shares more than a point with a wall" (
   ends: [(Few, Few); 2],
   start: (Few, Few),
@@ -301,7 +275,7 @@ test "a leg is refused just when it shares more than a point with a wall" (
         route = samples.route("T", [leg.start, leg.start, leg.end])
         refused = "route T: the leg from points[1] to points[2] runs along a wall: move it to the side that the carts drive on"
         expect verdict(floor, [route], [wall])
-          == if share_two_places(leg, wall.segment) { refused } else { "accepted" }
+          == if samples.share_two_places(leg, wall.segment) { refused } else { "accepted" }
       }
     }
   }

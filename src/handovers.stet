@@ -1,7 +1,8 @@
 // Drives a cart along each route, and records where it changes cell or loses contact.
 import parallel
+import ./course { Course }
 import ./doors { Arm }
-import ./factory { Cell, Factory, Loss, Millimeters, Route }
+import ./factory { Cell, Factory, Loss, Millimeters }
 import ./geometry { Point }
 import ./journey { Step }
 import ./junctions { Junctions }
@@ -31,6 +32,7 @@ pub data Event { spot: Spot, change: Change }
 pub data Trip {
   route: Text,
   direction: Direction,
+  points: List<Point>,  // the route's, as they're driven
   events: List<Event>,
   end: Spot,
   steps: ProofOnly<List<Step>>,
@@ -190,25 +192,27 @@ pub spec fn cover_routes(trips: [Trip], factory: Factory, estimator: Estimator) 
   opaque
   every route in factory.routes, direction: Direction {
     if direction is :forward or not route.is_one_way {
-      any trip in trips { trip.follows(route, direction, factory, estimator) }
+      any trip in trips {
+        trip.route == route.name
+          and trip.follows(Course(route, factory.walls), direction, factory, estimator)
+      }
     }
   }
 }
 
-// The trip's steps are the route's, and have the cells that are usable there and the junctions.
+// The trip's steps are the course's, and have the cells that are usable there and the junctions.
 spec fn Trip.follows(
   self,
-  route: Route,
+  course: Course,
   direction: Direction,
   factory: Factory,
   estimator: Estimator,
 ) -> Bool {
   opaque
-  corners = if direction is :forward { route.points } else { route.points.reversed() }
-  @route == route.name
-    and @direction == direction
+  corners = if direction is :forward { course.points } else { course.points.reversed() }
+  @direction == direction
     and journey.is_along(@steps, corners, factory.route_step)
-    and journey.is_heard(@steps, estimator, route.walls_met)
+    and journey.is_heard(@steps, estimator, course.walls)
     and journey.is_joined(@steps, factory)
 }
 
@@ -227,24 +231,33 @@ pub fn drive_routes(factory: Factory, estimator: Estimator) -> List<Trip> {
   claim doors.are_followed(result, factory)
   claim every trip in result { trip.misses_nothing(factory.signal.handover_margin_db) }
 
-  var drives = List<(Route, Direction)>()
-  for done, route in factory.routes {
-    invariant every each in factory.routes[..done], direction: Direction {
-      if direction is :forward or not each.is_one_way {
-        any planned in drives { identical(planned, (each, direction)) }
+  var drives = List<(Size, Direction)>()
+  for number, route in factory.routes {
+    invariant every done in 0..number, direction: Direction {
+      if direction is :forward or not factory.routes[done].is_one_way {
+        drives.has((done, direction))
       }
     }
 
-    drives.push((route, :forward))
-    if not route.is_one_way { drives.push((route, :back)) }
+    drives.push((number, :forward))
+    if not route.is_one_way { drives.push((number, :back)) }
   }
 
+  courses = parallel.map(factory.routes, route => Course(route, factory.walls))
   joins = Junctions(factory)
-  all_doors = doors.find(factory.routes)
-  trips = parallel.map(
-    drives,
-    ((route, direction)) => drive(factory, estimator, joins, all_doors, route, direction),
-  )
+  all_doors = doors.find(courses)
+  trips = parallel.map(drives, ((number, direction)) => {
+    drive(
+      factory,
+      estimator,
+      joins,
+      all_doors,
+      factory.routes[number].name,
+      courses[number],
+      direction,
+    )
+  })
+
   doors.with_entries(trips, factory)
 }
 
@@ -253,24 +266,26 @@ fn drive(
   estimator: Estimator,
   joins: Junctions,
   all_doors: Set<Point>,
-  route: Route,
+  route: Str,
+  course: Course,
   direction: Direction,
 ) -> Trip {
-  claim if joins.are_of(factory) { result.follows(route, direction, factory, estimator) }
+  claim result.route == route
+  claim if joins.are_of(factory) { result.follows(course, direction, factory, estimator) }
   claim result.misses_nothing(factory.signal.handover_margin_db)
 
   points = match direction {
-    :forward => route.points
-    :back => route.points.reversed()
+    :forward => course.points
+    :back => course.points.reversed()
   }
 
   var spot = Spot { distance_m: 0.0, at: points[0] }
-  first = route.vantage(if direction is :forward { 0 } else { points.size - 1 }, spot.at)
+  first = course.vantage(if direction is :forward { 0 } else { points.size - 1 }, spot.at)
   var cart = Cart(spot, estimator.heard_at(first), factory.signal.handover_margin_db)
   for done, leg in geometry.segments(points) {
     invariant cart.margin_db == factory.signal.handover_margin_db
     invariant identical(spot, cart.steps[cart.steps.size - 1].spot)
-    invariant journey.is_heard(cart.steps, estimator, route.walls_met)
+    invariant journey.is_heard(cart.steps, estimator, course.walls)
     invariant if joins.are_of(factory) { journey.is_joined(cart.steps, factory) }
     invariant journey.points_of(cart.steps)
       == journey.points_along(points[..done + 1], factory.route_step)
@@ -282,7 +297,7 @@ fn drive(
     for step in 1..steps + 1 {
       invariant cart.margin_db == factory.signal.handover_margin_db
       invariant identical(spot, cart.steps[cart.steps.size - 1].spot)
-      invariant journey.is_heard(cart.steps, estimator, route.walls_met)
+      invariant journey.is_heard(cart.steps, estimator, course.walls)
       invariant if joins.are_of(factory) { journey.is_joined(cart.steps, factory) }
       invariant journey.points_of(cart.steps) == before + journey.points_on(leg, steps)[..step - 1]
 
@@ -297,7 +312,7 @@ fn drive(
         :back => points.size - 1 - if step == steps { done + 1 } else { done }
       }
 
-      cart.move_to(spot, estimator.heard_at(route.vantage(index, spot.at)), joins.is_near(spot.at))
+      cart.move_to(spot, estimator.heard_at(course.vantage(index, spot.at)), joins.is_near(spot.at))
     }
 
     prove leg == geometry.Segment { start: points[done], end: points[done + 1] }
@@ -306,15 +321,16 @@ fn drive(
       == before + journey.points_on(leg, steps)
   }
 
-  path = if direction is :forward { route.drawn } else { route.drawn.reversed() }
+  path = if direction is :forward { course.drawn } else { course.drawn.reversed() }
   Trip {
-    route: route.name,
+    route,
     direction,
+    points,
     events: cart.events,
     end: spot,
     steps: cart.steps,
-    arrivals: doors.arms(path.reversed(), route, all_doors, estimator),
-    departures: doors.arms(path, route, all_doors, estimator),
+    arrivals: doors.arms(path.reversed(), course, all_doors, estimator),
+    departures: doors.arms(path, course, all_doors, estimator),
     entries: [],
   }
 }

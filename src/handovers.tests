@@ -58,7 +58,7 @@ test "a cart that starts between two cells may be on the weaker one" {
 }
 
 test "each route is driven forward, and then back unless it's one-way" (sketch: Sketch) {
-  factory = sketch.factory()
+  factory = sketch.factory_off_meters()
   expected = factory.routes.flat_map(each => {
     var ends = List<(Text, Direction, Point, Point)>()
     ends.push((each.name, :forward, each.points[0], each.points[2]))
@@ -97,7 +97,7 @@ test "a trip has the handovers of a cart on any cell that it could start on" (
   y: samples.Meter,
 ) {
   factory = Factory {
-    ..sketch.factory(),
+    ..sketch.factory_off_meters(),
     routes: [route("Aisle", [at(0, y), at(12, y)], is_one_way: true)],
   }
 
@@ -140,7 +140,7 @@ test "a trip also has, once each, those of a cart that joins within a meter of a
   y: samples.Meter,
 ) {
   aisle = route("Aisle", [at(0, y), at(12, y)])
-  alone = Factory { ..sketch.factory(), routes: [aisle] }
+  alone = Factory { ..sketch.factory_off_meters(), routes: [aisle] }
   factory = Factory {
     ..alone,
     routes: [aisle] + spurs.map(x => route("Spur", [at(x, 0), at(x, 12)])),

@@ -26,8 +26,8 @@ spec fn is_junction(routes: [Route], point: Point) -> Bool {
 spec fn Leg.is_of(self, routes: [Route]) -> Bool {
   opaque
   route = routes.get(@route) else return false
-  any end in 1..route.drawn.size {
-    @segment == Segment { start: route.drawn[end - 1], end: route.drawn[end] }
+  any end in 1..route.points.size {
+    @segment == Segment { start: route.points[end - 1], end: route.points[end] }
   }
 }
 
@@ -166,7 +166,7 @@ fn legs_of(routes: [Route]) -> List<Leg> {
 
   var legs = List<Leg>()
   for route, each in routes {
-    legs += geometry.segments(each.drawn).map(segment => Leg { route, segment })
+    legs += geometry.segments(each.points).map(segment => Leg { route, segment })
   }
 
   legs

@@ -60,7 +60,7 @@ test "a cart that turns where two routes meet finds each cell that it needs on a
   x: samples.Meter,
   y: samples.Meter,
 ) {
-  var factory = Factory { ..sketch.factory(), max_neighbors: 0 }
+  var factory = Factory { ..sketch.factory_off_meters(), max_neighbors: 0 }
   for spur_end in [0, y] {
     (aisle, spur) = ([at(0, y), at(12, y)], [at(x, 12), at(x, spur_end)])
     factory.routes = [route("Aisle", aisle), route("Spur", spur)]

@@ -66,7 +66,7 @@ test "so is one that only a cart that joined at a junction would have" {
 
   // Where the route now starts, B is too weak to stay on.
   factory.radios[0].at = at(0, 4)
-  factory.routes = [route("Door", [at(2, 4), at(2, 2), at(10, 2)], is_one_way: true)]
+  factory.routes = [route("Door", [at(2, 4), at(2, 2), at(11, 2)], is_one_way: true)]
   expect problems_in(factory) == []
   factory.routes.push(route("Spur", [at(6, 0), at(6, 2)]))
   spot = Spot { distance_m: 10.0, at: at(10, 2) }
@@ -79,7 +79,11 @@ test "the gaps that are reported are the stretches with no usable cell" (
   sketch: Sketch,
   y: samples.Meter,
 ) {
-  factory = Factory { ..sketch.factory(), routes: [route("Aisle", [at(0, y), at(12, y)])] }
+  factory = Factory {
+    ..sketch.factory_off_meters(),
+    routes: [route("Aisle", [at(0, y), at(12, y)])],
+  }
+
   estimator = Estimator(factory)
   eastward = List.filled_by(13, x => at(x, y))
   var expected = List<Problem>()

@@ -9,11 +9,11 @@ pub fn radio(name: Str, x: Int, y: Int, power_dbm: Level = 0) -> Radio {
 }
 
 pub fn wall(start: Point, end: Point, loss_db: Loss) -> Wall {
-  Wall { segment: Segment { start, end }, kind: "brick", loss_db }
+  Wall { segment: Segment { start, end }, kind: "{loss_db} dB", loss_db }
 }
 
 pub fn route(name: Str, points: [Point], is_one_way: Bool = false) -> Route {
-  Route { name, drawn: points, points, walls_met: [], is_one_way }
+  Route { name, points, is_one_way }
 }
 
 // A hall with no walls or routes. A radio of 0 dBm is heard in it at -40 dBm from 1 m, at -60 dBm
@@ -44,7 +44,7 @@ pub fn break_for_the_weaker_cell() -> Factory {
   // A is still usable behind the wall. B isn't, and C isn't usable before it.
   var factory = hall(40, 4, [radio("A", 0, 2), radio("B", 0, 2, -2), radio("C", 11, 2, -22)])
   factory.walls = [wall(at(10, 0), at(10, 4), 19)]
-  factory.routes = [route("Door", [at(2, 2), at(10, 2)], is_one_way: true)]
+  factory.routes = [route("Door", [at(2, 2), at(11, 2)], is_one_way: true)]
   factory
 }
 
@@ -70,7 +70,33 @@ pub data Sketch {
   max_neighbors: Few,
 } where 1 <= radios.size <= 8, walls.size <= 12, routes.size <= 3
 
+// A factory that the program accepts, so it has no wall that a radio is on or a leg runs along.
 pub fn Sketch.factory(self) -> Factory {
+  var drawn = @drawn()
+  legs = drawn.routes.flat_map(each => geometry.segments(each.points))
+  drawn.walls.retain(built => {
+    not drawn.radios.any(each => built.segment.has(each.at))
+      and not legs.any(leg => share_two_places(leg, built.segment))
+  })
+
+  drawn
+}
+
+// The same, but each wall is kept, and moved 2 cm off the whole meters. No step on a whole meter is
+// then by a wall, so a plain model of a cart knows where its steps are, and what's heard at them.
+pub fn Sketch.factory_off_meters(self) -> Factory {
+  var drawn = @drawn()
+  for edit each in drawn.walls {
+    (start, end) = (each.segment.start, each.segment.end)
+    is_steep = (end.y - start.y).abs() >= (end.x - start.x).abs()
+    offset = if is_steep { Point { x: -20, y: 0 } } else { Point { x: 0, y: -20 } }
+    each.segment = Segment { start: plus(start, offset), end: plus(end, offset) }
+  }
+
+  drawn
+}
+
+fn Sketch.drawn(self) -> Factory {
   var drawn = hall(12, 12, [])
   for index, sketch in @radios {
     drawn.radios.push(Radio {
@@ -80,10 +106,8 @@ pub fn Sketch.factory(self) -> Factory {
   }
 
   for sketch in @walls {
-    built = wall(corner(sketch.start), corner(sketch.end), Loss(Loss.units(500 * sketch.thickness)))
-
-    // A factory's file can't have a radio on a wall.
-    if not drawn.radios.any(each => built.segment.has(each.at)) { drawn.walls.push(built) }
+    loss_db = Loss(Loss.units(500 * sketch.thickness))
+    drawn.walls.push(wall(corner(sketch.start), corner(sketch.end), loss_db))
   }
 
   for index, sketch in @routes {
@@ -97,6 +121,18 @@ pub fn Sketch.factory(self) -> Factory {
 }
 
 fn corner(position: (Meter, Meter)) -> Point { at(position.0, position.1) }
+
+// Segments that end on whole meters share more than a point only if they share two such places.
+pub fn share_two_places(one: Segment, other: Segment) -> Bool {
+  var shared = 0
+  for x in 0..=12 {
+    for y in 0..=12 {
+      if one.has(at(x, y)) and other.has(at(x, y)) { shared += 1 }
+    }
+  }
+
+  shared >= 2
+}
 
 // For each radio of a sketch, whether it leaves off each other one.
 pub type LeaveOffs = [[Bool; 8]; 8]
@@ -124,7 +160,6 @@ pub fn moved(take factory: Factory, offset: Point) -> Factory {
 
   factory.routes = factory.routes.map(each => Route {
     ..each,
-    drawn: each.drawn.map(point => plus(point, offset)),
     points: each.points.map(point => plus(point, offset)),
   })
 
