@@ -37,12 +37,65 @@ pub fn Course.new(route: Route, all_walls: [Wall]) -> Course {
   Course { drawn: route.points, points: keep_sides(route.points, walls), walls }
 }
 
+pub table Direction | label: Str {
+  forward           | "forward"
+  back              | "back"
+}
+
+// A leg as a cart drives it, from one of the course's points to the next, by their positions.
+pub data Leg { from: Size, to: Size, drawn: Segment, driven: Segment }
+
+pub spec fn Course.points_in(self, direction: Direction) -> [Point] {
+  if direction is :forward { @points } else { @points.reversed() }
+}
+
+// The legs, in the order that they're driven.
+pub fn Course.legs(self, direction: Direction) -> List<Leg> {
+  claim result.size == @points.size - 1
+  claim every at, leg in result {
+    leg.driven.start == @points_in(direction)[at]
+      and leg.driven.end == @points_in(direction)[at + 1]
+  }
+
+  last = @points.size - 1
+  List.filled_by(last, done => match direction {
+    :forward => @leg(done, done + 1)
+    :back => @leg(last - done, last - done - 1)
+  })
+}
+
+fn Course.leg(self, from: Size, to: Size) -> Leg {
+  Leg {
+    from,
+    to,
+    drawn: Segment { start: @drawn[from], end: @drawn[to] },
+    driven: Segment { start: @points[from], end: @points[to] },
+  }
+}
+
 // For a point that's on the route, whether it's exactly on a wall too.
 pub fn Course.is_on_wall(self, point: Point) -> Bool { @walls.any(wall => wall.has(point)) }
 
-// Where the signals are estimated for a step at one of the route's points, or on the leg before it.
-// That's the same whichever way it's driven.
-pub fn Course.vantage(self, index: Size, step: Point) -> Point {
+// Where the signals are estimated for the step that's `part` of `parts` along a leg.
+pub fn Course.vantage(self, leg: Leg, part: Int, parts: Int) -> Point {
+  claim is_vantage_of(result, leg.driven.point_at(part, parts), @walls)
+
+  // A step is judged by how the route is drawn up to it, so it's the same whichever way it's
+  // driven.
+  drawn_to = if part == 0 {
+    leg.from
+  } else if part == parts {
+    leg.to
+  } else {
+    max(leg.from, leg.to)
+  }
+
+  @vantage_up_to(drawn_to, leg.driven.point_at(part, parts))
+}
+
+// The step is at this one of the drawn points, or on the leg before it. A repeated point is
+// skipped.
+fn Course.vantage_up_to(self, index: Size, step: Point) -> Point {
   claim is_vantage_of(result, step, @walls)
 
   end = @drawn[index]

@@ -4,10 +4,11 @@ import ./cell_graph { CellGraph }
 import ./coverage { Coverage }
 import ./factory { Decibels, Factory }
 import ./geometry { Bounds, Point }
-import ./handovers { Direction, Event }
+import ./handovers { Event }
 import ./plan { Plan }
 import ./report { tenths }
 import ./signal { Heard }
+import ./course
 
 const cell_colors: List<Text> = [
   "#a6cee3", "#b2df8a", "#fdbf6f", "#cab2d6", "#fbb4ae", "#8dd3c7",
@@ -181,7 +182,7 @@ fn draw_routes(view: View, factory: Factory, made: Plan) -> Html {
 }
 
 // The color of an event's marker and its tooltip, or none if it isn't drawn.
-fn marker_for(factory: Factory, direction: Direction, event: Event) -> (Text, Text)? {
+fn marker_for(factory: Factory, direction: course.Direction, event: Event) -> (Text, Text)? {
   match event.change {
     :contact_lost => (alarm_color, "contact lost")
     :contact_regained(cell) => (alarm_color, "contact regained with {factory.name_of(cell)}")

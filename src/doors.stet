@@ -3,7 +3,7 @@
 import parallel
 import ./course { Course }
 import ./factory { Factory, Loss, Millimeters }
-import ./geometry { Point }
+import ./geometry { Point, Segment }
 import ./handovers { Event, Handover, Spot, Trip }
 import ./journey
 import ./signal { Estimator, Heard }
@@ -17,10 +17,10 @@ pub fn find(courses: [Course]) -> Set<Point> {
 }
 
 // The ways on from each door along a path, which is the route as it's drawn or reversed.
-pub fn arms(path: [Point], course: Course, doors: Set<Point>, estimator: Estimator) -> List<Arm> {
+pub fn arms(path: [Segment], course: Course, doors: Set<Point>, estimator: Estimator) -> List<Arm> {
   candidates = doors.keys().filter(door => course.is_on_wall(door))
   var found = List<Arm>(), start_m = 0.0
-  for leg in geometry.segments(path) {
+  for leg in path {
     for door in candidates {
       if door == leg.end or not leg.has(door) { continue }
       distance_m = start_m + leg.start.distance_m(door)

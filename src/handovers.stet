@@ -8,11 +8,6 @@ import ./journey { Step }
 import ./junctions { Junctions }
 import ./signal { Estimator, Heard }
 
-pub table Direction | label: Str {
-  forward           | "forward"
-  back              | "back"
-}
-
 // A place on a route, and how far the cart has driven to reach it.
 pub data Spot { distance_m: F64, at: Point }
 
@@ -31,8 +26,8 @@ pub data Event { spot: Spot, change: Change }
 
 pub data Trip {
   route: Text,
-  direction: Direction,
-  points: List<Point>,  // the route's, as they're driven
+  direction: course.Direction,
+  points: List<Point>,  // the route's, each after its sidestep
   events: List<Event>,
   end: Spot,
   steps: ProofOnly<List<Step>>,
@@ -190,7 +185,7 @@ pub fn handover_between(from: Cell, to: Cell, last_heard: [Heard], heard: [Heard
 // Each route has a trip forward, and one back unless it's one-way.
 pub spec fn cover_routes(trips: [Trip], factory: Factory, estimator: Estimator) -> Bool {
   opaque
-  every route in factory.routes, direction: Direction {
+  every route in factory.routes, direction: course.Direction {
     if direction is :forward or not route.is_one_way {
       any trip in trips {
         trip.route == route.name
@@ -204,14 +199,13 @@ pub spec fn cover_routes(trips: [Trip], factory: Factory, estimator: Estimator) 
 spec fn Trip.follows(
   self,
   course: Course,
-  direction: Direction,
+  direction: course.Direction,
   factory: Factory,
   estimator: Estimator,
 ) -> Bool {
   opaque
-  corners = if direction is :forward { course.points } else { course.points.reversed() }
   @direction == direction
-    and journey.is_along(@steps, corners, factory.route_step)
+    and journey.is_along(@steps, course.points_in(direction), factory.route_step)
     and journey.is_heard(@steps, estimator, course.walls)
     and journey.is_joined(@steps, factory)
 }
@@ -231,9 +225,9 @@ pub fn drive_routes(factory: Factory, estimator: Estimator) -> List<Trip> {
   claim doors.are_followed(result, factory)
   claim every trip in result { trip.misses_nothing(factory.signal.handover_margin_db) }
 
-  var drives = List<(Size, Direction)>()
+  var drives = List<(Size, course.Direction)>()
   for number, route in factory.routes {
-    invariant every done in 0..number, direction: Direction {
+    invariant every done in 0..number, direction: course.Direction {
       if direction is :forward or not factory.routes[done].is_one_way {
         drives.has((done, direction))
       }
@@ -268,21 +262,18 @@ fn drive(
   all_doors: Set<Point>,
   route: Str,
   course: Course,
-  direction: Direction,
+  direction: course.Direction,
 ) -> Trip {
   claim result.route == route
   claim if joins.are_of(factory) { result.follows(course, direction, factory, estimator) }
   claim result.misses_nothing(factory.signal.handover_margin_db)
 
-  points = match direction {
-    :forward => course.points
-    :back => course.points.reversed()
-  }
-
-  var spot = Spot { distance_m: 0.0, at: points[0] }
-  first = course.vantage(if direction is :forward { 0 } else { points.size - 1 }, spot.at)
+  spec points = course.points_in(direction)
+  legs = course.legs(direction)
+  var spot = Spot { distance_m: 0.0, at: legs[0].driven.start }
+  first = course.vantage(legs[0], 0, 1)
   var cart = Cart(spot, estimator.heard_at(first), factory.signal.handover_margin_db)
-  for done, leg in geometry.segments(points) {
+  for done, leg in legs {
     invariant cart.margin_db == factory.signal.handover_margin_db
     invariant identical(spot, cart.steps[cart.steps.size - 1].spot)
     invariant journey.is_heard(cart.steps, estimator, course.walls)
@@ -292,44 +283,40 @@ fn drive(
 
     spec before = journey.points_of(cart.steps)
     start_m = spot.distance_m
-    length_m = leg.start.distance_m(leg.end)
+    length_m = leg.driven.start.distance_m(leg.driven.end)
     steps = step_count(length_m, factory.route_step)
     for step in 1..steps + 1 {
       invariant cart.margin_db == factory.signal.handover_margin_db
       invariant identical(spot, cart.steps[cart.steps.size - 1].spot)
       invariant journey.is_heard(cart.steps, estimator, course.walls)
       invariant if joins.are_of(factory) { journey.is_joined(cart.steps, factory) }
-      invariant journey.points_of(cart.steps) == before + journey.points_on(leg, steps)[..step - 1]
+      invariant journey.points_of(cart.steps)
+        == before + journey.points_on(leg.driven, steps)[..step - 1]
 
       spot = Spot {
         distance_m: start_m + length_m * F64(step) / F64(steps),
-        at: leg.point_at(step, steps),
+        at: leg.driven.point_at(step, steps),
       }
 
-      // The step is at this point of the route as it's drawn, or on the leg before it.
-      index = match direction {
-        :forward => done + 1
-        :back => points.size - 1 - if step == steps { done + 1 } else { done }
-      }
-
-      cart.move_to(spot, estimator.heard_at(course.vantage(index, spot.at)), joins.is_near(spot.at))
+      heard = estimator.heard_at(course.vantage(leg, step, steps))
+      cart.move_to(spot, heard, joins.is_near(spot.at))
     }
 
-    prove leg == geometry.Segment { start: points[done], end: points[done + 1] }
-    prove journey.points_of(cart.steps) == before + journey.points_on(leg, steps)
+    prove leg.driven == geometry.Segment { start: points[done], end: points[done + 1] }
+    prove journey.points_of(cart.steps) == before + journey.points_on(leg.driven, steps)
     prove journey.points_along(points[..done + 2], factory.route_step)
-      == before + journey.points_on(leg, steps)
+      == before + journey.points_on(leg.driven, steps)
   }
 
-  path = if direction is :forward { course.drawn } else { course.drawn.reversed() }
+  path = legs.map(leg => leg.drawn)
   Trip {
     route,
     direction,
-    points,
+    points: course.points,
     events: cart.events,
     end: spot,
     steps: cart.steps,
-    arrivals: doors.arms(path.reversed(), course, all_doors, estimator),
+    arrivals: doors.arms(path.reversed().map(leg => leg.reversed()), course, all_doors, estimator),
     departures: doors.arms(path, course, all_doors, estimator),
     entries: [],
   }

@@ -60,7 +60,7 @@ test "a cart that starts between two cells may be on the weaker one" {
 test "each route is driven forward, and then back unless it's one-way" (sketch: Sketch) {
   factory = sketch.factory_off_meters()
   expected = factory.routes.flat_map(each => {
-    var ends = List<(Text, Direction, Point, Point)>()
+    var ends = List<(Text, course.Direction, Point, Point)>()
     ends.push((each.name, :forward, each.points[0], each.points[2]))
     if not each.is_one_way {
       ends.push((each.name, :back, each.points[2], each.points[0]))
