@@ -1,4 +1,4 @@
-fn at_mm(x: Coordinate, y: Coordinate) -> Point { Point { x, y } }
+import ./samples { at_mm }
 
 test "a path that runs along a wall stays on the side that it came from" {
   walls: List<Segment> = [Segment { start: at_mm(0, 10), end: at_mm(90, 10) }]

@@ -183,7 +183,7 @@ fn draw_routes(view: View, factory: Factory, made: Plan) -> Html {
 
 // The color of an event's marker and its tooltip, or none if it isn't drawn.
 fn marker_for(factory: Factory, direction: course.Direction, event: Event) -> (Text, Text)? {
-  match event.change {
+  match event.kind {
     :contact_lost => (alarm_color, "contact lost")
     :contact_regained(cell) => (alarm_color, "contact regained with {factory.name_of(cell)}")
     :handover(handover) | :possible_handover(handover) if not handover.has_overlap =>

@@ -124,7 +124,7 @@ fn add_entries(edit found: List<Event>, from: Trip, onto: Trip, factory: Factory
     }
 
     if not is_shown(made, spot.at, found, from, onto, factory.route_step) {
-      found.push(Event { spot, change: :possible_handover(made) })
+      found.push(Event { spot, kind: :possible_handover(made) })
     }
   }
 }
@@ -187,7 +187,7 @@ fn is_shown(
 }
 
 fn shows(events: [Event], made: Handover, door: Point, step: Millimeters) -> Bool {
-  events.any(event => event.change.handover_made() == made and is_by(event.spot, door, step))
+  events.any(event => event.kind.handover_made() == made and is_by(event.spot, door, step))
 }
 
 pub fn is_by(spot: Spot, door: Point, step: Millimeters) -> Bool {

@@ -3,7 +3,7 @@
 import ./factory { Factory, Loss, Radio, Route, Wall }
 import ./factory_file { expect_accepted }
 import ./geometry { Outline, Point, Segment }
-import ./handovers { Change, Handover }
+import ./handovers { EventKind, Handover }
 import ./plan
 import ./problems
 import ./samples { Few }
@@ -41,10 +41,10 @@ fn Lattice.factory(self, floor: [Place], radios: [Place]) -> Factory {
 }
 
 // What happens on each trip.
-fn changes(described: Factory) -> List<List<Change>> {
+fn events_on(described: Factory) -> List<List<EventKind>> {
   expect_accepted(described)
   handovers.drive_routes(described, Estimator(described))
-    .map(trip => trip.events.map(event => event.change))
+    .map(trip => trip.events.map(event => event.kind))
 }
 
 const square: List<Place> = [(0, 0), (4, 0), (4, 4), (0, 4)]
@@ -85,8 +85,8 @@ test "a wall from edge to edge takes its loss once from each signal across it, a
           target = lattice.at((along, up))
           if not open.floor.holds(Segment { start: open.radios[0].at, end: target }) { continue }
           loss_db: Loss = if (along < 2) == (radio_along < 2) { 0 } else { 5 }
-          expect with_wall.usable_dbm(0, target)
-            == without_wall.usable_dbm(0, target).map(dbm => dbm - loss_db)
+          expect with_wall.signal_at(0, target)
+            == without_wall.signal_at(0, target).map(dbm => dbm - loss_db)
         }
       }
     }
@@ -106,13 +106,13 @@ test "a cart that follows an edge through a thick wall goes from one side's radi
         routes: [samples.route("Edge", lattice.points([(0, edge), (4, edge)]))],
       }
 
-      expect changes(described)
+      expect events_on(described)
         == [[:start(0), bare_handover(0, 1)], [:start(1), bare_handover(1, 0)]]
     }
   }
 }
 
-fn bare_handover(from: Size, to: Size) -> Change {
+fn bare_handover(from: Size, to: Size) -> EventKind {
   :handover(Handover { from, to, has_overlap: false })
 }
 
@@ -157,7 +157,7 @@ fn expect_unbroken_contact(lattice: Lattice, radio: Place, route: [Place], route
       route_step,
     }
 
-    expect changes(described) == [[:start(0)], [:start(0)]]
+    expect events_on(described) == [[:start(0)], [:start(0)]]
   }
 }
 
@@ -201,7 +201,7 @@ test "a cart that goes through a crossing of two walls is never in the rooms bes
       routes: [samples.route("T", lattice.points([(-away.0, away.1), (away.0, -away.1)]))],
     }
 
-    expect changes(described)
+    expect events_on(described)
       == [[:start(0), bare_handover(0, 1)], [:start(1), bare_handover(1, 0)]]
   }
 }
@@ -356,5 +356,5 @@ test "a route that ends in the tip of a sharp corner stays inside" {
     routes: [samples.route("T", [samples.at(8, 13), samples.at(30, 20)])],
   }
 
-  expect changes(described) == [[:start(0)], [:start(0)]]
+  expect events_on(described) == [[:start(0)], [:start(0)]]
 }

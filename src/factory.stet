@@ -41,7 +41,7 @@ pub data Factory {
   name: Text,
   floor: Outline,
   walls: List<Wall>,
-  radios: List<Radio>,  // None is less than 1 cm from a wall.
+  radios: List<Radio>,  // each at least 1 cm from every wall
   routes: List<Route>,
   pool: List<Identity>,  // sorted, with no repeats
   max_neighbors: Size,

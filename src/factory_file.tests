@@ -184,7 +184,7 @@ test "a cart that never leaves a room never loses the radio in it" (
 
   expect_accepted(described)
   for trip in handovers.drive_routes(described, Estimator(described)) {
-    expect trip.events.map(event => event.change) == [:start(0)]
+    expect trip.events.map(event => event.kind) == [:start(0)]
   }
 }
 

@@ -1,9 +1,10 @@
+import ./samples { at_mm }
+
 // With so few positions, generated points often line up or coincide.
 type Near = Int where -3 <= it <= 3
 data Spot { x: Near, y: Near }
 
-fn Spot.point(self) -> Point { at(@x, @y) }
-fn at(x: Coordinate, y: Coordinate) -> Point { Point { x, y } }
+fn Spot.point(self) -> Point { at_mm(@x, @y) }
 
 // Solves for where the two lines meet, after really moving the target a little east and north.
 fn meets(wall: Segment, source: Point, target: Point) -> Bool {
@@ -22,34 +23,37 @@ test "a wall blocks the paths that meet it" (start: Spot, end: Spot, source: Spo
   if wall.has(source.point()) { return }
   for x in -3..=3 {
     for y in -3..=3 {
-      expect wall.blocks(source.point(), at(x, y)) == meets(wall, source.point(), at(x, y))
+      expect wall.blocks(source.point(), at_mm(x, y)) == meets(wall, source.point(), at_mm(x, y))
     }
   }
 }
 
 test "a path out of a room crosses one wall, even through a corner" (target: Spot) {
-  corners: List<Point> = [at(-1, -1), at(1, -1), at(1, 1), at(-1, 1)]
+  corners: List<Point> = [at_mm(-1, -1), at_mm(1, -1), at_mm(1, 1), at_mm(-1, 1)]
   walls = segments(corners + [corners[0]])
-  crossed = walls.count(wall => wall.blocks(at(0, 0), target.point()))
+  crossed = walls.count(wall => wall.blocks(at_mm(0, 0), target.point()))
   expect crossed == if Outline { corners }.surrounds(target.point()) { 0 } else { 1 }
 }
 
 test "an L-shaped outline has its edges, and not its notch" {
-  outline = Outline { corners: [at(0, 0), at(4, 0), at(4, 2), at(2, 2), at(2, 4), at(0, 4)] }
+  outline = Outline {
+    corners: [at_mm(0, 0), at_mm(4, 0), at_mm(4, 2), at_mm(2, 2), at_mm(2, 4), at_mm(0, 4)],
+  }
+
   for x in -1..=5 {
     for y in -1..=5 {
-      expect outline.has(at(x, y)) == (0 <= x <= 4 and 0 <= y <= 4 and (x <= 2 or y <= 2))
+      expect outline.has(at_mm(x, y)) == (0 <= x <= 4 and 0 <= y <= 4 and (x <= 2 or y <= 2))
     }
   }
 }
 
 test "the farthest points don't overflow" {
   far = 1_000_000_000
-  diagonal = Segment { start: at(-far, -far), end: at(far, far) }
-  expect diagonal.blocks(at(-far, far), at(far, -far))
-  expect diagonal.crosses(Segment { start: at(-far, far), end: at(far, -far) })
+  diagonal = Segment { start: at_mm(-far, -far), end: at_mm(far, far) }
+  expect diagonal.blocks(at_mm(-far, far), at_mm(far, -far))
+  expect diagonal.crosses(Segment { start: at_mm(-far, far), end: at_mm(far, -far) })
   expect diagonal.start.distance_m(diagonal.end).round() == 2_828_427.0
-  expect diagonal.point_at(1_500_000_000, 3_000_000_000) == at(0, 0)
+  expect diagonal.point_at(1_500_000_000, 3_000_000_000) == at_mm(0, 0)
 }
 
 test "an outline holds the same segments at any size, even if it crosses itself" (
@@ -58,7 +62,7 @@ test "an outline holds the same segments at any size, even if it crosses itself"
   end: Spot,
 ) {
   answers = [1, 333_333_333].map(scale => {
-    points = ([start, end] + corners[..]).map(spot => at(spot.x * scale, spot.y * scale))
+    points = ([start, end] + corners[..]).map(spot => at_mm(spot.x * scale, spot.y * scale))
     Outline { corners: points[2..] }.holds(Segment { start: points[0], end: points[1] })
   })
 
@@ -72,4 +76,5 @@ test "a point along a segment is the same from either end" (start: Spot, end: Sp
   expect there.point_at(2, 7) == back.point_at(5, 7)
 }
 
-expect bounds([at(1, 5), at(-2, 7), at(3, 6)]) == Bounds { low: at(-2, 5), high: at(3, 7) }
+expect bounds([at_mm(1, 5), at_mm(-2, 7), at_mm(3, 6)])
+  == Bounds { low: at_mm(-2, 5), high: at_mm(3, 7) }

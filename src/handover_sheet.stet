@@ -2,7 +2,7 @@
 import csv
 import ./factory { Factory }
 import ./geometry
-import ./handovers { Change, Handover, Trip }
+import ./handovers { EventKind, Handover, Trip }
 import ./report { tenths }
 
 data EventColumns { event: Text, from: Text = "", to: Text = "" }
@@ -17,7 +17,7 @@ pub fn write(factory: Factory, trips: [Trip]) -> Text {
   sheet.write_row(["route", "direction", "distance_m", "x_m", "y_m", "event", "from", "to"])
   for trip in trips {
     for event in trip.all_events() {
-      columns = describe(factory, event.change)
+      columns = describe(factory, event.kind)
       sheet.write_row([
         trip.route,
         trip.direction.label,
@@ -35,8 +35,8 @@ pub fn write(factory: Factory, trips: [Trip]) -> Text {
   "\u{feff}{sheet.take_text()}"
 }
 
-fn describe(factory: Factory, change: Change) -> EventColumns {
-  match change {
+fn describe(factory: Factory, kind: EventKind) -> EventColumns {
+  match kind {
     :start(cell) => EventColumns { event: "start", to: factory.name_of(cell) }
     :handover(handover) => describe_handover(factory, "handover", handover)
     :possible_handover(handover) => describe_handover(factory, "possible handover", handover)
@@ -45,9 +45,9 @@ fn describe(factory: Factory, change: Change) -> EventColumns {
   }
 }
 
-fn describe_handover(factory: Factory, kind: Str, handover: Handover) -> EventColumns {
+fn describe_handover(factory: Factory, name: Str, handover: Handover) -> EventColumns {
   EventColumns {
-    event: if handover.has_overlap { kind } else { "{kind} without overlap" },
+    event: if handover.has_overlap { name } else { "{name} without overlap" },
     from: factory.name_of(handover.from),
     to: factory.name_of(handover.to),
   }

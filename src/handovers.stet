@@ -14,15 +14,16 @@ pub data Spot { distance_m: F64, at: Point }
 // With no overlap, the old cell is gone as the new one appears, so the cart loses contact between.
 pub data Handover { from: Cell, to: Cell, has_overlap: Bool } where from != to
 
-pub type Change =
+pub type EventKind =
   | start(Cell)
   | handover(Handover)
-  // A cart that started on another cell, or joined on one at a junction, would make this one.
+  // Only some carts make this one: those that started on another cell, joined on one at a junction,
+  // or came onto the route through a door.
   | possible_handover(Handover)
   | contact_lost
   | contact_regained(Cell)
 
-pub data Event { spot: Spot, change: Change }
+pub data Event { spot: Spot, kind: EventKind }
 
 pub data Trip {
   route: Text,
@@ -41,7 +42,7 @@ pub fn Trip.all_events(self) -> List<Event> {
   (@events + @entries).sorted_by(event => event.spot.distance_m)
 }
 
-pub fn Change.handover_made(self) -> Handover? {
+pub fn EventKind.handover_made(self) -> Handover? {
   match self {
     :handover(handover) | :possible_handover(handover) => handover
     :start(_) | :contact_lost | :contact_regained(_) => none
@@ -105,13 +106,13 @@ fn Cart.new(spot: Spot, heard: [Heard], margin_db: Loss) -> Cart {
 
   serving = next_cell(none, heard, margin_db)
   alternatives = starting_cells(heard, margin_db).filter(cell => serving != cell)
-  change: Change = if serving is some(cell) { :start(cell) } else { :contact_lost }
+  kind: EventKind = if serving is some(cell) { :start(cell) } else { :contact_lost }
   Cart {
     margin_db,
     serving,
     alternatives,
     last_heard: heard,
-    events: [Event { spot, change }],
+    events: [Event { spot, kind }],
     steps: proof_only([Step { spot, heard, can_join: true }]),
   }
 }
@@ -122,13 +123,13 @@ fn Cart.move_to(edit self, spot: Spot, take heard: List<Heard>, can_join: Bool) 
 
   next = next_cell(@serving, heard, @margin_db)
   if next != @serving {
-    change: Change = match (@serving, next) {
+    kind: EventKind = match (@serving, next) {
       (some(from), some(to)) => :handover(handover_between(from, to, @last_heard, heard))
       (none, some(to)) => :contact_regained(to)
       (_, none) => :contact_lost
     }
 
-    @events.push(Event { spot, change })
+    @events.push(Event { spot, kind })
   }
 
   var alternatives = List<Cell>()
@@ -153,7 +154,7 @@ fn Cart.move_to(edit self, spot: Spot, take heard: List<Heard>, can_join: Bool) 
     if to != from {
       @events.push(Event {
         spot,
-        change: :possible_handover(handover_between(from, to, @last_heard, heard)),
+        kind: :possible_handover(handover_between(from, to, @last_heard, heard)),
       })
     }
 

@@ -1,9 +1,9 @@
 import ./samples { Sketch, at, hall, radio, route, wall }
 
 // Each trip's events, with the meters driven before each.
-fn driven(factory: Factory) -> List<List<(F64, Change)>> {
+fn driven(factory: Factory) -> List<List<(F64, EventKind)>> {
   drive_routes(factory, Estimator(factory))
-    .map(trip => trip.events.map(event => (event.spot.distance_m, event.change)))
+    .map(trip => trip.events.map(event => (event.spot.distance_m, event.kind)))
 }
 
 fn smooth(from: Cell, to: Cell) -> Handover { Handover { from, to, has_overlap: true } }
@@ -103,15 +103,12 @@ test "a trip has the handovers of a cart on any cell that it could start on" (
 
   estimator = Estimator(factory)
   heard_along = List.filled_by(13, x => estimator.heard_at(at(x, y)))
-  changes = driven(factory)[0].map(((_, change)) => change)
+  kinds = driven(factory)[0].map(((_, kind)) => kind)
   (expected, keeps_contact) = plain_drive(heard_along, none)
-  expect changes.filter_map(change => if change is :handover(made) {
-    (made.from, made.to)
-  } else {
-    none
-  }) == expected
+  expect kinds.filter_map(kind => if kind is :handover(made) { (made.from, made.to) } else { none })
+    == expected
 
-  expect changes.has(:contact_lost) == not keeps_contact
+  expect kinds.has(:contact_lost) == not keeps_contact
 
   var possible = Set.of(expected)
   for start in heard_along[0] {
@@ -120,16 +117,15 @@ test "a trip has the handovers of a cart on any cell that it could start on" (
     }
   }
 
-  expect Set.of(
-    changes.filter_map(change => change.handover_made().map(made => (made.from, made.to)))
-  ) == possible
+  expect Set.of(kinds.filter_map(kind => kind.handover_made().map(made => (made.from, made.to))))
+    == possible
 }
 
 // Each step's handovers, as the meters driven, the cell that's left and the next.
 fn handovers_of(trip: Trip) -> List<(F64, Cell, Cell)> {
   trip.events
     .filter_map(
-      event => event.change.handover_made().map(made => (event.spot.distance_m, made.from, made.to))
+      event => event.kind.handover_made().map(made => (event.spot.distance_m, made.from, made.to))
     )
     .sorted()
 }
@@ -174,8 +170,8 @@ test "a trip also has, once each, those of a cart that joins within a meter of a
   expect driven(factory)[..2].map(certain) == driven(alone).map(certain)
 }
 
-fn certain(events: List<(F64, Change)>) -> List<(F64, Change)> {
-  events.filter(((_, change)) => change is not :possible_handover(_))
+fn certain(events: List<(F64, EventKind)>) -> List<(F64, EventKind)> {
+  events.filter(((_, kind)) => kind is not :possible_handover(_))
 }
 
 test "a cart may join a route that only passes near a junction of two others" {
@@ -188,8 +184,7 @@ test "a cart may join a route that only passes near a junction of two others" {
     route("In", [at(40, 9), corner]),
     route("Out", [corner, at(60, 9)]),
   ]
-  expect driven(factory)[0].count(((_, change)) => change == :possible_handover(smooth(2, 1)))
-    == from_c
+  expect driven(factory)[0].count(((_, kind)) => kind == :possible_handover(smooth(2, 1))) == from_c
 }
 
 test "a leg is cut into as few steps as keep each within the limit" {
@@ -202,7 +197,7 @@ test "a cart follows a bend, and its distance counts each leg" {
   var factory = Factory { ..hall(200, 200, [radio("A", 0, 0)]), route_step: 5000 }
   factory.routes = [route("Detour", [at(30, 40), at(90, 120), at(90, 0)], is_one_way: true)]
   trip = drive_routes(factory, Estimator(factory))[0]
-  expect trip.events.map(event => (event.spot.distance_m, event.spot.at, event.change)) == [
+  expect trip.events.map(event => (event.spot.distance_m, event.spot.at, event.kind)) == [
     (0.0, at(30, 40), :start(0)),
     (55.0, at(63, 84), :contact_lost),
     (180.0, at(90, 40), :contact_regained(0)),

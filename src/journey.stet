@@ -102,7 +102,7 @@ pub spec fn has_handover(
 ) -> Bool {
   any event in events {
     identical(event.spot, spot)
-      and event.change is :handover(made) | :possible_handover(made)
+      and event.kind is :handover(made) | :possible_handover(made)
       and made.from == from
       and made.to == to
       and made.has_overlap == has_overlap
@@ -123,7 +123,7 @@ pub spec fn has_gaps(events: [Event], steps: [Step]) -> Bool {
   every first in 0..steps.size, end in 0..=steps.size {
     if is_gap(steps, first, end) {
       any index, event in events {
-        event.change is :contact_lost
+        event.kind is :contact_lost
           and identical(event.spot, steps[first].spot)
           and if end == steps.size {
             index + 1 == events.size
@@ -144,6 +144,6 @@ pub spec fn is_unbroken(steps: [Step]) -> Bool {
 
 pub spec fn has_break(events: [Event]) -> Bool {
   any event in events {
-    event.change is :contact_lost or (event.change is :handover(made) and not made.has_overlap)
+    event.kind is :contact_lost or (event.kind is :handover(made) and not made.has_overlap)
   }
 }

@@ -176,7 +176,7 @@ fn contenders(
     }
 
     beside = coverage.cell_at(column + east, row + north) else continue
-    if not cells.has(beside) and estimator.usable_dbm(beside, center) is not none {
+    if not cells.has(beside) and estimator.signal_at(beside, center) is not none {
       cells.push(beside)
     }
   }
@@ -222,16 +222,14 @@ fn host_at(estimator: Estimator, position: Point, cell: Cell) -> Cell? {
     result is none
   }
 
-  if estimator.usable_dbm(cell, position) is none { return none }
+  if estimator.signal_at(cell, position) is none { return none }
   strongest = estimator.strongest_at(position) else panic("a cell is usable there")
   if strongest.cell == cell { none } else { strongest.cell }
 }
 
 spec fn hands_over(events: [Event], from: Cell, to: Cell) -> Bool {
   any event in events {
-    event.change is :handover(made) | :possible_handover(made)
-      and made.from == from
-      and made.to == to
+    event.kind is :handover(made) | :possible_handover(made) and made.from == from and made.to == to
   }
 }
 
@@ -259,7 +257,7 @@ fn handovers_in(events: [Event]) -> Set<(Cell, Cell)> {
 
   var found = Set<(Cell, Cell)>()
   for event in events {
-    if event.change.handover_made() is some(made) { found.add((made.from, made.to)) }
+    if event.kind.handover_made() is some(made) { found.add((made.from, made.to)) }
   }
 
   found

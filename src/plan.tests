@@ -46,7 +46,7 @@ test "a radio that's told an identity finds the right cell, and only that one" (
 
   for trip in made.trips {
     for event in trip.events {
-      handover = event.change.handover_made() else continue
+      handover = event.kind.handover_made() else continue
       found =
         all[handover.from].neighbors.filter(listed => listed.identity == all[handover.to].identity)
       expect found.map(listed => listed.radio) == ["R{handover.to}"]
@@ -68,7 +68,7 @@ test "a cart that turns where two routes meet finds each cell that it needs on a
     factory.routes = aisle.flat_map(from => spur.map(to => route("Turn", [from, at(x, y), to])))
     for trip in make_plan(factory).trips {
       for event in trip.events {
-        if event.change is :handover(made) { expect lists[made.from].has(made.to) }
+        if event.kind is :handover(made) { expect lists[made.from].has(made.to) }
       }
     }
   }
@@ -116,10 +116,10 @@ test "where the floor plan has its origin makes no difference" (sketch: Sketch) 
     there = make_plan(samples.moved(sketch.factory(), offset))
     expect there.coverage.rows == here.coverage.rows
     expect there.neighbors.links == here.neighbors.links and there.settings == here.settings
-    expect changes_in(there) == changes_in(here)
+    expect events_in(there) == events_in(here)
   }
 }
 
-fn changes_in(made: Plan) -> List<(F64, handovers.Change)> {
-  made.trips.flat_map(trip => trip.events.map(event => (event.spot.distance_m, event.change)))
+fn events_in(made: Plan) -> List<(F64, handovers.EventKind)> {
+  made.trips.flat_map(trip => trip.events.map(event => (event.spot.distance_m, event.kind)))
 }

@@ -107,7 +107,7 @@ spec fn has_bare_doors(found: [Problem], trips: [Trip], factory: Factory) -> Boo
 // If the event is a break in contact, it's among the problems.
 spec fn reports_event(found: [Problem], number: Size, trip: Trip, index: Size) -> Bool {
   event = trip.events.get(index) else return true
-  match event.change {
+  match event.kind {
     :contact_lost => {
       end = if index + 1 < trip.events.size { trip.events[index + 1].spot } else { trip.end }
       has_problem(found, :gap(number, event.spot, end))
@@ -144,7 +144,7 @@ fn lost_contact(trips: [Trip]) -> List<Problem> {
 
   claim every number, trip in trips {
     every entry in trip.entries {
-      if entry.change.handover_made() is some(made) and not made.has_overlap {
+      if entry.kind.handover_made() is some(made) and not made.has_overlap {
         has_problem(result, :no_overlap(number, entry.spot, made))
       }
     }
@@ -153,7 +153,7 @@ fn lost_contact(trips: [Trip]) -> List<Problem> {
   var found = List<Problem>()
   for number, trip in trips {
     for index, event in trip.events {
-      if event.change is :contact_lost {
+      if event.kind is :contact_lost {
         // Nothing else can happen to a cart until it regains contact.
         end = trip.events.get(index + 1)?.spot else trip.end
         found.push(:gap(number, event.spot, end))
@@ -169,7 +169,7 @@ fn lost_contact(trips: [Trip]) -> List<Problem> {
 }
 
 fn bare_handover(trip: Size, event: Event) -> Problem? {
-  handover = try event.change.handover_made()
+  handover = try event.kind.handover_made()
   if handover.has_overlap { none } else { :no_overlap(trip, event.spot, handover) }
 }
 

@@ -228,7 +228,7 @@ fn describe_list(factory: Factory, made: Plan, cell: Cell) -> Text {
 
 fn cells_along(factory: Factory, trip: Trip) -> Text {
   trip.events
-    .filter_map(event => match event.change {
+    .filter_map(event => match event.kind {
       :start(cell) | :contact_regained(cell) => "{factory.name_of(cell)}"
       :handover(handover) => "{factory.name_of(handover.to)}"
       :contact_lost => "(no contact)"

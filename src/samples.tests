@@ -1,8 +1,10 @@
-// Factories for the tests. Positions here are in whole meters.
+// Factories for the tests. Positions here are in whole meters, except in `at_mm`.
 import ./factory { Factory, Level, Loss, Radio, Route, SignalModel, Wall }
 import ./geometry { Outline, Point, Segment }
 
 pub fn at(x: Int, y: Int) -> Point { Point { x: x * 1000, y: y * 1000 } }
+
+pub fn at_mm(x: Int, y: Int) -> Point { Point { x, y } }
 
 pub fn radio(name: Str, x: Int, y: Int, power_dbm: Level = 0) -> Radio {
   Radio { name, at: at(x, y), height_m: 0.0, power_dbm, installed_identity: none, leave_off: Set() }

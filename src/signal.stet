@@ -85,7 +85,7 @@ spec fn Estimator.reaches(self, cell: Cell, point: Point, at_least: Decibels?) -
 }
 
 // A cell's signal at a point, or none if it's too weak to use or is under `at_least`.
-pub fn Estimator.usable_dbm(
+pub fn Estimator.signal_at(
   self,
   cell: Cell,
   point: Point,
@@ -129,7 +129,7 @@ pub fn Estimator.heard_at(self, point: Point, at_least: Decibels? = none) -> Lis
 
   var heard = List<Heard>()
   for cell in 0..@factory.radios.size {
-    if @usable_dbm(cell, point, at_least) is some(dbm) { heard.push(Heard { cell, dbm }) }
+    if @signal_at(cell, point, at_least) is some(dbm) { heard.push(Heard { cell, dbm }) }
   }
 
   heard
@@ -153,7 +153,7 @@ pub fn Estimator.strongest_at(self, point: Point) -> Heard? {
     }
 
     to_win = strongest.map(leader => leader.dbm + Decibels.units(1))
-    if @usable_dbm(cell, point, to_win) is some(dbm) { strongest = Heard { cell, dbm } }
+    if @signal_at(cell, point, to_win) is some(dbm) { strongest = Heard { cell, dbm } }
   }
 
   strongest

@@ -6,7 +6,7 @@ import ./samples { Sketch, at, hall, radio, wall }
 test "a signal fades with distance, until it can't be used" {
   factory = hall(200, 10, [radio("A", 0, 0)])
   estimator = Estimator(factory)
-  levels = [0, 1, 10, 100, 101].map(x => estimator.usable_dbm(0, at(x, 0)))
+  levels = [0, 1, 10, 100, 101].map(x => estimator.signal_at(0, at(x, 0)))
   expect levels == [-40, -40, -60, -80, none]
 }
 
@@ -15,9 +15,9 @@ test "the frequency, the exponent, the height and the power all count" {
   factory.signal = SignalModel {}
 
   // At 3,760 MHz the first meter takes 43.95 dB, and the rest of these 10 m take 26 dB.
-  expect Estimator(factory).usable_dbm(0, at(8, 0)) == -49.95
+  expect Estimator(factory).signal_at(0, at(8, 0)) == -49.95
   factory.radios[0].height_m = 8.0
-  expect Estimator(factory).usable_dbm(0, at(6, 0)) == -49.95
+  expect Estimator(factory).signal_at(0, at(6, 0)) == -49.95
 }
 
 test "each wall on the path takes its loss, and no other does" {
@@ -29,7 +29,7 @@ test "each wall on the path takes its loss, and no other does" {
     wall(at(6, 6), at(6, 9), 100),
     wall(at(11, 0), at(11, 9), 100),
   ]
-  expect Estimator(factory).usable_dbm(0, at(10, 5)) == -69.5
+  expect Estimator(factory).signal_at(0, at(10, 5)) == -69.5
 }
 
 // No signal slips round a wall at the edge of a hall, so it's as if the wall went on outside.

@@ -28,16 +28,16 @@ test "so is a long one that all but touches the radio" {
   }
 }
 
-test "a wall in another direction isn't listed" {
-  index = WallIndex(at(0, 0), [wall(at(5, -1), at(5, 1))])
-  expect index.toward(at(9, 0)) == [0]
-  expect index.toward(at(9, 9)) == [] and index.toward(at(-9, 0)) == []
-}
-
-test "so is one that blocks a path just outside the floor's edge, however near the radio is" {
+test "a wall that blocks a path just outside the floor's edge is listed, however near the radio is" {
   walls = [wall(at(5, 0), at(5, 9))]
   for x in 4500..=4990 by 10 {
     (source, target) = (Point { x, y: 0 }, Point { x: 5001, y: -3 })
     expect walls[0].blocks(source, target) and WallIndex(source, walls).toward(target) == [0]
   }
+}
+
+test "a wall in another direction isn't listed" {
+  index = WallIndex(at(0, 0), [wall(at(5, -1), at(5, 1))])
+  expect index.toward(at(9, 0)) == [0]
+  expect index.toward(at(9, 9)) == [] and index.toward(at(-9, 0)) == []
 }
