@@ -20,6 +20,7 @@ const widest_shift = 10
 
 // A route as it's driven among the walls.
 pub type Course {
+  pub readonly route: Text,
   pub readonly drawn: List<Point>,
   pub readonly points: List<Point>,   // each drawn point after its sidestep
   pub readonly walls: List<Segment>,  // those that it crosses, touches or all but touches
@@ -28,13 +29,13 @@ pub type Course {
   claim every at, point in @drawn { is_sidestep_of(@points[at], point, @walls) }
 
 pub fn Course.new(route: Route, all_walls: [Wall]) -> Course {
-  claim result.drawn == route.points
+  claim result.route == route.name and result.drawn == route.points
   claim every met in result.walls {
     any wall in all_walls { wall.segment == met }
   }
 
   walls = walls_met(route.points, all_walls.map(wall => wall.segment))
-  Course { drawn: route.points, points: keep_sides(route.points, walls), walls }
+  Course { route: route.name, drawn: route.points, points: keep_sides(route.points, walls), walls }
 }
 
 pub table Direction | label: Str {

@@ -170,7 +170,7 @@ fn draw_routes(view: View, factory: Factory, made: Plan) -> Html {
   }
 
   for trip in made.trips {
-    for event in trip.all_events() {
+    for event in trip.events_by_distance() {
       (color, meaning) = marker_for(factory, trip.direction, event) else continue
       shapes.push(
         "<circle cx='{view.x(event.spot.at)}' cy='{view.y(event.spot.at)}' r='4' fill='{color}' stroke='{route_color}'><title>{report.trip_name(trip)}, {report.place(event.spot)}: {meaning}</title></circle>\n"

@@ -16,7 +16,7 @@ pub fn write(factory: Factory, trips: [Trip]) -> Text {
   var sheet = csv.Writer.for_people(',')
   sheet.write_row(["route", "direction", "distance_m", "x_m", "y_m", "event", "from", "to"])
   for trip in trips {
-    for event in trip.all_events() {
+    for event in trip.events_by_distance() {
       columns = describe(factory, event.kind)
       sheet.write_row([
         trip.route,

@@ -1,8 +1,8 @@
 // Drives a cart along each route, and records where it changes cell or loses contact.
 import parallel
-import ./course { Course }
-import ./doors { Arm }
-import ./factory { Cell, Factory, Loss, Millimeters }
+import ./course { Course, Direction }
+import ./doors { Arms }
+import ./factory { Cell, Factory, Loss, Millimeters, Route }
 import ./geometry { Point }
 import ./journey { Step }
 import ./junctions { Junctions }
@@ -13,6 +13,11 @@ pub data Spot { distance_m: F64, at: Point }
 
 // With no overlap, the old cell is gone as the new one appears, so the cart loses contact between.
 pub data Handover { from: Cell, to: Cell, has_overlap: Bool } where from != to
+
+pub fn Handover.new(from: Cell, to: Cell, last_heard: [Heard], heard: [Heard]) -> Handover {
+  has_overlap = heard.any(each => each.cell == from) or last_heard.any(each => each.cell == to)
+  Handover { from, to, has_overlap }
+}
 
 pub type EventKind =
   | start(Cell)
@@ -25,21 +30,25 @@ pub type EventKind =
 
 pub data Event { spot: Spot, kind: EventKind }
 
+// What's found by driving one course in one direction, with no regard to carts that come in at
+// doors.
+pub data Drive { events: List<Event>, end: Spot, steps: ProofOnly<List<Step>>, arms: Arms }
+
+// All that happens to carts on one route in one direction.
 pub data Trip {
   route: Text,
-  direction: course.Direction,
+  direction: Direction,
   points: List<Point>,  // the route's, each after its sidestep
+  // The drive's events in order, and then those that doors add. Problems are reported in this
+  // order.
   events: List<Event>,
   end: Spot,
   steps: ProofOnly<List<Step>>,
-  arrivals: List<Arm>,
-  departures: List<Arm>,
-  entries: List<Event>,  // the possible handovers of carts that come onto it at a door
+  arms: ProofOnly<Arms>,
 }
 
-// Its own events and its entries, in the order that they're passed.
-pub fn Trip.all_events(self) -> List<Event> {
-  (@events + @entries).sorted_by(event => event.spot.distance_m)
+pub fn Trip.events_by_distance(self) -> List<Event> {
+  @events.sorted_by(event => event.spot.distance_m)
 }
 
 pub fn EventKind.handover_made(self) -> Handover? {
@@ -94,7 +103,9 @@ type Cart {
   claim if @serving is some(cell) {
     @steps[@steps.size - 1].hears(cell)
   } else {
-    @last_heard.is_empty() and @alternatives.is_empty()
+    @last_heard.is_empty()
+      and @alternatives.is_empty()
+      and @events.last()?.kind is some(:contact_lost)
   }
   claim journey.has_handovers(@events, @steps, @margin_db)
   claim journey.has_gaps(@events, @steps)
@@ -124,7 +135,7 @@ fn Cart.move_to(edit self, spot: Spot, take heard: List<Heard>, can_join: Bool) 
   next = next_cell(@serving, heard, @margin_db)
   if next != @serving {
     kind: EventKind = match (@serving, next) {
-      (some(from), some(to)) => :handover(handover_between(from, to, @last_heard, heard))
+      (some(from), some(to)) => :handover(Handover(from, to, @last_heard, heard))
       (none, some(to)) => :contact_regained(to)
       (_, none) => :contact_lost
     }
@@ -152,10 +163,7 @@ fn Cart.move_to(edit self, spot: Spot, take heard: List<Heard>, can_join: Bool) 
 
     to = next_cell(from, heard, @margin_db) else break
     if to != from {
-      @events.push(Event {
-        spot,
-        kind: :possible_handover(handover_between(from, to, @last_heard, heard)),
-      })
+      @events.push(Event { spot, kind: :possible_handover(Handover(from, to, @last_heard, heard)) })
     }
 
     if next != to { alternatives.push_unique(to) }
@@ -178,46 +186,29 @@ fn Cart.move_to(edit self, spot: Spot, take heard: List<Heard>, can_join: Bool) 
   @last_heard = heard
 }
 
-pub fn handover_between(from: Cell, to: Cell, last_heard: [Heard], heard: [Heard]) -> Handover {
-  has_overlap = heard.any(each => each.cell == from) or last_heard.any(each => each.cell == to)
-  Handover { from, to, has_overlap }
-}
-
 // Each route has a trip forward, and one back unless it's one-way.
 pub spec fn cover_routes(trips: [Trip], factory: Factory, estimator: Estimator) -> Bool {
   opaque
-  every route in factory.routes, direction: course.Direction {
+  every route in factory.routes, direction: Direction {
     if direction is :forward or not route.is_one_way {
       any trip in trips {
         trip.route == route.name
-          and trip.follows(Course(route, factory.walls), direction, factory, estimator)
+          and trip.arms.route == route.name
+          and trip.direction == direction
+          and journey.follows(
+            trip.steps,
+            Course(route, factory.walls),
+            direction,
+            factory,
+            estimator,
+          )
       }
     }
   }
 }
 
-// The trip's steps are the course's, and have the cells that are usable there and the junctions.
-spec fn Trip.follows(
-  self,
-  course: Course,
-  direction: course.Direction,
-  factory: Factory,
-  estimator: Estimator,
-) -> Bool {
-  opaque
-  @direction == direction
-    and journey.is_along(@steps, course.points_in(direction), factory.route_step)
-    and journey.is_heard(@steps, estimator, course.walls)
-    and journey.is_joined(@steps, factory)
-}
-
-// The trip's events are what a cart would meet at its steps.
 pub spec fn Trip.misses_nothing(self, margin_db: Loss) -> Bool {
-  @steps.size > 0
-    and identical(@end, @steps[@steps.size - 1].spot)
-    and journey.has_handovers(@events, @steps, margin_db)
-    and journey.has_gaps(@events, @steps)
-    and (journey.is_unbroken(@steps) or journey.has_break(@events))
+  journey.misses_nothing(@events, @end, @steps, margin_db)
 }
 
 // Each route forward, and then back unless it's one-way.
@@ -226,34 +217,53 @@ pub fn drive_routes(factory: Factory, estimator: Estimator) -> List<Trip> {
   claim doors.are_followed(result, factory)
   claim every trip in result { trip.misses_nothing(factory.signal.handover_margin_db) }
 
-  var drives = List<(Size, course.Direction)>()
-  for number, route in factory.routes {
-    invariant every done in 0..number, direction: course.Direction {
-      if direction is :forward or not factory.routes[done].is_one_way {
-        drives.has((done, direction))
-      }
-    }
-
-    drives.push((number, :forward))
-    if not route.is_one_way { drives.push((number, :back)) }
-  }
-
+  ways = ways_to_drive(factory.routes)
   courses = parallel.map(factory.routes, route => Course(route, factory.walls))
   joins = Junctions(factory)
   all_doors = doors.find(courses)
-  trips = parallel.map(drives, ((number, direction)) => {
-    drive(
-      factory,
-      estimator,
-      joins,
-      all_doors,
-      factory.routes[number].name,
-      courses[number],
-      direction,
-    )
+  drives = parallel.map(ways, ((number, direction)) => {
+    drive(factory, estimator, joins, all_doors, courses[number], direction)
   })
 
-  doors.with_entries(trips, factory)
+  // What a door adds to one trip depends on the others, so they all have to be driven first.
+  parallel.filled_by(ways.size, at => {
+    (number, direction) = ways[at]
+    Trip(courses[number], direction, drives[at], doors.extra_events(drives[at], drives, factory))
+  })
+}
+
+// Each is a route's position in the factory's, and a direction.
+fn ways_to_drive(routes: [Route]) -> List<(Size, Direction)> {
+  claim every number, route in routes, direction: Direction {
+    if direction is :forward or not route.is_one_way { result.has((number, direction)) }
+  }
+
+  var ways = List<(Size, Direction)>()
+  for number, route in routes {
+    ways.push((number, :forward))
+    if not route.is_one_way { ways.push((number, :back)) }
+  }
+
+  ways
+}
+
+fn Trip.new(course: Course, direction: Direction, driven: Drive, at_doors: [Event]) -> Trip {
+  proved require every event in at_doors { event.kind is :possible_handover(_) }
+  claim every margin_db: Loss {
+    if journey.misses_nothing(driven.events, driven.end, driven.steps, margin_db) {
+      result.misses_nothing(margin_db)
+    }
+  }
+
+  Trip {
+    route: course.route,
+    direction,
+    points: course.points,
+    events: driven.events + at_doors,
+    end: driven.end,
+    steps: driven.steps,
+    arms: proof_only(driven.arms),
+  }
 }
 
 fn drive(
@@ -261,13 +271,17 @@ fn drive(
   estimator: Estimator,
   joins: Junctions,
   all_doors: Set<Point>,
-  route: Str,
   course: Course,
-  direction: course.Direction,
-) -> Trip {
-  claim result.route == route
-  claim if joins.are_of(factory) { result.follows(course, direction, factory, estimator) }
-  claim result.misses_nothing(factory.signal.handover_margin_db)
+  direction: Direction,
+) -> Drive {
+  claim if joins.are_of(factory) {
+    journey.follows(result.steps, course, direction, factory, estimator)
+  }
+
+  claim journey.misses_nothing(
+    result.events, result.end, result.steps, factory.signal.handover_margin_db,
+  )
+  claim result.arms.route == course.route
 
   spec points = course.points_in(direction)
   legs = course.legs(direction)
@@ -309,17 +323,11 @@ fn drive(
       == before + journey.points_on(leg.driven, steps)
   }
 
-  path = legs.map(leg => leg.drawn)
-  Trip {
-    route,
-    direction,
-    points: course.points,
+  Drive {
     events: cart.events,
     end: spot,
     steps: cart.steps,
-    arrivals: doors.arms(path.reversed().map(leg => leg.reversed()), course, all_doors, estimator),
-    departures: doors.arms(path, course, all_doors, estimator),
-    entries: [],
+    arms: Arms(course, legs, all_doors, estimator),
   }
 }
 

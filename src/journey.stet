@@ -5,11 +5,34 @@ import ./geometry { Point, Segment }
 import ./handovers { Event, Spot }
 import ./junctions
 import ./signal { Estimator, Heard }
-import ./course
+import ./course { Course, Direction, is_vantage_of }
 
 // A place where the signals were estimated, the cells that are usable there, and whether a cart may
 // join the route there.
 pub data Step { spot: Spot, heard: List<Heard>, can_join: Bool }
+
+// The steps are the course's, and have the cells that are usable there and the junctions.
+pub spec fn follows(
+  steps: [Step],
+  course: Course,
+  direction: Direction,
+  factory: Factory,
+  estimator: Estimator,
+) -> Bool {
+  opaque
+  is_along(steps, course.points_in(direction), factory.route_step)
+    and is_heard(steps, estimator, course.walls)
+    and is_joined(steps, factory)
+}
+
+// The events have all that a cart would meet at the steps, and the last step is at `end`.
+pub spec fn misses_nothing(events: [Event], end: Spot, steps: [Step], margin_db: Loss) -> Bool {
+  steps.size > 0
+    and identical(end, steps[steps.size - 1].spot)
+    and has_handovers(events, steps, margin_db)
+    and has_gaps(events, steps)
+    and (is_unbroken(steps) or has_break(events))
+}
 
 // The steps go from the first corner to the last, with each leg in equal parts.
 pub spec fn is_along(steps: [Step], corners: [Point], longest_step: Millimeters) -> Bool {
@@ -38,7 +61,7 @@ pub spec fn is_heard(steps: [Step], estimator: Estimator, walls: [Segment]) -> B
 pub spec fn Step.is_heard(self, estimator: Estimator, walls: [Segment]) -> Bool {
   opaque
   any point: Point {
-    course.is_vantage_of(point, @spot.at, walls) and identical(@heard, estimator.heard_at(point))
+    is_vantage_of(point, @spot.at, walls) and identical(@heard, estimator.heard_at(point))
   }
 }
 
@@ -117,7 +140,8 @@ pub spec fn is_gap(steps: [Step], first: Int, end: Int) -> Bool {
     and (end == steps.size or not steps[end].heard.is_empty())
 }
 
-// Each gap has an event where it starts. The next event, if the gap ends, is where it does.
+// Each gap has an event where it starts. The next event, if the gap ends, is where contact is
+// regained. If it doesn't, only the handovers of other carts, which come in at doors, can follow.
 pub spec fn has_gaps(events: [Event], steps: [Step]) -> Bool {
   opaque
   every first in 0..steps.size, end in 0..=steps.size {
@@ -126,9 +150,11 @@ pub spec fn has_gaps(events: [Event], steps: [Step]) -> Bool {
         event.kind is :contact_lost
           and identical(event.spot, steps[first].spot)
           and if end == steps.size {
-            index + 1 == events.size
+            every later in index + 1..events.size { events[later].kind is :possible_handover(_) }
           } else {
-            index + 1 < events.size and identical(events[index + 1].spot, steps[end].spot)
+            index + 1 < events.size
+              and events[index + 1].kind is :contact_regained(_)
+              and identical(events[index + 1].spot, steps[end].spot)
           }
       }
     }

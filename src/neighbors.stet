@@ -234,9 +234,7 @@ spec fn hands_over(events: [Event], from: Cell, to: Cell) -> Bool {
 }
 
 pub spec fn is_needed(trips: [Trip], from: Cell, to: Cell) -> Bool {
-  any trip in trips {
-    hands_over(trip.events, from, to) or hands_over(trip.entries, from, to)
-  }
+  any trip in trips { hands_over(trip.events, from, to) }
 }
 
 // Each handover that a route needs, as the cell that it's from and the one that it's to.
@@ -244,10 +242,7 @@ pub fn needed_handovers(trips: [Trip]) -> Set<(Cell, Cell)> {
   claim every from: Cell, to: Cell { result.has((from, to)) == is_needed(trips, from, to) }
 
   var needed = Set<(Cell, Cell)>()
-  for trip in trips {
-    needed.add_all(handovers_in(trip.events))
-    needed.add_all(handovers_in(trip.entries))
-  }
+  for trip in trips { needed.add_all(handovers_in(trip.events)) }
 
   needed
 }

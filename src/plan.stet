@@ -328,7 +328,7 @@ spec fn no_cart_is_stranded(settings: [Settings], trip: Trip, margin_db: Loss) -
 spec fn doors_are_served(settings: [Settings], trips: [Trip], margin_db: Loss) -> Bool {
   opaque
   every from in trips, onto in trips, door: Point, made: Handover {
-    if doors.is_made_at(door, made, from, onto, margin_db)
+    if doors.is_made_at(door, made, from.arms, onto.arms, margin_db)
         and made.from < settings.size
         and made.to < settings.size {
       lists_as_neighbor(settings[made.from], settings[made.to])

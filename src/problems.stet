@@ -3,7 +3,7 @@ import ./assignment { Assignment }
 import ./doors
 import ./factory { Cell, Factory, Loss }
 import ./geometry { Point }
-import ./handovers { Event, Handover, Spot, Trip }
+import ./handovers { Handover, Spot, Trip }
 import ./journey { Step }
 import ./plan { Plan }
 
@@ -93,7 +93,7 @@ spec fn has_bare_handovers(found: [Problem], number: Size, steps: [Step], margin
 
 spec fn has_bare_doors(found: [Problem], trips: [Trip], factory: Factory) -> Bool {
   every from in trips, onto in trips, door: Point, made: Handover {
-    if doors.is_made_at(door, made, from, onto, factory.signal.handover_margin_db)
+    if doors.is_made_at(door, made, from.arms, onto.arms, factory.signal.handover_margin_db)
         and not made.has_overlap {
       any problem in found {
         problem is :no_overlap(_, spot, told)
@@ -109,7 +109,9 @@ spec fn reports_event(found: [Problem], number: Size, trip: Trip, index: Size) -
   event = trip.events.get(index) else return true
   match event.kind {
     :contact_lost => {
-      end = if index + 1 < trip.events.size { trip.events[index + 1].spot } else { trip.end }
+      is_regained =
+        index + 1 < trip.events.size and trip.events[index + 1].kind is :contact_regained(_)
+      end = if is_regained { trip.events[index + 1].spot } else { trip.end }
       has_problem(found, :gap(number, event.spot, end))
     }
     :handover(made) | :possible_handover(made) =>
@@ -142,35 +144,24 @@ fn lost_contact(trips: [Trip]) -> List<Problem> {
     every index in 0..trip.events.size { reports_event(result, number, trip, index) }
   }
 
-  claim every number, trip in trips {
-    every entry in trip.entries {
-      if entry.kind.handover_made() is some(made) and not made.has_overlap {
-        has_problem(result, :no_overlap(number, entry.spot, made))
-      }
-    }
-  }
-
   var found = List<Problem>()
   for number, trip in trips {
     for index, event in trip.events {
       if event.kind is :contact_lost {
-        // Nothing else can happen to a cart until it regains contact.
-        end = trip.events.get(index + 1)?.spot else trip.end
-        found.push(:gap(number, event.spot, end))
-      } else if bare_handover(number, event) is some(problem) {
-        found.push(problem)
+        found.push(:gap(number, event.spot, end_of_gap(trip, index)))
+      } else if event.kind.handover_made() is some(handover) and not handover.has_overlap {
+        found.push(:no_overlap(number, event.spot, handover))
       }
     }
-
-    found += trip.entries.filter_map(entry => bare_handover(number, entry))
   }
 
   found
 }
 
-fn bare_handover(trip: Size, event: Event) -> Problem? {
-  handover = try event.kind.handover_made()
-  if handover.has_overlap { none } else { :no_overlap(trip, event.spot, handover) }
+// Nothing else can happen to a cart until it regains contact, so that's the next event, or never.
+fn end_of_gap(trip: Trip, lost_at: Size) -> Spot {
+  next = trip.events.get(lost_at + 1) else return trip.end
+  if next.kind is :contact_regained(_) { next.spot } else { trip.end }
 }
 
 // Why a cell was left without an identity.

@@ -112,3 +112,25 @@ test "one-way routes break contact at a door only in the direction that they're 
     }
   })
 }
+
+test "a break at a door follows its trip's other problems, but is in its place in the spreadsheet"
+    with scenarios {
+  routes = [
+    route("West", "[5, 10], [40, 10]", is_one_way: true),
+    route("East", "[40, 10], [150, 10]", is_one_way: true),
+  ]
+  with_tool(() => {
+    ran = FactoryText { ..door_hall(26, routes), floor: rectangle(150, 20) }.plan()
+    expect ran.stdout.ends_with("""
+      2 problems:
+      - East, forward: no contact from 79.0 m (119.0, 10.0) to 110.0 m (150.0, 10.0).
+      - East, forward: contact breaks at 0.0 m (40.0, 10.0), where A and B don't overlap.
+
+      """)
+    expect sheet_rows()[1..] == [
+      "East,forward,0.0,40.0,10.0,start,,B",
+      "East,forward,0.0,40.0,10.0,possible handover without overlap,A,B",
+      "East,forward,79.0,119.0,10.0,contact lost,,",
+    ]
+  })
+}
