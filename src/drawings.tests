@@ -9,11 +9,13 @@ import ./problems
 import ./samples { Few }
 import ./signal { Estimator }
 
-type Slope = Int where -2 <= it <= 2
+type Slope<n> = Int where -n <= it <= n
 type Place = (Int, Int)
 
-// Where a step along the drawing leads on the floor, and a step up it, in meters.
-data Lattice { along: (Slope, Slope), up: (Slope, Slope) } where along.0 * up.1 != along.1 * up.0
+// Where a step along the drawing leads on the floor, and a step up it, in meters. Each is at
+// most n to the east or west, and to the north or south.
+data Lattice<n> { along: (Slope<n>, Slope<n>), up: (Slope<n>, Slope<n>) }
+  where along.0 * up.1 != along.1 * up.0
 
 fn Lattice.at(self, place: Place) -> Point {
   (along, up) = place
@@ -65,7 +67,7 @@ const with_courtyard: List<Place> = [
 ]
 
 test "a wall from edge to edge takes its loss once from each signal across it, and from no other" (
-  lattice: Lattice,
+  lattice: Lattice<2>,
   radio_up: Few,
 ) {
   drawings: List<(List<Place>, List<Place>)> = [
@@ -95,7 +97,7 @@ test "a wall from edge to edge takes its loss once from each signal across it, a
 
 // On a slanted edge, rounding puts some of the steps off the floor.
 test "a cart that follows an edge through a thick wall goes from one side's radio to the other's" (
-  lattice: Lattice,
+  lattice: Lattice<2>,
   ups: (Few, Few),
 ) {
   for edge in [0, 4] {
@@ -132,6 +134,26 @@ test "a wall reaches a slanted edge however its end is rounded, but not from a m
   expect Estimator(described).heard_at(samples.at(27, 9)).is_empty() == is_reached
 }
 
+type Heading = (Slope<6>, Slope<6>) where it != (0, 0)
+
+// The room is square, at many angles. It has five places each way, so that most are on its walls.
+test "a cart that never leaves a room never loses the radio in it" (
+  heading: Heading,
+  docks: [(Few, Few); 3],
+  via: (Near, Near),
+) {
+  room = Lattice<6> { along: heading, up: (-heading.1, heading.0) }
+  stops: List<Place> = [docks[0], docks[0], via, docks[1], docks[1], via, docks[2]]
+  described = Factory {
+    ..room.factory(square, [(2, 2)]),
+    walls: room.walls(square + [square[0]], 100),
+    routes: [samples.route("Round", room.points(stops))],
+    route_step: 1000,
+  }
+
+  expect events_on(described) == [[:start(0)], [:start(0)]]
+}
+
 type Around = Int where -2 <= it <= 2
 type Away = Int where 1 <= it <= 2
 
@@ -147,7 +169,12 @@ fn misses_cage(from: Place, to: Place) -> Bool {
 
 // The radio is in sight of all of the route, past the whole cage or just one of its sides. Another
 // that's in the cage is never heard.
-fn expect_unbroken_contact(lattice: Lattice, radio: Place, route: [Place], route_step: Int = 500) {
+fn expect_unbroken_contact(
+  lattice: Lattice<2>,
+  radio: Place,
+  route: [Place],
+  route_step: Int = 500,
+) {
   for sides in [cage[..], cage[..2], cage[3..]] {
     radios: List<Place> = if sides == cage { [radio, (1, 1)] } else { [radio] }
     described = Factory {
@@ -162,7 +189,7 @@ fn expect_unbroken_contact(lattice: Lattice, radio: Place, route: [Place], route
 }
 
 test "a cart that passes a corner keeps a radio on its own side" (
-  lattice: Lattice,
+  lattice: Lattice<2>,
   away: (Away, Away),
   radio: (Around, Around),
 ) {
@@ -174,7 +201,7 @@ test "a cart that passes a corner keeps a radio on its own side" (
 }
 
 test "so does one that ends at a corner, or turns back there" (
-  lattice: Lattice,
+  lattice: Lattice<2>,
   start: (Around, Around),
   radio: (Around, Around),
 ) {
@@ -184,12 +211,14 @@ test "so does one that ends at a corner, or turns back there" (
   expect_unbroken_contact(lattice, radio, [start, (0, 0), (0, 0), start])
 }
 
-test "so does one that comes up to a wall in steps that are rounded across it" (lattice: Lattice) {
+test "so does one that comes up to a wall in steps that are rounded across it" (
+  lattice: Lattice<2>,
+) {
   expect_unbroken_contact(lattice, (1, -2), [(0, -1), (2, 0), (3, -1)], route_step: 2)
 }
 
 test "a cart that goes through a crossing of two walls is never in the rooms beside its way" (
-  lattice: Lattice,
+  lattice: Lattice<2>,
   away: (Away, Away),
 ) {
   whole: List<Place> = [(-4, 0), (4, 0), (4, 4), (0, 4), (0, -4)]
@@ -259,7 +288,7 @@ fn ways(routes: [(Stops, Bool)]) -> List<List<(Near, Near)>> {
 }
 
 test "a handover through a wall is kept, and its break reported, just if a cart can go through" (
-  lattice: Lattice,
+  lattice: Lattice<2>,
   routes: [(Stops, Bool); 2],
 ) {
   if routes.any(((stops, _)) => follows_wall(stops)) { return }
@@ -284,7 +313,7 @@ test "a handover through a wall is kept, and its break reported, just if a cart 
 
 // The routes keep the handovers of the whole way, and report a break if that does. The wall goes
 // from edge to edge, has a free end or turns a corner, and is thin or thick.
-fn expect_nothing_hidden(lattice: Lattice, whole: Route, routes: [Route]) {
+fn expect_nothing_hidden(lattice: Lattice<2>, whole: Route, routes: [Route]) {
   for wall in [[(2, 0), (2, 4)][..], [(2, 0), (2, 2)][..], [(2, 0), (2, 2), (4, 4)][..]] {
     if runs_along(whole, lattice.walls(wall, 0)) { continue }
     for loss_db in [Loss(15), 100] {
@@ -311,7 +340,7 @@ fn runs_along(route: Route, walls: [Wall]) -> Bool {
 }
 
 test "cutting a route in two hides no handover and no lost contact" (
-  lattice: Lattice,
+  lattice: Lattice<2>,
   stops: [(Near, Near); 4],
   is_one_way: Bool,
 ) {
@@ -326,7 +355,7 @@ test "cutting a route in two hides no handover and no lost contact" (
 
 // Two laps pass every point of the loop, the start included.
 test "nor does starting a loop at another of its points" (
-  lattice: Lattice,
+  lattice: Lattice<2>,
   stops: [(Near, Near); 4],
   is_one_way: Bool,
 ) {
@@ -337,7 +366,9 @@ test "nor does starting a loop at another of its points" (
   }
 }
 
-test "a cart may come out through a corner onto a route that only touches it" (lattice: Lattice) {
+test "a cart may come out through a corner onto a route that only touches it" (
+  lattice: Lattice<2>,
+) {
   passing = samples.route("Past", lattice.points([(-1, 1), (1, -1)]))
   leaving = samples.route("Out", lattice.points([(2, 1), (0, 0)]), is_one_way: true)
   described = Factory {
@@ -352,7 +383,10 @@ test "a cart may come out through a corner onto a route that only touches it" (l
 test "a route that ends in the tip of a sharp corner stays inside" {
   described = Factory {
     ..samples.hall(40, 40, [samples.radio("A", 10, 15)]),
-    walls: Lattice { along: (1, 0), up: (0, 1) }.walls([(5, 10), (30, 20), (5, 17), (5, 10)], 30),
+    walls: Lattice<1> { along: (1, 0), up: (0, 1) }.walls(
+      [(5, 10), (30, 20), (5, 17), (5, 10)],
+      30,
+    ),
     routes: [samples.route("T", [samples.at(8, 13), samples.at(30, 20)])],
   }
 

@@ -1,8 +1,6 @@
 import ./course { Course }
-import ./handovers
 import ./junctions { Junctions }
 import ./samples { Few, Sketch }
-import ./signal { Estimator }
 
 const sample = """
   \{
@@ -153,38 +151,6 @@ test "a factory is accepted, and reads back as it was written" (
   valid = Factory { ..samples.with_leave_offs(sketch.factory(), leave_offs), grid_step, route_step }
   for offset in [Point { x: -6001, y: -77 }, Point { x: 999_000_123, y: -999_000_456 }] {
     expect_accepted(samples.moved(valid, offset))
-  }
-}
-
-type Slope = Int where -6 <= it <= 6
-type Inner = Int where 1 <= it <= 3
-
-// A square room at any angle, with five places each way, so that most are on its walls.
-data Room { east: Slope, north: Slope } where east != 0 or north != 0
-
-fn Room.at(self, along: Int, up: Int) -> Point {
-  samples.at(along * @east - up * @north, along * @north + up * @east)
-}
-
-test "a cart that never leaves a room never loses the radio in it" (
-  room: Room,
-  stops: [(Few, Few); 3],
-  via: (Inner, Inner),
-) {
-  corners: List<Point> = [room.at(0, 0), room.at(4, 0), room.at(4, 4), room.at(0, 4)]
-  sides = geometry.segments(corners + [corners[0]])
-  (inside, docks) = (room.at(via.0, via.1), stops.map(((along, up)) => room.at(along, up)))
-  points = [docks[0], docks[0], inside, docks[1], docks[1], inside, docks[2]]
-  described = Factory {
-    ..samples.hall(1, 1, [Radio { ..samples.radio("A", 0, 0), at: room.at(2, 2) }]),
-    floor: Outline { corners },
-    walls: sides.map(side => samples.wall(side.start, side.end, 100)),
-    routes: [samples.route("Round", points)],
-  }
-
-  expect_accepted(described)
-  for trip in handovers.drive_routes(described, Estimator(described)) {
-    expect trip.events.map(event => event.kind) == [:start(0)]
   }
 }
 

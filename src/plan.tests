@@ -104,10 +104,7 @@ test "one radio's leave_off changes no other's list, and no identity" (
 }
 
 test "with an identity for each radio and none installed, a plan never fails" (sketch: Sketch) {
-  var factory = sketch.factory()
-  for edit each in factory.radios { each.installed_identity = none }
-  factory.pool = List.filled_by(factory.radios.size, index => u16(index))
-  expect make_plan(factory).settings is not none
+  expect make_plan(samples.with_room(sketch.factory())).settings is not none
 }
 
 test "where the floor plan has its origin makes no difference" (sketch: Sketch) {

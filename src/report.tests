@@ -1,4 +1,4 @@
-import ./samples { Sketch, at, hall, radio, route, row_of_cells, wall }
+import ./samples { Sketch, at, hall, radio, route, row_of_cells, wall, with_room }
 
 fn report_on(factory: Factory) -> Text {
   made = plan.make_plan(factory)
@@ -188,13 +188,6 @@ test "following the summary's lines turns the old settings into the new ones" (
   }
 
   expect radios == wanted
-}
-
-// The factory with nothing installed, and a pool that has an identity for each radio.
-fn with_room(take factory: Factory) -> Factory {
-  for edit each in factory.radios { each.installed_identity = none }
-  factory.pool = List.filled_by(factory.radios.size, index => u16(index))
-  factory
 }
 
 expect percent(9999, 10_000) == "99.9%"

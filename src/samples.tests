@@ -149,6 +149,13 @@ pub fn with_leave_offs(take factory: Factory, chosen: LeaveOffs) -> Factory {
   factory
 }
 
+// The factory with nothing installed, and a pool that has an identity for each radio.
+pub fn with_room(take factory: Factory) -> Factory {
+  for edit each in factory.radios { each.installed_identity = none }
+  factory.pool = List.filled_by(factory.radios.size, index => u16(index))
+  factory
+}
+
 // The same factory somewhere else, by millimeters to the east and north.
 pub fn moved(take factory: Factory, offset: Point) -> Factory {
   factory.floor = Outline { corners: factory.floor.corners.map(point => plus(point, offset)) }
