@@ -18,6 +18,11 @@ import ./geometry { Angle, Coordinate, Point, Segment, rounding_slack }
 // In millimeters, how far each way the estimate may be from the step.
 const widest_shift = 10
 
+pub table Direction | label: Str {
+  forward           | "forward"
+  back              | "back"
+}
+
 // A route as it's driven among the walls.
 pub type Course {
   pub readonly route: Text,
@@ -38,12 +43,7 @@ pub fn Course.new(route: Route, all_walls: [Wall]) -> Course {
   Course { route: route.name, drawn: route.points, points: keep_sides(route.points, walls), walls }
 }
 
-pub table Direction | label: Str {
-  forward           | "forward"
-  back              | "back"
-}
-
-// A leg as a cart drives it, from one of the course's points to the next, by their positions.
+// A leg as a cart drives it. `from` and `to` are the positions of its ends in the course's points.
 pub data Leg { from: Size, to: Size, drawn: Segment, driven: Segment }
 
 pub spec fn Course.points_in(self, direction: Direction) -> [Point] {
@@ -81,8 +81,8 @@ pub fn Course.is_on_wall(self, point: Point) -> Bool { @walls.any(wall => wall.h
 pub fn Course.vantage(self, leg: Leg, part: Int, parts: Int) -> Point {
   claim is_vantage_of(result, leg.driven.point_at(part, parts), @walls)
 
-  // A step is judged by how the route is drawn up to it, so it's the same whichever way it's
-  // driven.
+  // A step goes by the route as it's drawn, so that it's the same whichever way it's driven. One at
+  // an end of the leg is at that drawn point, and any other is on the way to the later of the two.
   drawn_to = if part == 0 {
     leg.from
   } else if part == parts {

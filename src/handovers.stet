@@ -30,8 +30,7 @@ pub type EventKind =
 
 pub data Event { spot: Spot, kind: EventKind }
 
-// What's found by driving one course in one direction, with no regard to carts that come in at
-// doors.
+// What's found by driving one course in one direction, before any cart comes onto it at a door.
 pub data Drive { events: List<Event>, end: Spot, steps: ProofOnly<List<Step>>, arms: Arms }
 
 // All that happens to carts on one route in one direction.
@@ -39,8 +38,7 @@ pub data Trip {
   route: Text,
   direction: Direction,
   points: List<Point>,  // the route's, each after its sidestep
-  // The drive's events in order, and then those that doors add. Problems are reported in this
-  // order.
+  // The drive's own come first, and then those that doors add. Problems are reported in that order.
   events: List<Event>,
   end: Spot,
   steps: ProofOnly<List<Step>>,
@@ -286,7 +284,7 @@ fn drive(
   spec points = course.points_in(direction)
   legs = course.legs(direction)
   var spot = Spot { distance_m: 0.0, at: legs[0].driven.start }
-  first = course.vantage(legs[0], 0, 1)
+  first = course.vantage(legs[0], part: 0, parts: 1)
   var cart = Cart(spot, estimator.heard_at(first), factory.signal.handover_margin_db)
   for done, leg in legs {
     invariant cart.margin_db == factory.signal.handover_margin_db

@@ -38,9 +38,8 @@ pub data Plan {
 }
 
 // The claims are README.md's proved rules, under its names and in its order, and plan_rules.stet
-// spells each one out. Its other rules are about what's done with a plan, and are claimed there:
-// - Lost contact, and that a failed assignment or a long list is a problem:
-//   `problems.find_problems`
+// spells each one out. The README's other rules are claimed on the code that they're about:
+// - Lost contact, and the other problems: `problems.find_problems`
 // - Being told, and the note on leaving off: `report.summary` and main.stet
 // - Changes: `changes.between`
 // - The plan in service, and which files are saved: main.stet
@@ -80,8 +79,7 @@ pub fn make_plan(factory: Factory, in_service: List<Settings>? = none) -> Plan {
   claim if succeeds { result.assignment.identities.size == factory.radios.size }
   claim if succeeds { (result.settings is none) == result.assignment.has_failure() }
 
-  // Keeping identities. That old identities never make a search fail is claimed on
-  // `search.reassign`.
+  // Keeping identities. `search.reassign` claims that the old ones never make a search fail.
   claim if succeeds { rules.none_is_renumbered_needlessly(result, factory) }
 
   estimator = Estimator(factory)
