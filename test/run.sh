@@ -15,13 +15,24 @@ expect_exit() {
   fi
 }
 
+# Checks that README.md shows just what was printed, below the command that ends with these words.
+expect_as_in_readme() {
+  awk -v command="$1" '
+    /^[^ ]/ { is_shown = 0 }
+    is_shown { sub(/^    /, ""); print }
+    /^    \$ / && substr($0, length($0) - length(command) + 1) == command { is_shown = 1 }
+  ' "$examples/../README.md" | sed '$d' | diff - printed
+}
+
 mkdir plan
 expect_exit 0 "$examples/workshop.json" plan
+expect_as_in_readme 'workshop.json tmp/workshop'
 grep -q '"identity": 101' plan/radios/Väst.json
 
 # The hall has a dead spot behind its racking. Its plan takes the place of the workshop's.
 expect_exit 1 "$examples/assembly-hall.json" plan/
 grep -q 'Slingan, forward: no contact from 343.0 m' printed
+expect_as_in_readme 'assembly-hall.json tmp/hall'
 test "$(ls plan/radios | wc -l)" -eq 10
 
 # The same factory always gives the same plan.
@@ -59,6 +70,7 @@ test "$(tail -n 4 printed)" = '3 radios to change:
 - Mitt: add Port (103)
 - Öst: add Port (103)
 - Port: new, with identity 103'
+expect_as_in_readme '--from tmp/workshop'
 cmp workshop/radios/Väst.json workshop-2/radios/Väst.json
 
 # No link leads a new plan into the one in service, or lets that depend on the one that's replaced.
